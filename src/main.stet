@@ -1,0 +1,35 @@
+// bench --listen HOST:PORT
+//
+// Plays a spacecraft's four reaction wheels for three flight computers, over UDP. TOKENS has the
+// callers' tokens, as in a:TOKEN,b:TOKEN,c:TOKEN,operator:TOKEN.
+must only panic explicitly
+
+import cli
+import net
+import serving
+import tasks
+import server/config
+import ./callers
+import ./server { Server }
+
+data Options is cli.Cli {
+  listen: net.Address,  // where the computers and the operator send their datagrams
+}
+
+// The exit code is 2 for a bad option or setting, and 1 for any other failure.
+fn main() {
+  Options { listen } = cli.read<Options>("bench")
+  known_callers = callers.from_env()
+  _serving = serving.begin()
+  var server = Server(net.listen_udp(listen.host, listen.port), known_callers)
+  Console.line("listening on {listen}")
+
+  was_told_to_stop = tasks.cancel_when(
+    () => {
+      server.run()
+      tasks.is_canceled()
+    },
+    () => { _ = Signal.wait_for_term() },
+  )
+  if not was_told_to_stop { fail config.exit_error(1, "the socket failed") }
+}
