@@ -1,0 +1,9 @@
+// 10 N·m, which is fifty times what the wheels can deliver.
+pub const max_component = 10_000_000
+
+pub type Component = Int where -max_component <= it <= max_component
+
+// A torque on the craft about its own x, y and z axes, in µN·m.
+pub type Torque = [Component; 3]
+
+pub const no_torque: Torque = [0, 0, 0]

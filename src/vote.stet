@@ -1,0 +1,98 @@
+// Turns the computers' commands for one cycle into one torque.
+import ./computer { Computer }
+import ./torque { Component, Torque }
+
+// Two commands agree if they differ by no more than this on every axis, in µN·m.
+const tolerance = 100
+
+// Each computer's command, at the computer's position, or none if it has none that counts.
+pub type Commands = [Torque?; 3]
+
+pub spec fn is_close(first: Torque, second: Torque) -> Bool {
+  every axis in 0..3 { -100 <= first[axis] - second[axis] <= 100 }
+}
+
+pub spec fn two_agree(commands: Commands, first: Computer, second: Computer) -> Bool {
+  first != second
+    and commands[Int(first)] is some(one)
+    and commands[Int(second)] is some(other)
+    and is_close(one, other)
+}
+
+pub spec fn has_ally(commands: Commands, computer: Computer) -> Bool {
+  two_agree(commands, computer, :a)
+    or two_agree(commands, computer, :b)
+    or two_agree(commands, computer, :c)
+}
+
+// Whether `torque` is, on every axis, somewhere from what one computer asked to what the other did.
+pub spec fn is_between(torque: Torque?, one: Torque?, other: Torque?) -> Bool {
+  torque is some(value) and one is some(first) and other is some(second) and every axis in 0..3 {
+    min(first[axis], second[axis]) <= value[axis] <= max(first[axis], second[axis])
+  }
+}
+
+fn agree(first: Torque, second: Torque) -> Bool {
+  claim result == is_close(first, second)
+
+  for axis in 0..3 {
+    if (first[axis] - second[axis]).abs() > tolerance { return false }
+  }
+
+  true
+}
+
+// Whether the computer's command agrees with at least one other.
+pub fn is_seconded(commands: Commands, computer: Computer) -> Bool {
+  claim result == has_ally(commands, computer)
+
+  own = commands[Int(computer)] else return false
+  Computer.all.any(
+    other => other != computer and commands[Int(other)] is some(theirs) and agree(own, theirs)
+  )
+}
+
+fn seconded_command(commands: Commands, computer: Computer) -> Torque? {
+  if is_seconded(commands, computer) { commands[Int(computer)] } else { none }
+}
+
+fn midpoint(first: Component, second: Component) -> Component { (first + second) / 2 }
+
+fn median(first: Component, second: Component, third: Component) -> Component {
+  max(min(first, second), min(max(first, second), third))
+}
+
+// Returns the torque that the majority wants, or none if no two commands agree.
+//
+// Agreement isn't transitive: a wrong command may agree with just one of two right ones. Taking the
+// median, and not the mean, keeps the result between the right ones even then.
+pub fn decide(commands: Commands) -> Torque? {
+  // Whatever the third computer says, two that agree get what they asked for.
+  claim every first: Computer {
+    every second: Computer {
+      if two_agree(commands, first, second) {
+        is_between(result, commands[Int(first)], commands[Int(second)])
+      }
+    }
+  }
+
+  // No computer gets its way alone.
+  claim (result is not none) == (has_ally(commands, :a) or has_ally(commands, :b))
+
+  a = seconded_command(commands, :a)
+  b = seconded_command(commands, :b)
+  c = seconded_command(commands, :c)
+  match (a, b, c) {
+    (some(p), some(q), some(r)) => [
+      median(p[0], q[0], r[0]),
+      median(p[1], q[1], r[1]),
+      median(p[2], q[2], r[2]),
+    ]
+    (some(p), some(q), none) | (some(p), none, some(q)) | (none, some(p), some(q)) => [
+      midpoint(p[0], q[0]),
+      midpoint(p[1], q[1]),
+      midpoint(p[2], q[2]),
+    ]
+    else => none
+  }
+}
