@@ -1,11 +1,15 @@
 // These tests run the real main on a simulated network and clock.
 import json
+import tasks
 import server/scenarios { checkpoint, send_sigterm, start, udp_connect_to, write_bytes }
-import ./protocol { Reason, Reply, Status }
+import ./protocol { Reason, Reply, Report, Status, Waiting }
+import ./torque { Torque }
 
 with scenarios
 
 const everyone: List<Text> = ["a", "b", "c", "operator"]
+const right: Torque = [5000, -2000, 0]
+const wrong: Torque = [0, 0, 9000]
 
 fn token_of(caller: Str) -> Text { "the-secret-token-of-{caller}" }
 
@@ -22,7 +26,7 @@ fn with_bench(scenario: fn()) {
 }
 
 // Sends a datagram, unless it's empty, and returns the next one that arrives in time.
-fn exchange(socket: Str, datagram: [u8], limit: Duration = 10ms) -> Text {
+fn exchange(socket: Str, datagram: [u8], limit: Duration = 100ms) -> Text {
   write_bytes(socket, datagram, limit).bytes().utf8_lossy()
 }
 
@@ -35,6 +39,19 @@ fn status(caller: Str = "operator") -> Status {
   current
 }
 
+fn command(computer: Str, cycle: Int, torque: Torque) -> Reply {
+  ask(computer, `{"type":"command","cycle":` + "{cycle},\"torque\":{json.encode(torque)}}")
+}
+
+fn next_reply(caller: Str, limit: Duration = 100ms) -> Reply? {
+  json.try_decode<Reply>(exchange(caller, [], limit))
+}
+
+fn report_in(reply: Reply?) -> Report {
+  some(:report(report)) = reply else panic("that isn't a report")
+  report
+}
+
 fn Reply.reason(self) -> Reason? {
   if self is :refused(refusal) { refusal.reason } else { none }
 }
@@ -42,6 +59,64 @@ fn Reply.reason(self) -> Reason? {
 test "any caller can ask for the status" {
   with_bench(() => {
     for caller in everyone { expect status(caller).open_cycle == 1 }
+  })
+}
+
+test "a cycle is run when its last command comes, and every computer gets the report" {
+  with_bench(() => {
+    expect command("a", 1, wrong) == :waiting(Waiting { cycle: 1, missing: [:b, :c] })
+    expect command("c", 1, right) == :waiting(Waiting { cycle: 1, missing: [:b] })
+    report = report_in(command("b", 1, right))
+    expect report.cycle == 1 and report.vote.torque == right and report.vote.disagreed == [:a]
+    expect report_in(next_reply("a")) == report and report_in(next_reply("c")) == report
+    expect next_reply("b") is none and next_reply("operator") is none
+    expect status().open_cycle == 2
+  })
+}
+
+test "computers that send at once get the same report, whatever the order" {
+  with_bench(() => {
+    reports = simulate(only: [], () => tasks.map_index(3, i => {
+      reply = command(everyone[i], 1, if i == 0 { wrong } else { right })
+      report_in(if reply is :waiting(_) { next_reply(everyone[i], 1s) } else { reply })
+    }))
+
+    expect reports.all(report => report == reports[0]) and reports[0].vote.torque == right
+  })
+}
+
+test "a command that's sent again gets its report again, and isn't run twice" {
+  with_bench(() => {
+    for computer in ["a", "b"] { _ = command(computer, 1, right) }
+    report = report_in(command("c", 1, right))
+    expect report_in(command("c", 1, right)) == report
+    expect status().open_cycle == 2 and status().missing == [:a, :b, :c]
+  })
+}
+
+test "a report goes to the address that the command last came from" {
+  with_bench(() => {
+    _ = command("a", 1, right)
+    udp_connect_to("a-restarted", 8090)
+    _ = exchange(
+      "a-restarted",
+      "{token_of("a")} " + `{"type":"command","cycle":1,"torque":[5000,-2000,0]}`,
+    )
+    for computer in ["b", "c"] { _ = command(computer, 1, right) }
+    expect report_in(next_reply("a-restarted")).cycle == 1
+    expect next_reply("a") is none
+  })
+}
+
+test "a command that can't be counted is refused, with the cycle that's open" {
+  with_bench(() => {
+    expect command("a", 2, right) is :refused(refusal)
+      and refusal.reason == :wrong_cycle
+      and refusal.open_cycle == 1
+    expect command("operator", 1, right).reason() == :not_allowed
+    _ = command("b", 1, right)
+    expect command("b", 1, wrong).reason() == :changed_command
+    expect status().missing == [:a, :c]
   })
 }
 
@@ -57,9 +132,18 @@ test "a datagram without a known token gets no reply" {
 
 test "a request that can't be read is refused" {
   with_bench(() => {
-    for request in ["", "status", "\{", `{"type":"launch"}`] {
-      expect ask("a", request).reason() == :malformed
-    }
+    requests = [
+      "",
+      "\{",
+      `{"type":"launch"}`,
+      `{"type":"command","cycle":1}`,
+      `{"type":"command","cycle":1,"torque":[1,2]}`,
+      `{"type":"command","cycle":1,"torque":[0.5,0,0]}`,
+      `{"type":"command","cycle":1,"torque":[10000001,0,0]}`,
+      `{"type":"command","cycle":1,"torque":[0,0,0],"computer":"b"}`,
+    ]
+    for request in requests { expect ask("a", request).reason() == :malformed }
+    expect status().missing == [:a, :b, :c]
   })
 }
 

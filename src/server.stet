@@ -2,12 +2,19 @@
 // does all of it, so requests never overlap.
 import json
 import net
+import ./bench { Bench }
 import ./callers { Callers }
-import ./protocol { Reply, Request, Status, refused }
+import ./protocol { Reply, Report, Request }
 
 const max_datagram_size = 1024
 
-pub type Server { socket: net.Socket, callers: Callers }
+pub type Server {
+  socket: net.Socket,
+  callers: Callers,
+  bench: Bench = Bench(),
+  // Where each computer that has sent a command for the open cycle wants its report.
+  report_addresses: [net.Peer?; 3] = [none, none, none],
+}
 
 pub fn Server.new(take socket: net.Socket, take callers: Callers) -> Server {
   Server { socket, callers }
@@ -22,20 +29,35 @@ pub fn Server.run(edit self) {
       :refused | :timed_out => {}
       :closed | :canceled | :malformed => return
     }
+
+    if @bench.run_cycle_if_due() is some(report) { @send_report(report) }
   }
 }
 
 fn Server.handle_datagram(edit self, sender: net.Peer, datagram: [u8]) {
   // A sender's address can be forged, so a reply to a stranger could be used to flood someone else.
   (token, body) = datagram.cut(' ')
-  _caller = @callers.identify(token) else return
+  caller = @callers.identify(token) else return
 
   request = json.decode_strict<Request>(body else []) catch e {
-    return @send(sender, refused(:malformed, "{e}"))
+    return @send(sender, @bench.refusal(:malformed, "{e}"))
   }
 
-  match request {
-    :status(_) => @send(sender, :status(Status { open_cycle: 1 }))
+  reply = @bench.answer(caller, request)
+  if caller is :computer(computer) and reply is :waiting(waiting) {
+    @report_addresses[Int(computer)] = sender
+
+    // The command that completes a cycle is answered by the report alone.
+    if waiting.missing.is_empty() { return }
+  }
+
+  @send(sender, reply)
+}
+
+fn Server.send_report(edit self, take report: Report) {
+  reply = Reply.report(report)
+  for address in replace(edit @report_addresses, [none, none, none]) {
+    if address is some(peer) { @send(peer, reply) }
   }
 }
 

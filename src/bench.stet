@@ -1,0 +1,48 @@
+// The whole bench, as a plain value: it takes requests and returns replies, and uses no port.
+import ./callers { Caller }
+import ./computer { Computer }
+import ./panel { Command, Panel }
+import ./protocol { Reason, Refusal, Reply, Report, Request, Status, Waiting }
+
+pub type Bench { panel: Panel = Panel(), last_report: Report? = none }
+
+pub fn Bench.new() -> Bench { Bench {} }
+
+pub fn Bench.answer(edit self, caller: Caller, request: Request) -> Reply {
+  match (caller, request) {
+    (_, :status) => :status(@status())
+    (:computer(computer), :command(command)) => @answer_command(computer, command)
+    (:operator, :command(_)) => @refusal(:not_allowed, "only a flight computer can vote")
+  }
+}
+
+fn Bench.answer_command(edit self, computer: Computer, command: Command) -> Reply {
+  // The computer was late, or its report was lost.
+  if @last_report is some(report) and report.cycle == command.cycle { return :report(report) }
+
+  @panel.accept(computer, command) catch rejection {
+    return match rejection {
+      :wrong_cycle => @refusal(:wrong_cycle, "cycle {command.cycle} isn't open")
+      :changed_command => @refusal(:changed_command, "the first command for a cycle stands")
+    }
+  }
+
+  :waiting(Waiting { cycle: command.cycle, missing: @panel.missing() })
+}
+
+// Runs the open cycle if every command has come, and returns its report.
+pub fn Bench.run_cycle_if_due(edit self) -> Report? {
+  if not @panel.missing().is_empty() { return none }
+  cycle = @panel.open_cycle
+  report = Report { cycle, vote: @panel.close_cycle() }
+  @last_report = report
+  report
+}
+
+fn Bench.status(self) -> Status {
+  Status { open_cycle: @panel.open_cycle, missing: @panel.missing() }
+}
+
+pub fn Bench.refusal(self, reason: Reason, detail: Str) -> Reply {
+  :refused(Refusal { reason, detail, open_cycle: @panel.open_cycle })
+}

@@ -1,0 +1,92 @@
+// Collects the computers' commands, one cycle at a time, and puts them to the vote.
+import json { Json }
+import ./computer { Computer }
+import ./torque { Torque }
+import ./vote { Commands, has_ally, is_between, two_agree }
+
+pub data Command { cycle: Int, torque: Torque }
+
+pub type Outcome = unanimous | majority | no_majority
+
+pub data Verdict {
+  outcome: Outcome,
+  torque: Torque?,
+  agreed: List<Computer>,
+  disagreed: List<Computer>,
+}
+
+pub Verdict is Json
+
+pub type Panel {
+  pub readonly open_cycle: Int = 1,
+  pub readonly ballots: [Command?; 3] = [none, none, none],
+}
+  // Only commands for the open cycle are held, so no vote ever sees two cycle numbers.
+  claim every ballot in @ballots {
+    if ballot is some(command) { command.cycle == @open_cycle }
+  }
+
+pub fn Panel.new() -> Panel { Panel {} }
+
+pub type Rejection = wrong_cycle | changed_command
+
+// Holds a computer's command for the vote. It's safe to repeat, as UDP may.
+pub fn Panel.accept(edit self, computer: Computer, command: Command) fails Rejection {
+  // A computer gets one vote, which is the first that it sends, and can touch nobody else's.
+  spec earlier = old @ballots[Int(computer)]
+  claim succeeds == (command.cycle == @open_cycle and (earlier is none or earlier == command))
+  claim if succeeds { @ballots[Int(computer)] == command } else { self == old self }
+  claim every other: Computer {
+    if other != computer { @ballots[Int(other)] == old @ballots[Int(other)] }
+  }
+
+  claim self == Panel { ..old self, ballots: @ballots }
+
+  if command.cycle != @open_cycle { fail :wrong_cycle }
+  if @ballots[Int(computer)] is some(held) and held != command { fail :changed_command }
+  @ballots[Int(computer)] = command
+}
+
+fn Panel.counted_command(self, computer: Computer) -> Torque? { @ballots[Int(computer)]?.torque }
+
+// The commands that the open cycle's vote would be among, if it were held now.
+pub fn Panel.counted_commands(self) -> Commands {
+  claim every computer: Computer { result[Int(computer)] == @ballots[Int(computer)]?.torque }
+
+  [@counted_command(:a), @counted_command(:b), @counted_command(:c)]
+}
+
+// The computers that the open cycle is still waiting for.
+pub fn Panel.missing(self) -> List<Computer> {
+  Computer.all.filter(computer => @ballots[Int(computer)] is none)
+}
+
+// Holds the open cycle's vote, and opens the next cycle.
+pub fn Panel.close_cycle(edit self) -> Verdict {
+  spec counted = (old self).counted_commands()
+  claim every first: Computer {
+    every second: Computer {
+      if two_agree(counted, first, second) {
+        is_between(result.torque, counted[Int(first)], counted[Int(second)])
+      }
+    }
+  }
+
+  claim (result.torque is not none) == (has_ally(counted, :a) or has_ally(counted, :b))
+  claim @open_cycle == old @open_cycle + 1 and @ballots == [none, none, none]
+
+  commands = @counted_commands()
+  heard = Computer.all.filter(computer => commands[Int(computer)] is not none)
+  agreed = heard.filter(computer => vote.is_seconded(commands, computer))
+  disagreed = heard.filter(computer => not agreed.has(computer))
+
+  @ballots = [none, none, none]
+  @open_cycle += 1
+  Verdict { outcome: outcome_for(agreed.size), torque: vote.decide(commands), agreed, disagreed }
+}
+
+table outcome_for(agreeing: Size) -> Outcome {
+  3    => :unanimous
+  2    => :majority
+  else => :no_majority
+}
