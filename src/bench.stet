@@ -4,9 +4,15 @@ import ./computer { Computer }
 import ./panel { Command, Panel }
 import ./protocol { Reason, Refusal, Reply, Report, Request, Status, Waiting }
 
-pub type Bench { panel: Panel = Panel(), last_report: Report? = none }
+pub type Bench {
+  // How long a cycle waits for its third command, once it has two.
+  patience: Duration,
+  pub readonly deadline: MonotonicTime? = none,
+  panel: Panel = Panel(),
+  last_report: Report? = none,
+}
 
-pub fn Bench.new() -> Bench { Bench {} }
+pub fn Bench.new(patience: Duration) -> Bench { Bench { patience } }
 
 pub fn Bench.answer(edit self, caller: Caller, request: Request) -> Reply {
   match (caller, request) {
@@ -30,9 +36,24 @@ fn Bench.answer_command(edit self, computer: Computer, command: Command) -> Repl
   :waiting(Waiting { cycle: command.cycle, missing: @panel.missing() })
 }
 
-// Runs the open cycle if every command has come, and returns its report.
-pub fn Bench.run_cycle_if_due(edit self) -> Report? {
-  if not @panel.missing().is_empty() { return none }
+// Runs the open cycle if every command has come or its deadline has passed, and returns its report.
+// Call it after each request, and at the deadline.
+pub fn Bench.run_cycle_if_due(edit self, now: MonotonicTime) -> Report? {
+  // One command starts no clock, or a computer that ran ahead could use up the others' cycles.
+  claim if not (old @panel).has_quorum() { result is none and identical(self, old self) }
+
+  if not @panel.has_quorum() { return none }
+  deadline = @deadline else (now + @patience)
+  if now < deadline and not @panel.missing().is_empty() {
+    @deadline = deadline
+    return none
+  }
+
+  @deadline = none
+  @run_cycle()
+}
+
+fn Bench.run_cycle(edit self) -> Report {
   cycle = @panel.open_cycle
   report = Report { cycle, vote: @panel.close_cycle() }
   @last_report = report

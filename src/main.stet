@@ -1,4 +1,4 @@
-// bench --listen HOST:PORT
+// bench --listen HOST:PORT [--patience DURATION]
 //
 // Plays a spacecraft's four reaction wheels for three flight computers, over UDP. TOKENS has the
 // callers' tokens, as in a:TOKEN,b:TOKEN,c:TOKEN,operator:TOKEN.
@@ -9,19 +9,21 @@ import net
 import serving
 import tasks
 import server/config
+import ./bench { Bench }
 import ./callers
 import ./server { Server }
 
 data Options is cli.Cli {
-  listen: net.Address,  // where the computers and the operator send their datagrams
+  listen: net.Address,      // where the computers and the operator send their datagrams
+  patience: Duration = 1s,  // how long a cycle that has two commands waits for the third
 }
 
 // The exit code is 2 for a bad option or setting, and 1 for any other failure.
 fn main() {
-  Options { listen } = cli.read<Options>("bench")
+  Options { listen, patience } = cli.read<Options>("bench")
   known_callers = callers.from_env()
   _serving = serving.begin()
-  var server = Server(net.listen_udp(listen.host, listen.port), known_callers)
+  var server = Server(net.listen_udp(listen.host, listen.port), known_callers, Bench(patience))
   Console.line("listening on {listen}")
 
   was_told_to_stop = tasks.cancel_when(

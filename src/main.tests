@@ -1,7 +1,7 @@
 // These tests run the real main on a simulated network and clock.
 import json
 import tasks
-import server/scenarios { checkpoint, send_sigterm, start, udp_connect_to, write_bytes }
+import server/scenarios { checkpoint, send_sigterm, start, udp_connect_to, wait, write_bytes }
 import ./protocol { Reason, Reply, Report, Status, Waiting }
 import ./torque { Torque }
 
@@ -82,6 +82,51 @@ test "computers that send at once get the same report, whatever the order" {
     }))
 
     expect reports.all(report => report == reports[0]) and reports[0].vote.torque == right
+  })
+}
+
+test "two commands are enough once the third is a second late" {
+  with_bench(() => {
+    for computer in ["a", "b"] { _ = command(computer, 1, right) }
+    expect next_reply("a", 800ms) is none
+    report = report_in(next_reply("a", 300ms))
+    expect report.vote.torque == right and report.vote.missing == [:c]
+
+    // The late command gets the report too, and isn't kept for the next cycle.
+    expect report_in(command("c", 1, wrong)) == report
+    expect status().missing == [:a, :b, :c]
+  })
+}
+
+test "repeating a command doesn't put the deadline off" {
+  with_bench(() => {
+    for computer in ["a", "b"] { _ = command(computer, 1, right) }
+    for _ in 0..4 {
+      wait(300ms)
+      _ = command("a", 1, right)
+    }
+
+    expect status().open_cycle == 2
+  })
+}
+
+test "a computer that sends early can't hurry the others" {
+  with_bench(() => {
+    _ = command("a", 1, wrong)
+    wait(1m)
+    _ = command("b", 1, right)
+    wait(800ms)
+    expect report_in(command("c", 1, right)).vote.torque == right
+  })
+}
+
+test "equal commands with different cycle numbers make no majority" {
+  with_bench(() => {
+    _ = command("a", 1, right)
+    expect command("b", 2, right).reason() == :wrong_cycle
+    _ = command("c", 1, wrong)
+    vote = report_in(next_reply("a", 2s)).vote
+    expect vote.outcome == :no_majority and vote.torque is none and vote.missing == [:b]
   })
 }
 

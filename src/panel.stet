@@ -13,6 +13,7 @@ pub data Verdict {
   torque: Torque?,
   agreed: List<Computer>,
   disagreed: List<Computer>,
+  missing: List<Computer>,
 }
 
 pub Verdict is Json
@@ -61,6 +62,16 @@ pub fn Panel.missing(self) -> List<Computer> {
   Computer.all.filter(computer => @ballots[Int(computer)] is none)
 }
 
+// Whether there are enough commands for a vote.
+pub fn Panel.has_quorum(self) -> Bool {
+  spec counted = @counted_commands()
+  claim result
+    == ((counted[0] is not none and (counted[1] is not none or counted[2] is not none))
+      or (counted[1] is not none and counted[2] is not none))
+
+  @counted_commands().count(command => command is not none) >= 2
+}
+
 // Holds the open cycle's vote, and opens the next cycle.
 pub fn Panel.close_cycle(edit self) -> Verdict {
   spec counted = (old self).counted_commands()
@@ -79,10 +90,17 @@ pub fn Panel.close_cycle(edit self) -> Verdict {
   heard = Computer.all.filter(computer => commands[Int(computer)] is not none)
   agreed = heard.filter(computer => vote.is_seconded(commands, computer))
   disagreed = heard.filter(computer => not agreed.has(computer))
+  missing = @missing()
 
   @ballots = [none, none, none]
   @open_cycle += 1
-  Verdict { outcome: outcome_for(agreed.size), torque: vote.decide(commands), agreed, disagreed }
+  Verdict {
+    outcome: outcome_for(agreed.size),
+    torque: vote.decide(commands),
+    agreed,
+    disagreed,
+    missing,
+  }
 }
 
 table outcome_for(agreeing: Size) -> Outcome {

@@ -15,9 +15,15 @@ test "a verdict says who agreed" {
   var panel = Panel {}
   expect panel.play([right, right, right]).outcome == :unanimous
   expect panel.play([right, wrong, right])
-    == Verdict { outcome: :majority, torque: right, agreed: [:a, :c], disagreed: [:b] }
-  expect panel.play([right, wrong, [1, 1, 1]])
-    == Verdict { outcome: :no_majority, torque: none, agreed: [], disagreed: [:a, :b, :c] }
+    == Verdict { outcome: :majority, torque: right, agreed: [:a, :c], disagreed: [:b], missing: [] }
+  expect panel.play([right, wrong, [1, 1, 1]]) == Verdict {
+    outcome: :no_majority,
+    torque: none,
+    agreed: [],
+    disagreed: [:a, :b, :c],
+    missing: [],
+  }
+
   expect panel.open_cycle == 4
 }
 

@@ -2,6 +2,7 @@
 // does all of it, so requests never overlap.
 import json
 import net
+import tasks
 import ./bench { Bench }
 import ./callers { Callers }
 import ./protocol { Reply, Report, Request }
@@ -11,27 +12,36 @@ const max_datagram_size = 1024
 pub type Server {
   socket: net.Socket,
   callers: Callers,
-  bench: Bench = Bench(),
+  bench: Bench,
   // Where each computer that has sent a command for the open cycle wants its report.
   report_addresses: [net.Peer?; 3] = [none, none, none],
 }
 
-pub fn Server.new(take socket: net.Socket, take callers: Callers) -> Server {
-  Server { socket, callers }
+pub fn Server.new(take socket: net.Socket, take callers: Callers, take bench: Bench) -> Server {
+  Server { socket, callers, bench }
 }
 
 // Returns when the task is canceled or the socket fails.
 pub fn Server.run(edit self) {
   loop {
     var datagram = List<u8>()
-    match Udp.receive(@socket, edit datagram, max_datagram_size) {
+    received = tasks.limit_waits(
+      @time_to_deadline(),
+      () => Udp.receive(@socket, edit datagram, max_datagram_size),
+    )
+    match received {
       :ok(_, sender) => @handle_datagram(sender, datagram)
       :refused | :timed_out => {}
-      :closed | :canceled | :malformed => return
+      :canceled => if tasks.is_canceled() { return }  // Otherwise the deadline had already passed.
+      :closed | :malformed => return
     }
 
-    if @bench.run_cycle_if_due() is some(report) { @send_report(report) }
+    if @bench.run_cycle_if_due(Clock.monotonic()) is some(report) { @send_report(report) }
   }
+}
+
+fn Server.time_to_deadline(self) -> Duration {
+  if @bench.deadline is some(deadline) { deadline - Clock.monotonic() } else { forever }
 }
 
 fn Server.handle_datagram(edit self, sender: net.Peer, datagram: [u8]) {
