@@ -15,11 +15,25 @@ pub type Bench {
 pub fn Bench.new(patience: Duration) -> Bench { Bench { patience } }
 
 pub fn Bench.answer(edit self, caller: Caller, request: Request) -> Reply {
-  match (caller, request) {
-    (_, :status) => :status(@status())
-    (:computer(computer), :command(command)) => @answer_command(computer, command)
-    (:operator, :command(_)) => @refusal(:not_allowed, "only a flight computer can vote")
+  // A computer can change nothing but its own ballot.
+  claim if caller is :computer(sender) {
+    identical(self, Bench { ..old self, panel: @panel })
+      and @panel.open_cycle == old @panel.open_cycle
+      and @panel.faults == old @panel.faults
+      and every other: Computer {
+        if other != sender { @panel.ballots[Int(other)] == old @panel.ballots[Int(other)] }
+      }
   }
+
+  match (caller, request) {
+    (:computer(computer), :command(command)) => return @answer_command(computer, command)
+    (:operator, :command(_)) => return @refusal(:not_allowed, "only a flight computer can vote")
+    (_, :status) => {}
+    (:computer(_), _) => return @refusal(:not_allowed, "only the operator can change the bench")
+    (:operator, :reinstate(choice)) => @panel.reinstate(choice.computer)
+  }
+
+  :status(@status())
 }
 
 fn Bench.answer_command(edit self, computer: Computer, command: Command) -> Reply {
@@ -61,7 +75,7 @@ fn Bench.run_cycle(edit self) -> Report {
 }
 
 fn Bench.status(self) -> Status {
-  Status { open_cycle: @panel.open_cycle, missing: @panel.missing() }
+  Status { open_cycle: @panel.open_cycle, missing: @panel.missing(), sidelined: @panel.sidelined() }
 }
 
 pub fn Bench.refusal(self, reason: Reason, detail: Str) -> Reply {

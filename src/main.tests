@@ -130,6 +130,27 @@ test "equal commands with different cycle numbers make no majority" {
   })
 }
 
+test "a dead computer is sidelined, and isn't waited for until the operator reinstates it" {
+  with_bench(() => {
+    for cycle in 1..=3 {
+      for computer in ["a", "b"] { _ = command(computer, cycle, right) }
+      wait(1s)
+      for computer in ["a", "b"] { expect report_in(next_reply(computer)).cycle == cycle }
+    }
+
+    // It can still follow the reports, though its command isn't counted.
+    expect command("c", 4, right) == :waiting(Waiting { cycle: 4, missing: [:a, :b] })
+    _ = command("a", 4, right)
+    vote = report_in(command("b", 4, right)).vote
+    expect vote.agreed == [:a, :b] and vote.sidelined == [:c]
+    expect report_in(next_reply("c")).vote == vote
+
+    reinstate = `{"type":"reinstate","computer":"c"}`
+    expect ask("c", reinstate).reason() == :not_allowed and status().sidelined == [:c]
+    expect ask("operator", reinstate) is :status(after) and after.missing == [:a, :b, :c]
+  })
+}
+
 test "a command that's sent again gets its report again, and isn't run twice" {
   with_bench(() => {
     for computer in ["a", "b"] { _ = command(computer, 1, right) }

@@ -1,8 +1,14 @@
-// Collects the computers' commands, one cycle at a time, and puts them to the vote.
+// Collects the computers' commands, one cycle at a time, puts them to the vote, and sidelines a
+// computer that keeps losing it.
 import json { Json }
 import ./computer { Computer }
 import ./torque { Torque }
 import ./vote { Commands, has_ally, is_between, two_agree }
+
+const faults_to_sideline = 3
+
+// How many votes a computer has lost or missed since it last agreed with another.
+type Faults = Int where 0 <= it <= faults_to_sideline
 
 pub data Command { cycle: Int, torque: Torque }
 
@@ -14,6 +20,7 @@ pub data Verdict {
   agreed: List<Computer>,
   disagreed: List<Computer>,
   missing: List<Computer>,
+  sidelined: List<Computer>,  // including one that this vote has just sidelined
 }
 
 pub Verdict is Json
@@ -21,13 +28,38 @@ pub Verdict is Json
 pub type Panel {
   pub readonly open_cycle: Int = 1,
   pub readonly ballots: [Command?; 3] = [none, none, none],
+  pub readonly faults: [Faults; 3] = [0, 0, 0],
 }
+  // Two computers are always left to vote.
+  claim every first: Computer {
+    every second: Computer {
+      if @faults[Int(first)] == 3 and @faults[Int(second)] == 3 { first == second }
+    }
+  }
+
   // Only commands for the open cycle are held, so no vote ever sees two cycle numbers.
   claim every ballot in @ballots {
     if ballot is some(command) { command.cycle == @open_cycle }
   }
 
 pub fn Panel.new() -> Panel { Panel {} }
+
+pub fn Panel.is_sidelined(self, computer: Computer) -> Bool {
+  claim result == (@faults[Int(computer)] == 3)
+
+  @faults[Int(computer)] == faults_to_sideline
+}
+
+pub fn Panel.sidelined(self) -> List<Computer> {
+  Computer.all.filter(computer => @is_sidelined(computer))
+}
+
+// Lets a sidelined computer vote again. It does nothing to any other, so it's safe to repeat.
+pub fn Panel.reinstate(edit self, computer: Computer) {
+  claim not @is_sidelined(computer)
+
+  if @is_sidelined(computer) { @faults[Int(computer)] = 0 }
+}
 
 pub type Rejection = wrong_cycle | changed_command
 
@@ -48,18 +80,26 @@ pub fn Panel.accept(edit self, computer: Computer, command: Command) fails Rejec
   @ballots[Int(computer)] = command
 }
 
-fn Panel.counted_command(self, computer: Computer) -> Torque? { @ballots[Int(computer)]?.torque }
+fn Panel.counted_command(self, computer: Computer) -> Torque? {
+  if @is_sidelined(computer) { none } else { @ballots[Int(computer)]?.torque }
+}
 
 // The commands that the open cycle's vote would be among, if it were held now.
 pub fn Panel.counted_commands(self) -> Commands {
-  claim every computer: Computer { result[Int(computer)] == @ballots[Int(computer)]?.torque }
+  claim every computer: Computer {
+    if @is_sidelined(computer) {
+      result[Int(computer)] is none
+    } else {
+      result[Int(computer)] == @ballots[Int(computer)]?.torque
+    }
+  }
 
   [@counted_command(:a), @counted_command(:b), @counted_command(:c)]
 }
 
 // The computers that the open cycle is still waiting for.
 pub fn Panel.missing(self) -> List<Computer> {
-  Computer.all.filter(computer => @ballots[Int(computer)] is none)
+  Computer.all.filter(computer => @ballots[Int(computer)] is none and not @is_sidelined(computer))
 }
 
 // Whether there are enough commands for a vote.
@@ -86,21 +126,51 @@ pub fn Panel.close_cycle(edit self) -> Verdict {
   claim (result.torque is not none) == (has_ally(counted, :a) or has_ally(counted, :b))
   claim @open_cycle == old @open_cycle + 1 and @ballots == [none, none, none]
 
+  // A computer that agrees with another has a clean record. One that doesn't is a fault nearer to
+  // being sidelined, unless there's no majority to say who was wrong.
+  claim every computer: Computer {
+    spec before = old @faults[Int(computer)]
+    @faults[Int(computer)]
+      == if has_ally(counted, computer) {
+        0
+      } else if result.torque is none {
+        before
+      } else {
+        min(before + 1, 3)
+      }
+  }
+
   commands = @counted_commands()
+  torque = vote.decide(commands)
   heard = Computer.all.filter(computer => commands[Int(computer)] is not none)
   agreed = heard.filter(computer => vote.is_seconded(commands, computer))
   disagreed = heard.filter(computer => not agreed.has(computer))
   missing = @missing()
 
+  if torque is not none {
+    @faults = [
+      @faults_after(commands, :a),
+      @faults_after(commands, :b),
+      @faults_after(commands, :c),
+    ]
+  }
+
   @ballots = [none, none, none]
   @open_cycle += 1
   Verdict {
     outcome: outcome_for(agreed.size),
-    torque: vote.decide(commands),
+    torque,
     agreed,
     disagreed,
     missing,
+    sidelined: @sidelined(),
   }
+}
+
+// The computer's count after a vote that had a majority.
+fn Panel.faults_after(self, commands: Commands, computer: Computer) -> Faults {
+  if vote.is_seconded(commands, computer) { return 0 }
+  if @is_sidelined(computer) { faults_to_sideline } else { @faults[Int(computer)] + 1 }
 }
 
 table outcome_for(agreeing: Size) -> Outcome {

@@ -14,14 +14,22 @@ fn Panel.play(edit self, commands: Commands) -> Verdict {
 test "a verdict says who agreed" {
   var panel = Panel {}
   expect panel.play([right, right, right]).outcome == :unanimous
-  expect panel.play([right, wrong, right])
-    == Verdict { outcome: :majority, torque: right, agreed: [:a, :c], disagreed: [:b], missing: [] }
+  expect panel.play([right, wrong, right]) == Verdict {
+    outcome: :majority,
+    torque: right,
+    agreed: [:a, :c],
+    disagreed: [:b],
+    missing: [],
+    sidelined: [],
+  }
+
   expect panel.play([right, wrong, [1, 1, 1]]) == Verdict {
     outcome: :no_majority,
     torque: none,
     agreed: [],
     disagreed: [:a, :b, :c],
     missing: [],
+    sidelined: [],
   }
 
   expect panel.open_cycle == 4
@@ -47,4 +55,52 @@ test "a computer can repeat its command, but can't change it or second itself" {
   expect panel.accept(:a, Command { cycle: 1, torque: right }) fails :changed_command
   expect panel.missing() == [:b, :c]
   expect panel.close_cycle().outcome == :no_majority
+}
+
+fn panel_without_b() -> Panel {
+  var panel = Panel {}
+  for _ in 0..3 { _ = panel.play([right, wrong, right]) }
+  panel
+}
+
+test "a computer is sidelined at its third fault in a row, whether it's wrong or silent" {
+  var panel = Panel {}
+  for _ in 0..2 {
+    expect panel.play([right, each(some(wrong), none), right]).sidelined.is_empty()
+  }
+
+  expect panel.play([right, each(some(wrong), none), right]).sidelined == [:b]
+}
+
+test "agreeing clears a computer's faults" {
+  var panel = Panel {}
+  for torque in [wrong, wrong, right, wrong, wrong] { _ = panel.play([right, torque, right]) }
+  expect panel.sidelined().is_empty()
+}
+
+test "a vote with no majority neither blames nor clears anyone" {
+  var panel = Panel {}
+  _ = panel.play([right, wrong, right])
+  for _ in 0..5 { _ = panel.play([right, wrong, none]) }
+  expect panel.faults == [0, 1, 0]
+}
+
+test "a sidelined computer isn't waited for, and doesn't count even to break a tie" {
+  var panel = panel_without_b()
+  expect panel.missing() == [:a, :c]
+  for _ in 0..5 {
+    expect panel.play([right, wrong, wrong]).outcome == :no_majority
+  }
+
+  expect panel.play([right, right, right]).agreed == [:a, :c]
+  expect panel.sidelined() == [:b]
+}
+
+test "a computer that's reinstated votes again, and a repeat doesn't clear its new faults" {
+  var panel = panel_without_b()
+  panel.reinstate(:b)
+  expect panel.play([wrong, right, right]).torque == right
+  _ = panel.play([right, wrong, right])
+  panel.reinstate(:b)
+  expect panel.faults == [0, 1, 0]
 }

@@ -3,8 +3,10 @@ import json { Json }
 import ./computer { Computer }
 import ./panel { Command, Verdict }
 
-pub type Request = command(Command) | status
+pub type Request = command(Command) | status | reinstate(ComputerChoice)
 pub Request is Json { tag = :member("type") }
+
+pub data ComputerChoice { computer: Computer }
 
 pub type Reply = report(Report) | waiting(Waiting) | status(Status) | refused(Refusal)
 pub Reply is Json { tag = :member("type") }
@@ -15,7 +17,7 @@ pub data Report { cycle: Int, vote: Verdict }
 // The command is held, and its report will follow.
 pub data Waiting { cycle: Int, missing: List<Computer> }
 
-pub data Status { open_cycle: Int, missing: List<Computer> }
+pub data Status { open_cycle: Int, missing: List<Computer>, sidelined: List<Computer> }
 
 pub type Reason = malformed | not_allowed | wrong_cycle | changed_command
 
