@@ -1,0 +1,121 @@
+// Divides a torque among the four wheels, and scales it down if they can't deliver all of it.
+//
+// The wheels' axes point along (1, 1, 1), (1, -1, -1), (-1, 1, -1) and (-1, -1, 1), at the corners
+// of a regular tetrahedron. That gives the problem an exact answer in integers, so scaling never
+// bends a torque, even by a rounding error. The axes add up to zero, so changing every wheel's
+// speed by the same amount has no effect on the craft. That common amount is the one freedom that
+// there is to work around a failed or saturated wheel.
+import ./torque { Torque }
+import ./wheel { Change, Reach, Speed }
+
+// A scale counts in steps of four millionths, so a command in µN·m times 4 * scale is in pN·m.
+pub const full_scale = 250_000
+
+pub type Scale = Int where 0 <= it <= full_scale
+
+pub data Share { scale: Scale, changes: [Change; 4] }
+
+pub type WheelIndex = Int where 0 <= it <= 3
+
+// How much a wheel's speed changes for each step of scale, before the common amount is added.
+type Weight = Int where -30_000_000 <= it <= 30_000_000
+
+// The torque on the craft about one axis, in pN·m, from these changes in the wheels' speeds.
+pub spec fn reaction(changes: [Int; 4], axis: Int) -> Int {
+  match axis {
+    0 => -(changes[0] + changes[1] - changes[2] - changes[3])
+    1 => -(changes[0] - changes[1] + changes[2] - changes[3])
+    else => -(changes[0] - changes[1] - changes[2] + changes[3])
+  }
+}
+
+// Whether the changes deliver the command times one factor, which is the same on every axis.
+pub spec fn delivers(changes: [Int; 4], command: Torque, scale: Int) -> Bool {
+  reaction(changes, 0) == 4 * scale * command[0]
+    and reaction(changes, 1) == 4 * scale * command[1]
+    and reaction(changes, 2) == 4 * scale * command[2]
+}
+
+pub spec fn is_within(changes: [Int; 4], reaches: [Reach; 4]) -> Bool {
+  every at in 0..4 { reaches[at].low <= changes[at] <= reaches[at].high }
+}
+
+// Whether the wheels can leave the craft alone, which takes a change that they can all make.
+pub fn can_hold_still(reaches: [Reach; 4]) -> Bool {
+  reaches.all(first => reaches.all(second => first.low <= second.high))
+}
+
+fn weights_for(command: Torque) -> [Weight; 4] {
+  [x, y, z] = command
+  [-x - y - z, -x + y + z, x - y + z, x + y - z]
+}
+
+// A common amount that suits every wheel exists just when no two wheels are asked to move further
+// apart than their reaches allow. So each pair of wheels puts a limit on the scale.
+fn largest_scale(weights: [Weight; 4], reaches: [Reach; 4]) -> Scale {
+  proved require can_hold_still(reaches)
+  claim every up in 0..4 {
+    every down in 0..4 { pair_fits(weights, reaches, up, down, result) }
+  }
+
+  claim result == full_scale or any up in 0..4 {
+    any down in 0..4 { not pair_fits(weights, reaches, up, down, result + 1) }
+  }
+
+  var scale: Scale = full_scale
+  for up in 0..4 {
+    for down in 0..4 {
+      spread = weights[up] - weights[down]
+      room = reaches[up].high - reaches[down].low
+      if scale * spread > room { scale = room / spread }
+    }
+  }
+
+  scale
+}
+
+spec fn pair_fits(
+  weights: [Weight; 4],
+  reaches: [Reach; 4],
+  up: Int,
+  down: Int,
+  scale: Int,
+) -> Bool {
+  scale * (weights[up] - weights[down]) <= reaches[up].high - reaches[down].low
+}
+
+fn least(values: [Int; 4]) -> Int { min(min(values[0], values[1]), min(values[2], values[3])) }
+
+fn greatest(values: [Int; 4]) -> Int { max(max(values[0], values[1]), max(values[2], values[3])) }
+
+inline fn each_wheel(f: fn(WheelIndex) -> Int) -> [Int; 4] { [f(0), f(1), f(2), f(3)] }
+
+// Delivers as much of the command as the reaches allow. Of the ways to do that, it picks the one
+// that leaves the fastest wheel slowest, which puts saturation off for as long as possible.
+pub fn share_out(command: Torque, reaches: [Reach; 4], speeds: [Speed; 4]) -> Share {
+  proved require can_hold_still(reaches)
+  claim is_within(result.changes, reaches)
+  claim delivers(result.changes, command, result.scale)
+
+  // Nothing that the wheels could do would deliver more of it.
+  claim every changes: [Change; 4] {
+    every scale: Scale {
+      if is_within(changes, reaches) and delivers(changes, command, scale) { scale <= result.scale }
+    }
+  }
+
+  weights = weights_for(command)
+  scale = largest_scale(weights, reaches)
+  parts = each_wheel(at => scale * weights[at])
+
+  lowest_common = greatest(each_wheel(at => reaches[at].low - parts[at]))
+  highest_common = least(each_wheel(at => reaches[at].high - parts[at]))
+  unbalanced = each_wheel(at => speeds[at] + parts[at])
+  balancing = -(least(unbalanced) + greatest(unbalanced)) / 2
+  common = balancing.clamp(lowest_common, highest_common)
+
+  Share {
+    scale,
+    changes: [parts[0] + common, parts[1] + common, parts[2] + common, parts[3] + common],
+  }
+}

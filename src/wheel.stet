@@ -1,0 +1,54 @@
+// One wheel, with its motor, its friction and its speed limit.
+//
+// A speed is in ticks, which are sized so that a change of one tick in one cycle takes 1 pN·m about
+// each of the craft's axes. So torques and changes in speed are the same numbers.
+
+pub const ticks_per_rpm = 2_500_000_000
+pub const max_speed = 6000 * ticks_per_rpm
+
+// These are for each cycle.
+const max_motor_change = 20 * ticks_per_rpm
+const dry_friction = ticks_per_rpm / 5
+const viscous_divisor = 10_000
+
+pub type Speed = Int where -max_speed <= it <= max_speed
+
+// A change in speed over one cycle. No motor and friction together come near these bounds.
+pub type Change = Int where -40 * ticks_per_rpm <= it <= 40 * ticks_per_rpm
+
+// The changes that a wheel can make in this cycle.
+pub data Reach { low: Change, high: Change }
+
+// A wheel that has failed has no motor, and coasts.
+pub data Wheel { speed: Speed = 0, has_failed: Bool = false }
+
+// The change in speed that friction would make by itself.
+pub fn Wheel.coasting(self) -> Change {
+  // Friction slows a wheel that's turning, by at most 0.8 rpm, and never reverses it.
+  claim result.sign() == -@speed.sign() and result.abs() <= @speed.abs()
+  claim 5 * result.abs() <= 4 * ticks_per_rpm
+
+  pace = @speed.abs()
+  loss = min(pace, dry_friction + pace / viscous_divisor)
+  if @speed > 0 { -loss } else { loss }
+}
+
+// Whether the wheel could make this change: the motor supplies all of it but friction's part.
+pub spec fn is_possible(wheel: Wheel, change: Int) -> Bool {
+  motor_limit = if wheel.has_failed { 0 } else { 20 * ticks_per_rpm }
+  -motor_limit <= change - wheel.coasting() <= motor_limit
+    and -6000 * ticks_per_rpm <= wheel.speed + change <= 6000 * ticks_per_rpm
+}
+
+pub fn Wheel.reach(self) -> Reach {
+  claim every change: Int {
+    (result.low <= change <= result.high) == is_possible(self, change)
+  }
+
+  coasting = @coasting()
+  if @has_failed { return Reach { low: coasting, high: coasting } }
+  Reach {
+    low: max(coasting - max_motor_change, -max_speed - @speed),
+    high: min(coasting + max_motor_change, max_speed - @speed),
+  }
+}
