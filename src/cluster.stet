@@ -1,0 +1,153 @@
+// The four wheels together, run one cycle at a time.
+import arrays
+import json { Json }
+import ./sharing { Scale, WheelIndex, can_hold_still, reaction, share_out }
+import ./torque { Torque }
+import ./wheel { Change, Reach, Speed, Wheel, is_possible }
+
+// A torque in µN·m. Its units are pN·m, so it holds what the wheels deliver exactly.
+pub type FineTorque = Decimal(6)
+
+pub type Fraction = Decimal(6)
+
+// What the wheels did to the craft in one cycle, which is `torque` plus `drag`.
+pub data Delivery {
+  scale: Fraction,
+  torque: [FineTorque; 3],  // the command times `scale`
+  drag: [FineTorque; 3],    // the friction of failed wheels, when the others can't cancel it
+}
+
+pub Delivery is Json
+
+pub type Cluster { pub readonly wheels: [Wheel; 4] = [Wheel {}; 4] }
+
+pub fn Cluster.new() -> Cluster { Cluster {} }
+
+pub fn Cluster.set_failed(edit self, at: WheelIndex, has_failed: Bool) {
+  @wheels[at].has_failed = has_failed
+}
+
+pub spec fn changes_between(before: Cluster, after: Cluster) -> [Int; 4] {
+  [
+    after.wheels[0].speed - before.wheels[0].speed,
+    after.wheels[1].speed - before.wheels[1].speed,
+    after.wheels[2].speed - before.wheels[2].speed,
+    after.wheels[3].speed - before.wheels[3].speed,
+  ]
+}
+
+pub spec fn can_make(cluster: Cluster, changes: [Int; 4]) -> Bool {
+  every at in 0..4 { is_possible(cluster.wheels[at], changes[at]) }
+}
+
+// Whether the changes put exactly `millionths` of the command on the craft, apart from `drag`.
+pub spec fn exerts(
+  changes: [Int; 4],
+  command: Torque,
+  millionths: Int,
+  drag: [FineTorque; 3],
+) -> Bool {
+  every axis in 0..3 {
+    reaction(changes, axis) == millionths * command[axis] + drag[axis].units
+  }
+}
+
+spec fn drag_of(wheel: Wheel) -> Int {
+  if wheel.has_failed { wheel.coasting() } else { 0 }
+}
+
+// Runs the wheels for one cycle, delivering as much of the command as they can.
+pub fn Cluster.drive(edit self, command: Torque) -> Delivery {
+  spec before = old self
+  claim can_make(before, changes_between(before, self))
+  claim every at in 0..4 { @wheels[at].has_failed == before.wheels[at].has_failed }
+
+  // The command is scaled down by one factor, and that's what the craft feels.
+  claim 0 <= result.scale <= 1
+  claim every axis in 0..3 {
+    result.torque[axis].units == result.scale.units * command[axis]
+  }
+
+  claim exerts(changes_between(before, self), command, result.scale.units, result.drag)
+
+  // The wheels couldn't have delivered one more step of it.
+  claim every changes: [Change; 4] {
+    every steps: Scale {
+      if can_make(before, changes) and exerts(changes, command, 4 * steps, result.drag) {
+        4 * steps <= result.scale.units
+      }
+    }
+  }
+
+  // Drag is only ever the friction of failed wheels, and only when it can't be canceled.
+  claim result.drag == no_drag or every axis in 0..3 {
+    result.drag[axis].units == reaction(
+      [
+        drag_of(before.wheels[0]),
+        drag_of(before.wheels[1]),
+        drag_of(before.wheels[2]),
+        drag_of(before.wheels[3]),
+      ],
+      axis,
+    )
+  }
+
+  claim every changes: [Change; 4] {
+    if can_make(before, changes) and exerts(changes, command, 0, no_drag) { result.drag == no_drag }
+  }
+
+  // A failed wheel's friction is normally just a reach that the others have to fit in with. If they
+  // can't, they share the command as if it stood still, and its friction gets through to the craft.
+  var reaches = arrays.map(@wheels, wheel => wheel.reach()), dragging: [Change; 4] = [0; 4]
+  if not can_hold_still(reaches) {
+    for at, wheel in @wheels {
+      if not wheel.has_failed { continue }
+      reaches[at] = Reach { low: 0, high: 0 }
+      dragging[at] = wheel.coasting()
+    }
+  }
+
+  share = share_out(command, reaches, arrays.map(@wheels, wheel => wheel.speed))
+
+  // Any other way of running the wheels, less the drag, was open to share_out.
+  prove every changes: [Change; 4] {
+    every steps: Scale {
+      if can_make(before, changes)
+          and exerts(changes, command, 4 * steps, torque_on_craft(dragging)) {
+        steps <= share.scale
+      }
+    }
+  } by {
+    if can_make(before, changes)
+        and exerts(changes, command, 4 * steps, torque_on_craft(dragging)) {
+      spec driven: [Change; 4] = [
+        changes[0] - dragging[0],
+        changes[1] - dragging[1],
+        changes[2] - dragging[2],
+        changes[3] - dragging[3],
+      ]
+      prove sharing.is_within(driven, reaches) and sharing.delivers(driven, command, steps)
+    }
+  }
+
+  for at in 0..4 { @wheels[at].speed += share.changes[at] + dragging[at] }
+
+  Delivery {
+    scale: Fraction.units(4 * share.scale),
+    torque: torque_on_craft(share.changes),
+    drag: torque_on_craft(dragging),
+  }
+}
+
+const no_drag: [FineTorque; 3] = [0, 0, 0]
+
+// Adds up an amount for each wheel, as a vector along that wheel's axis.
+fn along_axes(amounts: [Speed; 4]) -> [Int; 3] {
+  [w0, w1, w2, w3] = amounts
+  [w0 + w1 - w2 - w3, w0 - w1 + w2 - w3, w0 - w1 - w2 + w3]
+}
+
+fn torque_on_craft(changes: [Change; 4]) -> [FineTorque; 3] {
+  [x, y, z] = along_axes(arrays.map(changes, change => Speed(change)))
+  [FineTorque.units(-x), FineTorque.units(-y), FineTorque.units(-z)]
+}

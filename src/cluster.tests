@@ -1,0 +1,46 @@
+import ./wheel { max_speed, ticks_per_rpm }
+
+fn Cluster.rpms(self) -> List<Int> { @wheels.map(wheel => wheel.speed / ticks_per_rpm) }
+
+fn spinning_at(rpms: [Int; 4]) -> Cluster {
+  Cluster { wheels: arrays.map(rpms, rpm => Wheel { speed: rpm * ticks_per_rpm }) }
+}
+
+test "the wheels turn against the craft, and their motors make up for friction" {
+  var cluster = Cluster {}
+  for _ in 0..100 {
+    expect cluster.drive([40_000, 0, 0])
+      == Delivery { scale: 1, torque: [40_000, 0, 0], drag: no_drag }
+  }
+
+  _ = cluster.drive([0, 0, 0])
+  expect cluster.rpms() == [-400, -400, 400, 400]
+}
+
+test "saturated wheels deliver nothing more that way, but can still go back" {
+  var cluster = Cluster {}
+  for _ in 0..400 { _ = cluster.drive([0, 0, 200_000]) }
+  expect cluster.wheels.all(wheel => max_speed - wheel.speed.abs() < ticks_per_rpm)
+  expect cluster.drive([1000, 0, 200_000]).scale == 0
+  expect cluster.drive([0, 0, -200_000]).scale == 1
+}
+
+test "three wheels deliver a command and cancel the friction of a fourth that has failed" {
+  var cluster = spinning_at([3000, 3000, -3000, -3000])
+  cluster.set_failed(0, true)
+  expect cluster.drive([0, 5000, 0]) == Delivery { scale: 1, torque: [0, 5000, 0], drag: no_drag }
+  expect cluster.wheels[0].speed == 3000 * ticks_per_rpm - ticks_per_rpm / 2
+}
+
+test "friction that the working wheels can't cancel is reported as drag" {
+  var cluster = spinning_at([3000, 0, 0, -6000])
+  cluster.set_failed(0, true)
+  expect cluster.drive([0, 0, 0]).drag == [1250, 1250, 1250]
+}
+
+test "with every wheel failed, they all coast to a stop" {
+  var cluster = spinning_at([30, -20, 10, 0])
+  for at in 0..4 { cluster.set_failed(at, true) }
+  for _ in 0..200 { expect cluster.drive([1, 2, 3]).scale == 0 }
+  expect cluster.wheels.all(wheel => wheel.speed == 0)
+}
