@@ -1,14 +1,18 @@
 // The whole bench, as a plain value: it takes requests and returns replies, and uses no port.
 import ./callers { Caller }
+import ./cluster { Cluster, can_make, changes_between, exerts }
 import ./computer { Computer }
 import ./panel { Command, Panel }
 import ./protocol { Reason, Refusal, Reply, Report, Request, Status, Waiting }
+import ./torque { no_torque }
+import ./vote { has_ally, is_between, two_agree }
 
 pub type Bench {
   // How long a cycle waits for its third command, once it has two.
   patience: Duration,
   pub readonly deadline: MonotonicTime? = none,
   panel: Panel = Panel(),
+  cluster: Cluster = Cluster(),
   last_report: Report? = none,
 }
 
@@ -31,6 +35,8 @@ pub fn Bench.answer(edit self, caller: Caller, request: Request) -> Reply {
     (_, :status) => {}
     (:computer(_), _) => return @refusal(:not_allowed, "only the operator can change the bench")
     (:operator, :reinstate(choice)) => @panel.reinstate(choice.computer)
+    (:operator, :fail_wheel(choice)) => @cluster.set_failed(choice.wheel, true)
+    (:operator, :repair_wheel(choice)) => @cluster.set_failed(choice.wheel, false)
   }
 
   :status(@status())
@@ -68,14 +74,42 @@ pub fn Bench.run_cycle_if_due(edit self, now: MonotonicTime) -> Report? {
 }
 
 fn Bench.run_cycle(edit self) -> Report {
+  spec counted = (old @panel).counted_commands()
+  claim result.cycle == old @panel.open_cycle and @panel.open_cycle == result.cycle + 1
+  claim every first: Computer {
+    every second: Computer {
+      if two_agree(counted, first, second) {
+        is_between(result.vote.torque, counted[Int(first)], counted[Int(second)])
+      }
+    }
+  }
+
+  claim (result.vote.torque is not none) == (has_ally(counted, :a) or has_ally(counted, :b))
+
+  // The wheels are driven by the vote's torque and nothing else, and hold still if there's none.
+  claim can_make(old @cluster, changes_between(old @cluster, @cluster))
+  claim exerts(
+    changes_between(old @cluster, @cluster),
+    result.vote.torque else no_torque,
+    result.delivery.scale.units,
+    result.delivery.drag,
+  )
+
   cycle = @panel.open_cycle
-  report = Report { cycle, vote: @panel.close_cycle() }
+  verdict = @panel.close_cycle()
+  delivery = @cluster.drive(verdict.torque else no_torque)
+  report = Report { cycle, vote: verdict, delivery, wheels: @cluster.readings() }
   @last_report = report
   report
 }
 
 fn Bench.status(self) -> Status {
-  Status { open_cycle: @panel.open_cycle, missing: @panel.missing(), sidelined: @panel.sidelined() }
+  Status {
+    open_cycle: @panel.open_cycle,
+    missing: @panel.missing(),
+    sidelined: @panel.sidelined(),
+    wheels: @cluster.readings(),
+  }
 }
 
 pub fn Bench.refusal(self, reason: Reason, detail: Str) -> Reply {

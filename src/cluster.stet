@@ -3,7 +3,7 @@ import arrays
 import json { Json }
 import ./sharing { Scale, WheelIndex, can_hold_still, reaction, share_out }
 import ./torque { Torque }
-import ./wheel { Change, Reach, Speed, Wheel, is_possible }
+import ./wheel { Change, Reach, Reading, Speed, Wheel, is_possible }
 
 // A torque in µN·m. Its units are pN·m, so it holds what the wheels deliver exactly.
 pub type FineTorque = Decimal(6)
@@ -26,6 +26,8 @@ pub fn Cluster.new() -> Cluster { Cluster {} }
 pub fn Cluster.set_failed(edit self, at: WheelIndex, has_failed: Bool) {
   @wheels[at].has_failed = has_failed
 }
+
+pub fn Cluster.readings(self) -> [Reading; 4] { arrays.map(@wheels, wheel => wheel.reading()) }
 
 pub spec fn changes_between(before: Cluster, after: Cluster) -> [Int; 4] {
   [

@@ -52,6 +52,15 @@ fn report_in(reply: Reply?) -> Report {
   report
 }
 
+// Has all three computers ask for the same torque in the open cycle.
+fn run_cycle(torque: Torque) -> Report {
+  cycle = status().open_cycle
+  for computer in ["a", "b"] { _ = command(computer, cycle, torque) }
+  report = report_in(command("c", cycle, torque))
+  for computer in ["a", "b"] { expect report_in(next_reply(computer)) == report }
+  report
+}
+
 fn Reply.reason(self) -> Reason? {
   if self is :refused(refusal) { refusal.reason } else { none }
 }
@@ -125,7 +134,8 @@ test "equal commands with different cycle numbers make no majority" {
     _ = command("a", 1, right)
     expect command("b", 2, right).reason() == :wrong_cycle
     _ = command("c", 1, wrong)
-    vote = report_in(next_reply("a", 2s)).vote
+    Report { vote, wheels, .. } = report_in(next_reply("a", 2s))
+    expect wheels.all(wheel => wheel.rpm == 0)
     expect vote.outcome == :no_majority and vote.torque is none and vote.missing == [:b]
   })
 }
@@ -157,6 +167,7 @@ test "a command that's sent again gets its report again, and isn't run twice" {
     report = report_in(command("c", 1, right))
     expect report_in(command("c", 1, right)) == report
     expect status().open_cycle == 2 and status().missing == [:a, :b, :c]
+    expect status().wheels == report.wheels
   })
 }
 
@@ -186,6 +197,27 @@ test "a command that can't be counted is refused, with the cycle that's open" {
   })
 }
 
+test "a torque that's too large is scaled down in the same direction" {
+  with_bench(() => {
+    report = run_cycle([0, 600_000, 200_000])
+    expect report.delivery.scale == 0.25 and report.delivery.torque == [0, 150_000, 50_000]
+    expect report.wheels.map(wheel => wheel.rpm) == [-20, 20, -10, 10]
+  })
+}
+
+test "the operator can fail a wheel, which the others make up for, and repair it" {
+  with_bench(() => {
+    fail_wheel = `{"type":"fail_wheel","wheel":1}`
+    expect ask("a", fail_wheel).reason() == :not_allowed
+    expect ask("operator", fail_wheel) is :status(after) and after.wheels[1].condition == :failed
+    report = run_cycle([40_000, 0, 0])
+    expect report.delivery.scale == 1 and report.wheels.map(wheel => wheel.rpm) == [0, 0, 8, 8]
+
+    _ = ask("operator", `{"type":"repair_wheel","wheel":1}`)
+    expect run_cycle([0, 0, 0]).wheels.map(wheel => wheel.rpm) == [-4, -4, 4, 4]
+  })
+}
+
 test "a datagram without a known token gets no reply" {
   with_bench(() => {
     expect exchange("a", `{"type":"status"}`) == ""
@@ -202,6 +234,7 @@ test "a request that can't be read is refused" {
       "",
       "\{",
       `{"type":"launch"}`,
+      `{"type":"fail_wheel","wheel":4}`,
       `{"type":"command","cycle":1}`,
       `{"type":"command","cycle":1,"torque":[1,2]}`,
       `{"type":"command","cycle":1,"torque":[0.5,0,0]}`,

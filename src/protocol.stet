@@ -1,23 +1,38 @@
 // The messages that callers and the bench exchange, each of which is one JSON object.
 import json { Json }
+import ./cluster { Delivery }
 import ./computer { Computer }
 import ./panel { Command, Verdict }
+import ./sharing { WheelIndex }
+import ./wheel { Reading }
 
-pub type Request = command(Command) | status | reinstate(ComputerChoice)
+pub type Request =
+  | command(Command)
+  | status
+  | reinstate(ComputerChoice)
+  | fail_wheel(WheelChoice)
+  | repair_wheel(WheelChoice)
+
 pub Request is Json { tag = :member("type") }
 
 pub data ComputerChoice { computer: Computer }
+pub data WheelChoice { wheel: WheelIndex }
 
 pub type Reply = report(Report) | waiting(Waiting) | status(Status) | refused(Refusal)
 pub Reply is Json { tag = :member("type") }
 
 // What happened in one cycle.
-pub data Report { cycle: Int, vote: Verdict }
+pub data Report { cycle: Int, vote: Verdict, delivery: Delivery, wheels: [Reading; 4] }
 
 // The command is held, and its report will follow.
 pub data Waiting { cycle: Int, missing: List<Computer> }
 
-pub data Status { open_cycle: Int, missing: List<Computer>, sidelined: List<Computer> }
+pub data Status {
+  open_cycle: Int,
+  missing: List<Computer>,
+  sidelined: List<Computer>,
+  wheels: [Reading; 4],
+}
 
 pub type Reason = malformed | not_allowed | wrong_cycle | changed_command
 

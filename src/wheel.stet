@@ -2,6 +2,7 @@
 //
 // A speed is in ticks, which are sized so that a change of one tick in one cycle takes 1 pN·m about
 // each of the craft's axes. So torques and changes in speed are the same numbers.
+import json { Json }
 
 pub const ticks_per_rpm = 2_500_000_000
 pub const max_speed = 6000 * ticks_per_rpm
@@ -50,5 +51,20 @@ pub fn Wheel.reach(self) -> Reach {
   Reach {
     low: max(coasting - max_motor_change, -max_speed - @speed),
     high: min(coasting + max_motor_change, max_speed - @speed),
+  }
+}
+
+pub type Rpm = Decimal(3)
+pub type Condition = working | saturated | failed
+pub data Reading { rpm: Rpm, condition: Condition }
+pub Reading is Json
+
+// A scale has steps, so a wheel that's pushed to its limit may stop a hair short of it.
+pub fn Wheel.is_saturated(self) -> Bool { @speed.abs() > max_speed - ticks_per_rpm }
+
+pub fn Wheel.reading(self) -> Reading {
+  Reading {
+    rpm: Rpm.units(@speed / (ticks_per_rpm / 1000)),
+    condition: if @has_failed { :failed } else if @is_saturated() { :saturated } else { :working },
   }
 }

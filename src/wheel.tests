@@ -14,3 +14,10 @@ test "friction works against speeding up, and helps in slowing down" {
 test "a wheel at its limit can hold its speed or slow down" {
   expect Wheel { speed: 6000 * rpm }.reach() == Reach { low: -rpm * 104 / 5, high: 0 }
 }
+
+test "a reading has the speed in rpm, and the wheel's condition" {
+  expect Wheel { speed: -rpm * 3 / 2 }.reading() == Reading { rpm: -1.5, condition: :working }
+  expect Wheel { speed: 5999 * rpm }.reading().condition == :working
+  expect Wheel { speed: -5999 * rpm - 1 }.reading().condition == :saturated
+  expect Wheel { speed: 6000 * rpm, has_failed: true }.reading().condition == :failed
+}
