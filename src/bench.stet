@@ -2,6 +2,7 @@
 import ./callers { Caller }
 import ./cluster { Cluster, can_make, changes_between, exerts }
 import ./computer { Computer }
+import ./craft { Craft }
 import ./panel { Command, Panel }
 import ./protocol { Reason, Refusal, Reply, Report, Request, Status, Waiting }
 import ./torque { no_torque }
@@ -13,6 +14,7 @@ pub type Bench {
   pub readonly deadline: MonotonicTime? = none,
   panel: Panel = Panel(),
   cluster: Cluster = Cluster(),
+  craft: Craft = Craft(),
   last_report: Report? = none,
 }
 
@@ -98,7 +100,15 @@ fn Bench.run_cycle(edit self) -> Report {
   cycle = @panel.open_cycle
   verdict = @panel.close_cycle()
   delivery = @cluster.drive(verdict.torque else no_torque)
-  report = Report { cycle, vote: verdict, delivery, wheels: @cluster.readings() }
+  @craft.advance(@cluster.momentum())
+  report = Report {
+    cycle,
+    vote: verdict,
+    delivery,
+    wheels: @cluster.readings(),
+    craft: @craft.rotation(),
+  }
+
   @last_report = report
   report
 }
@@ -109,6 +119,7 @@ fn Bench.status(self) -> Status {
     missing: @panel.missing(),
     sidelined: @panel.sidelined(),
     wheels: @cluster.readings(),
+    craft: @craft.rotation(),
   }
 }
 

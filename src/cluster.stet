@@ -1,6 +1,8 @@
 // The four wheels together, run one cycle at a time.
 import arrays
 import json { Json }
+import vectors { vec3 }
+import ./craft { Vector, cycle_seconds }
 import ./sharing { Scale, WheelIndex, can_hold_still, reaction, share_out }
 import ./torque { Torque }
 import ./wheel { Change, Reach, Reading, Speed, Wheel, is_possible }
@@ -28,6 +30,12 @@ pub fn Cluster.set_failed(edit self, at: WheelIndex, has_failed: Bool) {
 }
 
 pub fn Cluster.readings(self) -> [Reading; 4] { arrays.map(@wheels, wheel => wheel.reading()) }
+
+// The momentum that the wheels hold, in N·m·s about the craft's axes.
+pub fn Cluster.momentum(self) -> Vector {
+  [x, y, z] = along_axes(arrays.map(@wheels, wheel => wheel.speed))
+  vec3(F64(x), F64(y), F64(z)) * (cycle_seconds / 1e12)
+}
 
 pub spec fn changes_between(before: Cluster, after: Cluster) -> [Int; 4] {
   [

@@ -197,6 +197,20 @@ test "a command that can't be counted is refused, with the cycle that's open" {
   })
 }
 
+test "the craft turns the way that the torque asks" {
+  with_bench(() => {
+    // Over 0.1 s, these give 1 mrad/s about each axis of a craft of 12, 10 and 8 kg·m².
+    (axis, torque) =
+      each((0, Torque([120_000, 0, 0])), (1, Torque([0, 100_000, 0])), (2, Torque([0, 0, 80_000])))
+    craft = run_cycle(torque).craft
+    for at in 0..3 {
+      expect (craft.rate[at] - if at == axis { 0.001 } else { 0 }).abs() < 1e-12
+    }
+
+    expect craft.attitude[axis] > 0 and status().craft == craft
+  })
+}
+
 test "a torque that's too large is scaled down in the same direction" {
   with_bench(() => {
     report = run_cycle([0, 600_000, 200_000])

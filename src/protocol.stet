@@ -2,6 +2,7 @@
 import json { Json }
 import ./cluster { Delivery }
 import ./computer { Computer }
+import ./craft { Rotation }
 import ./panel { Command, Verdict }
 import ./sharing { WheelIndex }
 import ./wheel { Reading }
@@ -22,7 +23,13 @@ pub type Reply = report(Report) | waiting(Waiting) | status(Status) | refused(Re
 pub Reply is Json { tag = :member("type") }
 
 // What happened in one cycle.
-pub data Report { cycle: Int, vote: Verdict, delivery: Delivery, wheels: [Reading; 4] }
+pub data Report {
+  cycle: Int,
+  vote: Verdict,
+  delivery: Delivery,
+  wheels: [Reading; 4],
+  craft: Rotation,
+}
 
 // The command is held, and its report will follow.
 pub data Waiting { cycle: Int, missing: List<Computer> }
@@ -32,6 +39,7 @@ pub data Status {
   missing: List<Computer>,
   sidelined: List<Computer>,
   wheels: [Reading; 4],
+  craft: Rotation,
 }
 
 pub type Reason = malformed | not_allowed | wrong_cycle | changed_command

@@ -1,0 +1,44 @@
+import vectors { vec3 }
+
+fn is_near(actual: [F64], expected: [F64], tolerance: F64 = 1e-9) -> Bool {
+  for at, value in actual {
+    if not ((value - expected[at]).abs() <= tolerance) { return false }
+  }
+
+  true
+}
+
+test "a steady torque turns the craft by half its acceleration times the time squared" {
+  // The wheels take up -0.08 N·m about z for 10 s, so the craft gains 0.01 rad/s each second.
+  var craft = Craft {}
+  for cycle in 1..=100 { craft.advance(vec3(0, 0, -0.008 * F64(cycle))) }
+  expect is_near(craft.rotation().rate, [0, 0, 0.1])
+  expect is_near(craft.rotation().attitude, [0, 0, F64(0.25).sin(), F64(0.25).cos()])
+}
+
+test "the craft stops when the wheels do" {
+  var craft = Craft {}
+  for _ in 0..50 { craft.advance(vec3(1, -2, 3)) }
+  expect is_near(craft.rotation().rate, [-1.0 / 12, 0.2, -0.375])
+  craft.advance(Vec3.zero())
+  expect craft.rotation().rate == [0, 0, 0]
+}
+
+// Euler's equations in the craft's own axes, which is not how Craft goes about it.
+fn rate_by_eulers_equations(start: Vector, wheels: Vector, seconds: Int) -> Vector {
+  var rate = start
+  moments: Vector = vec3(12, 10, 8)
+  for _ in 0..seconds * 10_000 {
+    rate -= rate.cross(rate * moments + wheels) / moments * 0.0001
+  }
+
+  rate
+}
+
+test "a craft with spinning wheels wobbles as Euler's equations say" {
+  var craft = Craft { total_momentum: vec3(0.6, 0.3, 4), wheel_momentum: vec3(0, 0, 4) }
+  for _ in 0..100 { craft.advance(vec3(0, 0, 4)) }
+  expected = rate_by_eulers_equations(vec3(0.05, 0.03, 0), vec3(0, 0, 4), 10)
+  expect expected.x < 0
+  expect is_near(craft.rotation().rate, [expected.x, expected.y, expected.z], 1e-5)
+}
