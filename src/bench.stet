@@ -4,7 +4,7 @@ import ./cluster { Cluster, can_make, changes_between, exerts }
 import ./computer { Computer }
 import ./craft { Craft }
 import ./panel { Command, Panel }
-import ./protocol { Reason, Refusal, Reply, Report, Request, Status, Waiting }
+import ./protocol { Momentum, Reason, Refusal, Reply, Report, Request, Status, Waiting }
 import ./torque { no_torque }
 import ./vote { has_ally, is_between, two_agree }
 
@@ -39,6 +39,7 @@ pub fn Bench.answer(edit self, caller: Caller, request: Request) -> Reply {
     (:operator, :reinstate(choice)) => @panel.reinstate(choice.computer)
     (:operator, :fail_wheel(choice)) => @cluster.set_failed(choice.wheel, true)
     (:operator, :repair_wheel(choice)) => @cluster.set_failed(choice.wheel, false)
+    (:operator, :external_torque(external)) => @craft.set_external_torque(external.torque)
   }
 
   :status(@status())
@@ -97,6 +98,8 @@ fn Bench.run_cycle(edit self) -> Report {
     result.delivery.drag,
   )
 
+  claim result.momentum.needs_unloading == @cluster.needs_unloading()
+
   cycle = @panel.open_cycle
   verdict = @panel.close_cycle()
   delivery = @cluster.drive(verdict.torque else no_torque)
@@ -106,11 +109,17 @@ fn Bench.run_cycle(edit self) -> Report {
     vote: verdict,
     delivery,
     wheels: @cluster.readings(),
+    momentum: @momentum(),
     craft: @craft.rotation(),
   }
 
   @last_report = report
   report
+}
+
+fn Bench.momentum(self) -> Momentum {
+  stored = @cluster.momentum()
+  Momentum { stored: [stored.x, stored.y, stored.z], needs_unloading: @cluster.needs_unloading() }
 }
 
 fn Bench.status(self) -> Status {
@@ -119,6 +128,7 @@ fn Bench.status(self) -> Status {
     missing: @panel.missing(),
     sidelined: @panel.sidelined(),
     wheels: @cluster.readings(),
+    momentum: @momentum(),
     craft: @craft.rotation(),
   }
 }

@@ -5,7 +5,10 @@ import vectors { vec3 }
 import ./craft { Vector, cycle_seconds }
 import ./sharing { Scale, WheelIndex, can_hold_still, reaction, share_out }
 import ./torque { Torque }
-import ./wheel { Change, Reach, Reading, Speed, Wheel, is_possible }
+import ./wheel { Change, Reach, Reading, Speed, Wheel, is_possible, ticks_per_rpm }
+
+// Four fifths of the limit.
+const unloading_speed = 4800 * ticks_per_rpm
 
 // A torque in µN·m. Its units are pN·m, so it holds what the wheels deliver exactly.
 pub type FineTorque = Decimal(6)
@@ -35,6 +38,13 @@ pub fn Cluster.readings(self) -> [Reading; 4] { arrays.map(@wheels, wheel => whe
 pub fn Cluster.momentum(self) -> Vector {
   [x, y, z] = along_axes(arrays.map(@wheels, wheel => wheel.speed))
   vec3(F64(x), F64(y), F64(z)) * (cycle_seconds / 1e12)
+}
+
+// Sharing keeps the fastest wheel as slow as it can, so a fast wheel means that much is stored.
+pub fn Cluster.needs_unloading(self) -> Bool {
+  claim result == any wheel in @wheels { wheel.speed.abs() >= 4800 * ticks_per_rpm }
+
+  @wheels.any(wheel => wheel.speed.abs() >= unloading_speed)
 }
 
 pub spec fn changes_between(before: Cluster, after: Cluster) -> [Int; 4] {
@@ -71,6 +81,11 @@ pub fn Cluster.drive(edit self, command: Torque) -> Delivery {
   spec before = old self
   claim can_make(before, changes_between(before, self))
   claim every at in 0..4 { @wheels[at].has_failed == before.wheels[at].has_failed }
+
+  // The warning comes before a wheel is anywhere near its limit.
+  claim if not before.needs_unloading() {
+    every wheel in @wheels { wheel.speed.abs() < 4821 * ticks_per_rpm }
+  }
 
   // The command is scaled down by one factor, and that's what the craft feels.
   claim 0 <= result.scale <= 1

@@ -44,3 +44,9 @@ test "with every wheel failed, they all coast to a stop" {
   for _ in 0..200 { expect cluster.drive([1, 2, 3]).scale == 0 }
   expect cluster.wheels.all(wheel => wheel.speed == 0)
 }
+
+test "unloading is needed from 4800 rpm, either way, on any wheel" {
+  expect not spinning_at([4799, -4799, 4799, -4799]).needs_unloading()
+  expect spinning_at([4800, 0, 0, 0]).needs_unloading()
+  expect spinning_at([0, 0, 0, -4800]).needs_unloading()
+}

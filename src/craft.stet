@@ -6,6 +6,7 @@
 import json { Json }
 import vectors { Vec3 }
 import extra/space { Quat }
+import ./torque { Torque }
 
 pub type Vector = Vec3<F64>
 
@@ -17,9 +18,15 @@ pub type Craft {
   attitude: Quat<F64> = Quat.identity(),  // from the craft's axes to the stars'
   total_momentum: Vector = Vec3.zero(),   // in the stars' axes
   wheel_momentum: Vector = Vec3.zero(),   // in the craft's axes
+  external_torque: Vector = Vec3.zero(),  // in the craft's axes
 }
 
 pub fn Craft.new() -> Craft { Craft {} }
+
+// Sets a torque that acts in every cycle from now on, as a disturbance or a thruster would.
+pub fn Craft.set_external_torque(edit self, torque: Torque) {
+  @external_torque = vectors.vec3(F64(torque[0]), F64(torque[1]), F64(torque[2])) / 1e6
+}
 
 // In the craft's own axes.
 fn Craft.rate(self) -> Vector {
@@ -43,8 +50,9 @@ pub fn Craft.advance(edit self, wheel_momentum: Vector) {
 fn Craft.moved(self, pace: Craft, wheel_torque: Vector, seconds: F64) -> Craft {
   turned = @attitude.times(Quat.from_rotation_vector(pace.rate() * seconds))
   Craft {
+    ..self,
     attitude: turned.normalize() else panic("a product of rotations is a rotation"),
-    total_momentum: @total_momentum,
+    total_momentum: @total_momentum + pace.attitude.rotate(@external_torque) * seconds,
     wheel_momentum: @wheel_momentum + wheel_torque * seconds,
   }
 }

@@ -42,3 +42,19 @@ test "a craft with spinning wheels wobbles as Euler's equations say" {
   expect expected.x < 0
   expect is_near(craft.rotation().rate, [expected.x, expected.y, expected.z], 1e-5)
 }
+
+test "an external torque acts about the craft's own axes, wherever it points" {
+  var craft = Craft { attitude: Quat.from_rotation_vector(vec3(1.0, 2, 0)) }
+  craft.set_external_torque([0, 0, 80_000])
+  for _ in 0..100 { craft.advance(Vec3.zero()) }
+  expect is_near(craft.rotation().rate, [0, 0, 0.1])
+}
+
+test "a craft that tumbles too fast to follow still has a finite rotation" {
+  var craft = Craft { total_momentum: vec3(1e12, -1e12, 1e12) }
+  craft.set_external_torque([10_000_000, -10_000_000, 10_000_000])
+  for _ in 0..100 { craft.advance(vec3(6, 0, 0)) }
+  Rotation { rate, attitude } = craft.rotation()
+  expect rate.all(value => value.abs() < 1e12)
+  expect is_near([attitude.sum(part => part * part)], [1])
+}

@@ -211,6 +211,15 @@ test "the craft turns the way that the torque asks" {
   })
 }
 
+test "only the operator can set an external torque, which acts in the cycles that follow" {
+  with_bench(() => {
+    request = `{"type":"external_torque","torque":[0,0,80000]}`
+    expect ask("a", request).reason() == :not_allowed
+    expect ask("operator", request) is :status(after) and after.craft.rate == [0, 0, 0]
+    expect (run_cycle([0, 0, 0]).craft.rate[2] - 0.001).abs() < 1e-12
+  })
+}
+
 test "a torque that's too large is scaled down in the same direction" {
   with_bench(() => {
     report = run_cycle([0, 600_000, 200_000])

@@ -5,6 +5,7 @@ import ./computer { Computer }
 import ./craft { Rotation }
 import ./panel { Command, Verdict }
 import ./sharing { WheelIndex }
+import ./torque { Torque }
 import ./wheel { Reading }
 
 pub type Request =
@@ -13,11 +14,13 @@ pub type Request =
   | reinstate(ComputerChoice)
   | fail_wheel(WheelChoice)
   | repair_wheel(WheelChoice)
+  | external_torque(ExternalTorque)
 
 pub Request is Json { tag = :member("type") }
 
 pub data ComputerChoice { computer: Computer }
 pub data WheelChoice { wheel: WheelIndex }
+pub data ExternalTorque { torque: Torque }
 
 pub type Reply = report(Report) | waiting(Waiting) | status(Status) | refused(Refusal)
 pub Reply is Json { tag = :member("type") }
@@ -28,8 +31,12 @@ pub data Report {
   vote: Verdict,
   delivery: Delivery,
   wheels: [Reading; 4],
+  momentum: Momentum,
   craft: Rotation,
 }
+
+// What the wheels hold, in N·m·s about the craft's axes.
+pub data Momentum { stored: [F64; 3], needs_unloading: Bool }
 
 // The command is held, and its report will follow.
 pub data Waiting { cycle: Int, missing: List<Computer> }
@@ -39,6 +46,7 @@ pub data Status {
   missing: List<Computer>,
   sidelined: List<Computer>,
   wheels: [Reading; 4],
+  momentum: Momentum,
   craft: Rotation,
 }
 
