@@ -1,4 +1,5 @@
-import ./protocol { ExternalTorque }
+import ./panel { Verdict }
+import ./protocol { ComputerChoice, ExternalTorque }
 import ./torque { Torque }
 
 // Has all three computers ask for the same torque, and returns the report.
@@ -32,4 +33,97 @@ test "holding still against a disturbance fills the wheels, and thrusters empty 
   for _ in 0..599 { _ = bench.play([0, 100_000, 0]) }
   empty = bench.play([0, 100_000, 0])
   expect empty.wheels.all(wheel => wheel.rpm == 0) and not empty.momentum.needs_unloading
+}
+
+// With so few opinions and cycles, commands often agree and often collide.
+type Opinion = Int where 0 <= it <= 2
+type Slip = Int where -2 <= it <= 1
+
+type Step =
+  | send(Computer, Opinion)
+  | send_for_another_cycle(Computer, Slip, Opinion)
+  | all_send([Opinion; 3])
+  | wait_out_deadline
+  | reinstate(Computer)
+
+// Different opinions are too far apart to agree.
+fn torque_for(opinion: Opinion) -> Torque { [1000 * opinion, 0, -7] }
+
+// The voting rules as README.md gives them.
+type Model {
+  cycle: Int = 1,
+  opinions: Map<Computer, Opinion> = Map(),
+  faults: Map<Computer, Int> = Map(),
+}
+
+fn Model.is_out(self, computer: Computer) -> Bool { (@faults.get(computer) else 0) >= 3 }
+
+fn Model.vote_if_due(edit self, is_late: Bool) -> Verdict? {
+  voters = Computer.all.filter(computer => not @is_out(computer))
+  heard = voters.filter(computer => @opinions.has(computer))
+  if heard.size < 2 or (heard != voters and not is_late) { return none }
+
+  agreed = heard.filter(one => heard.count(other => @opinions.get(other) == @opinions.get(one)) > 1)
+  if not agreed.is_empty() {
+    for computer in voters {
+      if agreed.has(computer) { @faults[computer] = 0 } else { @faults.increment(computer) }
+    }
+  }
+
+  verdict = Verdict {
+    outcome: match agreed.size {
+      0 => :no_majority
+      2 => :majority
+      else => :unanimous
+    },
+    torque: if agreed.first() is some(winner) {
+      @opinions.get(winner).map(torque_for)
+    } else {
+      none
+    },
+    agreed,
+    disagreed: heard.filter(computer => not agreed.has(computer)),
+    missing: voters.filter(computer => not heard.has(computer)),
+    sidelined: Computer.all.filter(computer => @is_out(computer)),
+  }
+
+  @cycle += 1
+  @opinions = Map()
+  verdict
+}
+
+fn send_to_both(
+  edit bench: Bench,
+  edit model: Model,
+  computer: Computer,
+  cycle: Int,
+  opinion: Opinion,
+) {
+  _ = bench.answer(:computer(computer), :command(Command { cycle, torque: torque_for(opinion) }))
+  if cycle == model.cycle and not model.opinions.has(computer) {
+    model.opinions[computer] = opinion
+  }
+}
+
+test "the bench votes as a plain model does" (steps: List<Step>) {
+  var bench = Bench(1s), model = Model {}, now = Clock.monotonic()
+  for step in steps {
+    cycle = model.cycle
+    match step {
+      :send(computer, opinion) => send_to_both(edit bench, edit model, computer, cycle, opinion)
+      :send_for_another_cycle(computer, slip, opinion) =>
+        send_to_both(edit bench, edit model, computer, cycle + slip, opinion)
+      :all_send(opinions) => for computer in Computer.all {
+        send_to_both(edit bench, edit model, computer, cycle, opinions[Int(computer)])
+      }
+      :wait_out_deadline => now += 1s
+      :reinstate(computer) => {
+        _ = bench.answer(:operator, :reinstate(ComputerChoice { computer }))
+        if model.is_out(computer) { model.faults[computer] = 0 }
+      }
+    }
+
+    expect bench.run_cycle_if_due(now)?.vote == model.vote_if_due(step is :wait_out_deadline)
+    expect bench.status().open_cycle == model.cycle
+  }
 }
