@@ -1,0 +1,133 @@
+// Flies the built bench over real sockets. Three computers steer the craft a quarter turn with a
+// feedback law, while one of them lies, a wheel fails and a stranger sends rubbish.
+import exec
+import json
+import net
+import settings
+import tasks
+
+const cycles = 3000
+const max_datagram_size = 1024
+
+// The attitude to reach, which is 90° about (2, 1, 2) / 3.
+const half_root_two = F64(0.5).sqrt()
+
+const target: [F64; 4] = [
+  half_root_two * 2 / 3,
+  half_root_two / 3,
+  half_root_two * 2 / 3,
+  half_root_two,
+]
+
+type Caller { token: Text, socket: net.Socket }
+
+fn token_of(name: Str) -> Text { "the-secret-token-of-{name}" }
+
+fn connect(name: Str, port: net.Port) -> Caller {
+  :ok(socket) = Udp.connect("127.0.0.1", port) else panic("no socket")
+  Caller { token: token_of(name), socket }
+}
+
+fn Caller.send(self, request: Str) {
+  if Udp.write(@socket, "{@token} {request}") is not :sent { panic("couldn't send") }
+}
+
+fn Caller.send_command(self, cycle: Int, torque: [Int]) {
+  @send(
+    "\{\"type\":\"command\",\"cycle\":{cycle},\"torque\":[{torque.map(part => "{part}").join(",")}]}"
+  )
+}
+
+// Returns the next reply of this type, passing over any that only say to wait.
+fn Caller.receive(self, kind: Str) -> json.Doc {
+  loop {
+    var datagram = List<u8>()
+    received = tasks.limit_waits(20s, () => Udp.receive(@socket, edit datagram, 65_536))
+    if received is not :ok(_, _) { panic("no reply") }
+    reply = json.parse(datagram)
+    if reply.at("type").text() == kind { return reply }
+    if reply.at("type").text() != "waiting" { panic("a reply of the wrong type") }
+  }
+}
+
+fn floats(node: json.Node) -> List<F64> { node.items().map(item => item.float()) }
+
+// The vector part of the rotation from `attitude` to the target, in the craft's axes.
+fn pointing_error(attitude: [F64]) -> List<F64> {
+  List.filled_by(3, i => {
+    (j, k) = ((i + 1) % 3, (i + 2) % 3)
+    attitude[3] * target[i]
+      - target[3] * attitude[i]
+      - attitude[j] * target[k]
+      + attitude[k] * target[j]
+  })
+}
+
+fn steering_torque(craft: json.Node) -> List<Int> {
+  error = pointing_error(floats(craft.at("attitude")))
+  rate = floats(craft.at("rate"))
+  List.filled_by(
+    3,
+    axis => ((error[axis] - 4 * rate[axis]) * 1e6).to_int() else panic("not a number"),
+  )
+}
+
+fn check_delivery(delivery: json.Node, command: [Int]) {
+  scale = delivery.at("scale").float()
+  for axis, delivered in floats(delivery.at("torque")) {
+    if (delivered - scale * F64(command[axis])).abs() > 1e-6 { panic("the torque was bent") }
+  }
+}
+
+fn fly(port: net.Port) {
+  computers = ["a", "b", "c"].map(name => connect(name, port))
+  operator = connect("operator", port)
+  stranger = connect("stranger", port)
+
+  // This is the largest datagram that the bench reads.
+  operator.send(`{"type":"status"}`.pad_end(max_datagram_size - operator.token.size - 1))
+  var latest = operator.receive("status"), scaled_cycles = 0
+
+  for cycle in 1..=cycles {
+    if cycle == 50 {
+      operator.send(`{"type":"fail_wheel","wheel":2}`)
+      _ = operator.receive("status")
+    }
+
+    stranger.send("[".repeat(if cycle % 100 == 0 { 9000 } else { 900 }))
+    torque = steering_torque(latest.at("craft"))
+    computers[0].send_command(cycle, [10_000_000, -10_000_000, 10_000_000])
+    for computer in computers[1..] { computer.send_command(cycle, torque) }
+    for computer in computers { latest = computer.receive("report") }
+
+    if latest.at("cycle").int() != cycle { panic("a report for the wrong cycle") }
+    check_delivery(latest.at("delivery"), torque)
+    if latest.at("delivery").at("scale").float() < 1 { scaled_cycles += 1 }
+  }
+
+  if scaled_cycles == 0 { panic("the turn never asked too much of the wheels") }
+  if latest.at("vote").at("sidelined").json() != `["a"]` { panic("the liar wasn't sidelined") }
+  if pointing_error(floats(latest.at("craft").at("attitude"))).any(part => part.abs() > 1e-5) {
+    panic("the craft didn't reach its target")
+  }
+}
+
+fn main() {
+  program = Env.get("PROGRAM") else panic("PROGRAM isn't set")
+  port = settings.port("PORT") else panic("PORT isn't set")
+  tokens = ["a", "b", "c", "operator"].map(name => "{name}:{token_of(name)}").join(",")
+  command = exec.any_program("env", [
+    "TOKENS={tokens}",
+    copy Str(program),
+    "--listen",
+    "127.0.0.1:{port}",
+    "--patience",
+    "20s",
+  ])
+  :started(server) = exec.start(command, exec.Start { output: :pipe, error: :inherit })
+    else panic("the bench didn't start")
+  if Exec.stream(server, :output)?.next() is none { panic("the bench didn't start") }
+
+  fly(port)
+  if exec.stop(server, :term, 10s) is not :exited(0) { panic("the bench didn't stop cleanly") }
+}
