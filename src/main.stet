@@ -23,9 +23,11 @@ fn main() {
   Options { listen, patience } = cli.read<Options>("bench")
   known_callers = callers.from_env()
   _serving = serving.begin()
-  var server = Server(net.listen_udp(listen.host, listen.port), known_callers, Bench(patience))
-  Console.line("listening on {listen}")
+  socket = net.listen_udp(listen.host, listen.port)
+  port = net.LocalPort.of_socket(socket) else panic("an open UDP socket has a port")
+  Console.line("listening on {listen.line_with_port(port)}")
 
+  var server = Server(socket, known_callers, Bench(patience))
   was_told_to_stop = tasks.cancel_when(
     () => {
       server.run()

@@ -3,7 +3,6 @@
 import exec
 import json
 import net
-import settings
 import tasks
 
 const cycles = 3000
@@ -112,22 +111,25 @@ fn fly(port: net.Port) {
   }
 }
 
+fn port_in(ready_line: [u8]) -> net.Port? {
+  net.Port.of(try (try ready_line.trim().strip_prefix("listening on 127.0.0.1:")).to_int())
+}
+
 fn main() {
   program = Env.get("PROGRAM") else panic("PROGRAM isn't set")
-  port = settings.port("PORT") else panic("PORT isn't set")
   tokens = ["a", "b", "c", "operator"].map(name => "{name}:{token_of(name)}").join(",")
   command = exec.any_program("env", [
     "TOKENS={tokens}",
     copy Str(program),
     "--listen",
-    "127.0.0.1:{port}",
+    "127.0.0.1:0",
     "--patience",
     "20s",
   ])
   :started(server) = exec.start(command, exec.Start { output: :pipe, error: :inherit })
     else panic("the bench didn't start")
-  if Exec.stream(server, :output)?.next() is none { panic("the bench didn't start") }
+  ready_line = Exec.stream(server, :output)?.next() else panic("the bench didn't start")
 
-  fly(port)
+  fly(port_in(ready_line) else panic("the bench didn't give its port"))
   if exec.stop(server, :term, 10s) is not :exited(0) { panic("the bench didn't stop cleanly") }
 }
