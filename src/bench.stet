@@ -65,6 +65,12 @@ pub fn Bench.run_cycle_if_due(edit self, now: MonotonicTime) -> Report? {
   // One command starts no clock, or a computer that ran ahead could use up the others' cycles.
   claim if not (old @panel).has_quorum() { result is none and identical(self, old self) }
 
+  // A cycle with two commands runs just when nobody is missing or the deadline has passed.
+  spec due = old @deadline else (now + old @patience)
+  claim if (old @panel).has_quorum() {
+    (result is not none) == ((old @panel).missing().is_empty() or now >= due)
+  }
+
   if not @panel.has_quorum() { return none }
   deadline = @deadline else (now + @patience)
   if now < deadline and not @panel.missing().is_empty() {

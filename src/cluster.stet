@@ -104,7 +104,8 @@ pub fn Cluster.drive(edit self, command: Torque) -> Delivery {
     }
   }
 
-  // Drag is only ever the friction of failed wheels, and only when it can't be canceled.
+  // Drag is only ever the friction of failed wheels, and only when the wheels couldn't have held
+  // the craft still against it.
   claim result.drag == no_drag or every axis in 0..3 {
     result.drag[axis].units == reaction(
       [

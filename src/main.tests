@@ -107,6 +107,21 @@ test "two commands are enough once the third is a second late" {
   })
 }
 
+test "--patience sets how long the third command is waited for" {
+  scenarios.run(
+    main,
+    settings: ["--listen", "127.0.0.1:8090", "--patience", "5s", tokens_setting(everyone)],
+    () => {
+      for computer in ["a", "b"] {
+        udp_connect_to(computer, 8090)
+        _ = command(computer, 1, right)
+      }
+
+      expect next_reply("a", 4800ms) is none and next_reply("a", 300ms) is some(:report(_))
+    },
+  )
+}
+
 test "repeating a command doesn't put the deadline off" {
   with_bench(() => {
     for computer in ["a", "b"] { _ = command(computer, 1, right) }
@@ -278,8 +293,9 @@ test "the bench doesn't start unless the tokens are for exactly the four callers
   })
 }
 
-test "the bench stops cleanly when it's told to" {
+test "the bench stops cleanly when it's told to, even while a deadline runs" {
   with_bench(() => {
+    for computer in everyone[..each(0, 2)] { _ = command(computer, 1, right) }
     since = checkpoint()
     send_sigterm()
     expect since.exit_codes() == [0] and checkpoint().at - since.at < 1000

@@ -99,6 +99,10 @@ pub fn Panel.counted_commands(self) -> Commands {
 
 // The computers that the open cycle is still waiting for.
 pub fn Panel.missing(self) -> List<Computer> {
+  claim every computer: Computer {
+    result.has(computer) == (@ballots[Int(computer)] is none and not @is_sidelined(computer))
+  }
+
   Computer.all.filter(computer => @ballots[Int(computer)] is none and not @is_sidelined(computer))
 }
 
