@@ -23,3 +23,22 @@
 7. The warning to unload is on before any wheel reaches its speed limit.
 
 ## Other rules that a user would notice
+- A computer's first command for a cycle stands. A repeat only changes where its report is sent.
+- Only the latest report is kept. A command for that cycle gets it again, whatever its torque, and a
+  command for an earlier one is refused as `wrong_cycle`.
+- A refused command isn't a vote, so a computer that only sends those is `missing`.
+- While fewer than two computers count and send, the open cycle waits and no simulated time passes.
+- If a wrong computer and a right one are heard, and the other right one misses the deadline, the
+  cycle has no majority.
+- A vote with no majority neither adds nor clears a fault.
+- A sidelined computer still gets the reports that it asks for. If it's reinstated, a command that
+  it has already sent for the open cycle counts.
+- A midpoint is rounded toward zero, and a wheel's `rpm` is cut to three places.
+- A wheel is `saturated` within 1 rpm of its limit. A failed wheel's speed counts toward the warning.
+- Wheels may change speed under a zero command, as after a repair, to even out what they store. The
+  craft doesn't feel that.
+- The operator's requests take effect in the order that they arrive, so wait for each one's reply.
+- The craft moves in steps of 10 ms, so its attitude loses accuracy if an external torque spins it
+  up to many rad/s.
+- The bench exits with 2 if TOKENS doesn't name exactly `a`, `b`, `c` and `operator`. A token can't
+  contain a space.

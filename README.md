@@ -1,3 +1,105 @@
 # Reaction wheel test bench
 
-A UDP server that plays a spacecraft's four reaction wheels for three flight computers.
+A UDP server that plays a spacecraft's four reaction wheels. Three flight computers, `a`, `b` and
+`c`, send it the torque they want for each control cycle. It votes, sidelines a computer that keeps
+disagreeing, shares the torque out around failed and saturated wheels, and reports what happened.
+An `operator` injects the faults. Nothing is saved, so restart it for a fresh craft.
+
+## Running it
+
+    stet build
+    for name in a b c operator; do
+      export "TOKEN_$name=$(python3 -c 'import secrets; print(secrets.token_hex(16))')"
+    done
+    TOKENS="a:$TOKEN_a,b:$TOKEN_b,c:$TOKEN_c,operator:$TOKEN_operator" \
+      tmp/main --listen 127.0.0.1:9000 &
+
+It prints `listening on HOST:PORT` when it's ready (port 0 picks a free one), and stops on SIGTERM.
+Tokens travel unencrypted, so keep it on a network that you trust. In the same shell, this plays a
+cycle in which `b` is wrong and the others ask for too much:
+
+    python3 - <<'END'
+    import json, os, socket
+    link = socket.socket(type=socket.SOCK_DGRAM)
+    link.connect(("127.0.0.1", 9000))
+    for name, torque in ("a", [0, 600000, 200000]), ("b", [9, 9, 9]), ("c", [0, 600000, 200000]):
+        request = json.dumps({"type": "command", "cycle": 1, "torque": torque})
+        link.send(f"{os.environ['TOKEN_' + name]} {request}".encode())
+        print(link.recv(2048).decode(), end="")
+    END
+
+The first two replies say `waiting`. The third is the report, here spread out and rounded:
+
+    {"type":"report","cycle":1,
+     "vote":{"outcome":"majority","torque":[0,600000,200000],
+             "agreed":["a","c"],"disagreed":["b"],"missing":[],"sidelined":[]},
+     "delivery":{"scale":0.25,"torque":[0,150000,50000],"drag":[0,0,0]},
+     "wheels":[{"rpm":-20,"condition":"working"},{"rpm":20,"condition":"working"},
+               {"rpm":-10,"condition":"working"},{"rpm":10,"condition":"working"}],
+     "momentum":{"stored":[0,-0.015,-0.005],"needs_unloading":false},
+     "craft":{"rate":[0,0.0015,0.000625],"attitude":[0,0.0000375,0.0000156,1]}}
+
+## Protocol
+
+A datagram is a token, a space and a JSON object, in at most 1,024 bytes. One that's longer, or has
+no known token, gets no reply. A torque is three whole numbers of µN·m about the craft's x, y and z
+axes, each within ±10,000,000.
+
+| From | Request | Reply |
+|-|-|-|
+| a computer | `{"type":"command","cycle":1,"torque":[0,0,500]}` | `waiting`, unless it completes the cycle, and then the `report` |
+| anyone | `{"type":"status"}` | `status`: `open_cycle`, `missing`, `sidelined`, `wheels`, `momentum`, `craft` |
+| operator | `{"type":"fail_wheel","wheel":0}`, or `repair_wheel` | `status` |
+| operator | `{"type":"reinstate","computer":"b"}` | `status` |
+| operator | `{"type":"external_torque","torque":[0,0,500]}`, which acts until it's changed | `status` |
+
+Anything else is `refused`, with a `detail`, the `open_cycle`, and a `reason`: `malformed`,
+`not_allowed`, `wrong_cycle` or `changed_command`. If no reply comes, send the request again.
+
+- **Cycles** count from 1, and one is open at a time. It runs once every computer that isn't
+  sidelined has sent its command, or `--patience` (1s by default) after two have. Each is 0.1 s of
+  simulated time.
+- **`vote`.** Commands agree if they're within 100 µN·m on every axis. One that agrees with no other
+  is left out, and the torque is the midpoint of two (`majority`) or the median of three
+  (`unanimous`). With `no_majority` there's no `torque`, and the wheels are asked for zero.
+- **Sidelining.** To disagree or be missing while the other two agree is a fault, and agreeing clears
+  them. At its third fault, a computer's commands stop counting until it's reinstated.
+- **`delivery`.** `torque` is the voted torque times `scale`. A failed wheel coasts, and the others
+  cancel its friction. If they can't, as with two failed, that friction is reported as `drag`, and
+  the craft feels it on top of `torque`.
+- **`wheels`** 0 to 3 point along (1,1,1), (1,-1,-1), (-1,1,-1) and (-1,-1,1). Each is `working`,
+  `saturated` or `failed`. The limit is 6,000 rpm. A motor adds up to 20 rpm a cycle, and friction
+  takes 0.2 to 0.8. Together they can give about 0.2 N·m, and store 6 N·m·s, about one axis.
+- **`momentum`** is in N·m·s. `needs_unloading` is true while any wheel is at 4,800 rpm or more. To
+  unload, set an external torque against `stored`, as thrusters would, and command its opposite.
+- **`craft`** has moments of inertia of 12, 10 and 8 kg·m². `rate` is in rad/s about its own axes,
+  and `attitude` is the quaternion (x, y, z, w) of its turn since the start.
+
+## What's proved
+
+- If two computers that aren't sidelined agree, and their commands come in time, the voted torque
+  lies between theirs on every axis, whatever the third sends. If no two agree, there's none.
+- A vote only sees commands for its own cycle, one from each computer.
+- A computer's request changes nothing but its own command, and one command never runs a cycle.
+- Faults are counted as above, a computer that agrees with another isn't sidelined by that vote, and
+  at most one is ever sidelined.
+- Apart from the `drag` that's reported, the wheels' torque on the craft is exactly the voted torque
+  times one scale from 0 to 1. With the same drag, no larger scale, in steps of 0.000004, was
+  possible. There's no drag if the wheels could hold the craft still.
+- No wheel passes its speed limit or its motor's limit, and a failed wheel only coasts.
+- The warning is on in the cycle before any wheel reaches 4,821 rpm, well short of its limit.
+- The bench's own arithmetic and indexes can't overflow, short of 2^63 cycles.
+
+## What's only tested
+
+Telling callers apart by token, reading and writing JSON, sending replies and waking at the
+deadline; a report's `outcome` and lists of names, which are compared with a plain model; the
+`wheels` and `stored` readings; the exact amount of friction; keeping the fastest wheel as slow as
+possible; and the craft's motion, which is in floating point and is compared with Euler's equations.
+test/run.stet flies the built program through a turn, with a lying computer and a failed wheel.
+
+## The code
+
+A datagram goes through src/server.stet to bench.stet, which holds all the state. panel.stet and
+vote.stet decide the torque. cluster.stet, sharing.stet and wheel.stet deliver it, and craft.stet
+turns. protocol.stet has the messages.
