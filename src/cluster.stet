@@ -1,9 +1,8 @@
 // The four wheels together, run one cycle at a time.
-import arrays
 import json { Json }
 import vectors { vec3 }
 import ./craft { Vector, cycle_seconds }
-import ./sharing { Scale, WheelIndex, can_hold_still, reaction, share_out }
+import ./sharing { Scale, WheelIndex, can_hold_still, each_wheel, reaction, share_out }
 import ./torque { Torque }
 import ./wheel { Change, Reach, Reading, Speed, Wheel, is_possible, ticks_per_rpm }
 
@@ -32,11 +31,11 @@ pub fn Cluster.set_failed(edit self, at: WheelIndex, has_failed: Bool) {
   @wheels[at].has_failed = has_failed
 }
 
-pub fn Cluster.readings(self) -> [Reading; 4] { arrays.map(@wheels, wheel => wheel.reading()) }
+pub fn Cluster.readings(self) -> [Reading; 4] { each_wheel(at => @wheels[at].reading()) }
 
 // The momentum that the wheels hold, in N·m·s about the craft's axes.
 pub fn Cluster.momentum(self) -> Vector {
-  [x, y, z] = along_axes(arrays.map(@wheels, wheel => wheel.speed))
+  [x, y, z] = along_axes(each_wheel(at => @wheels[at].speed))
   vec3(F64(x), F64(y), F64(z)) * (cycle_seconds / 1e12)
 }
 
@@ -124,7 +123,7 @@ pub fn Cluster.drive(edit self, command: Torque) -> Delivery {
 
   // A failed wheel's friction is normally just a reach that the others have to fit in with. If they
   // can't, they share the command as if it stood still, and its friction gets through to the craft.
-  var reaches = arrays.map(@wheels, wheel => wheel.reach()), dragging: [Change; 4] = [0; 4]
+  var reaches = each_wheel(at => @wheels[at].reach()), dragging: [Change; 4] = [0; 4]
   if not can_hold_still(reaches) {
     for at, wheel in @wheels {
       if not wheel.has_failed { continue }
@@ -133,7 +132,7 @@ pub fn Cluster.drive(edit self, command: Torque) -> Delivery {
     }
   }
 
-  share = share_out(command, reaches, arrays.map(@wheels, wheel => wheel.speed))
+  share = share_out(command, reaches, each_wheel(at => @wheels[at].speed))
 
   // Any other way of running the wheels, less the drag, was open to share_out.
   prove every changes: [Change; 4] {
@@ -174,6 +173,6 @@ fn along_axes(amounts: [Speed; 4]) -> [Int; 3] {
 }
 
 fn torque_on_craft(changes: [Change; 4]) -> [FineTorque; 3] {
-  [x, y, z] = along_axes(arrays.map(changes, change => Speed(change)))
+  [x, y, z] = along_axes(each_wheel(at => Speed(changes[at])))
   [FineTorque.units(-x), FineTorque.units(-y), FineTorque.units(-z)]
 }

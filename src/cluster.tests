@@ -3,7 +3,7 @@ import ./wheel { max_speed, ticks_per_rpm }
 fn Cluster.rpms(self) -> List<Int> { @wheels.map(wheel => wheel.speed / ticks_per_rpm) }
 
 fn spinning_at(rpms: [Int; 4]) -> Cluster {
-  Cluster { wheels: arrays.map(rpms, rpm => Wheel { speed: rpm * ticks_per_rpm }) }
+  Cluster { wheels: each_wheel(at => Wheel { speed: rpms[at] * ticks_per_rpm }) }
 }
 
 test "the wheels turn against the craft, and their motors make up for friction" {

@@ -88,7 +88,7 @@ fn least(values: [Int; 4]) -> Int { min(min(values[0], values[1]), min(values[2]
 
 fn greatest(values: [Int; 4]) -> Int { max(max(values[0], values[1]), max(values[2], values[3])) }
 
-inline fn each_wheel(f: fn(WheelIndex) -> Int) -> [Int; 4] { [f(0), f(1), f(2), f(3)] }
+pub inline fn each_wheel<T>(f: fn(WheelIndex) -> T) -> [T; 4] { [f(0), f(1), f(2), f(3)] }
 
 // Delivers as much of the command as the reaches allow. Of the ways to do that, it picks the one
 // that leaves the fastest wheel slowest, which puts saturation off for as long as possible.

@@ -1,5 +1,3 @@
-import arrays
-
 const right: Torque = [5000, -2000, 0]
 const wrong: Torque = [-9_000_000, 0, 7]
 
@@ -30,7 +28,9 @@ test "a command that agrees with one of a pair can't pull the result outside the
   expect decide([[0, 0, 0], [10, 0, 0], [110, 100, -100]]) == [10, 0, 0]
 }
 
+fn widened(small: [i8; 3]) -> Torque { [small[0], small[1], small[2]] }
+
 test "the order of the computers doesn't matter" (offsets: [[i8; 3]; 3]) {
-  [a, b, c] = arrays.map(offsets, offset => arrays.map(offset, value => Component(value)))
+  [a, b, c] = [widened(offsets[0]), widened(offsets[1]), widened(offsets[2])]
   expect decide([a, b, c]) == decide([b, c, a]) and decide([a, b, c]) == decide([b, a, c])
 }
