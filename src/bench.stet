@@ -17,6 +17,7 @@ pub type Bench {
   craft: Craft = Craft(),
   last_report: Report? = none,
 }
+  claim if @last_report is some(report) { report.cycle == @panel.open_cycle - 1 }
 
 pub fn Bench.new(patience: Duration) -> Bench { Bench { patience } }
 
@@ -29,6 +30,16 @@ pub fn Bench.answer(edit self, caller: Caller, request: Request) -> Reply {
       and every other: Computer {
         if other != sender { @panel.ballots[Int(other)] == old @panel.ballots[Int(other)] }
       }
+  }
+
+  // Its first command for the open cycle becomes that ballot, and nothing else does.
+  claim if caller is :computer(sender) {
+    spec earlier = old @panel.ballots[Int(sender)]
+    if request is :command(command) and command.cycle == @panel.open_cycle and earlier is none {
+      @panel.ballots[Int(sender)] == command
+    } else {
+      @panel.ballots[Int(sender)] == earlier
+    }
   }
 
   match (caller, request) {
@@ -115,7 +126,7 @@ fn Bench.run_cycle(edit self) -> Report {
     vote: verdict,
     delivery,
     wheels: @cluster.readings(),
-    momentum: @momentum(),
+    momentum: momentum_of(@cluster),
     craft: @craft.rotation(),
   }
 
@@ -123,9 +134,9 @@ fn Bench.run_cycle(edit self) -> Report {
   report
 }
 
-fn Bench.momentum(self) -> Momentum {
-  stored = @cluster.momentum()
-  Momentum { stored: [stored.x, stored.y, stored.z], needs_unloading: @cluster.needs_unloading() }
+fn momentum_of(cluster: Cluster) -> Momentum {
+  stored = cluster.momentum()
+  Momentum { stored: [stored.x, stored.y, stored.z], needs_unloading: cluster.needs_unloading() }
 }
 
 fn Bench.status(self) -> Status {
@@ -134,7 +145,7 @@ fn Bench.status(self) -> Status {
     missing: @panel.missing(),
     sidelined: @panel.sidelined(),
     wheels: @cluster.readings(),
-    momentum: @momentum(),
+    momentum: momentum_of(@cluster),
     craft: @craft.rotation(),
   }
 }
