@@ -1,6 +1,9 @@
+import ./cluster { Delivery }
 import ./panel { Verdict }
-import ./protocol { ComputerChoice, ExternalTorque }
+import ./protocol { ComputerChoice, ExternalTorque, WheelChoice }
+import ./sharing { WheelIndex }
 import ./torque { Torque }
+import ./wheel { Rpm }
 
 // Has all three computers ask for the same torque, and returns the report.
 fn Bench.play(edit self, torque: Torque) -> Report {
@@ -33,6 +36,72 @@ test "holding still against a disturbance fills the wheels, and thrusters empty 
   for _ in 0..599 { _ = bench.play([0, 100_000, 0]) }
   empty = bench.play([0, 100_000, 0])
   expect empty.wheels.all(wheel => wheel.rpm == 0) and not empty.momentum.needs_unloading
+}
+
+fn Bench.fail_wheel(edit self, wheel: WheelIndex) {
+  _ = @answer(:operator, :fail_wheel(WheelChoice { wheel }))
+}
+
+// Fills the wheels with a steady torque, and fails one of them halfway.
+fn saturated_by(torque: Torque, failing: WheelIndex) -> Bench {
+  var bench = Bench(1s)
+  for _ in 0..300 { _ = bench.play(torque) }
+  bench.fail_wheel(failing)
+  for _ in 0..300 { _ = bench.play(torque) }
+  bench
+}
+
+fn Bench.rpms(self) -> List<Rpm> { @status().wheels.map(wheel => wheel.rpm) }
+
+test "backing out of saturation with a failed wheel has no drag" {
+  var bench = saturated_by([100_000, 0, 0], failing: 0)
+  expect bench.rpms() == [-2852.220, -2922.601, 5999.999, 5999.999]
+  expect bench.play([-5000, 0, 0]).delivery
+    == Delivery { scale: 1, torque: [-5000, 0, 0], drag: [0, 0, 0] }
+  expect bench.rpms() == [-2851.735, -2922.116, 5999.485, 5999.485]
+}
+
+test "backing out has no drag with another wheel failed, and a torque on every axis" {
+  var bench = saturated_by([0, -100_000, 0], failing: 2)
+  expect bench.play([1000, 20_000, -3000]).delivery
+    == Delivery { scale: 1, torque: [1000, 20_000, -3000], drag: [0, 0, 0] }
+  expect bench.rpms() == [2922.516, -5996.685, 2851.735, -5995.885]
+}
+
+test "backing out too hard is scaled down, and has no drag" {
+  var bench = saturated_by([100_000, 0, 0], failing: 0)
+  expect bench.play([-600_000, 0, 0]).delivery
+    == Delivery { scale: 0.177376, torque: [-106_425.6, 0, 0], drag: [0, 0, 0] }
+  expect bench.rpms() == [-2851.735, -2922.116, 5979.200, 5979.200]
+}
+
+test "backing out gently has drag only until the wheels have room to cancel it" {
+  var bench = saturated_by([100_000, 0, 0], failing: 0)
+  expect bench.play([-2000, 0, 0]).delivery
+    == Delivery { scale: 1, torque: [-2000, 0, 0], drag: [-1213.055097; 3] }
+  expect bench.rpms() == [-2851.735, -2922.601, 5999.599, 5999.599]
+  expect bench.play([-2000, 0, 0]).delivery
+    == Delivery { scale: 1, torque: [-2000, 0, 0], drag: [0, 0, 0] }
+  expect bench.rpms() == [-2851.249, -2922.116, 5999.685, 5999.685]
+}
+
+test "saturated wheels that hold still or push on can't cancel a failed wheel's friction" {
+  var bench = saturated_by([100_000, 0, 0], failing: 0)
+  expect bench.play([0, 0, 0]).delivery
+    == Delivery { scale: 1, torque: [0, 0, 0], drag: [-1213.055097; 3] }
+  expect bench.play([100_000, 0, 0]).delivery
+    == Delivery { scale: 0, torque: [0, 0, 0], drag: [-1212.933791; 3] }
+}
+
+test "two failed wheels drag, and a command isn't bent into the plane of the others" {
+  var bench = Bench(1s)
+  for _ in 0..100 { _ = bench.play([100_000, 0, 0]) }
+  bench.fail_wheel(0)
+  bench.fail_wheel(2)
+  expect bench.play([0, 50_000, 0]).delivery
+    == Delivery { scale: 1, torque: [0, 50_000, 0], drag: [-1500, 0, -1500] }
+  expect bench.play([0, 50_000, 1]).delivery
+    == Delivery { scale: 0, torque: [0, 0, 0], drag: [-1499.85, 0, -1499.85] }
 }
 
 // With so few opinions and cycles, commands often agree and often collide.
