@@ -1,6 +1,6 @@
 // The whole bench, as a plain value: it takes requests and returns replies, and uses no port.
 import ./callers { Caller }
-import ./cluster { Cluster, can_make, changes_between, exerts }
+import ./cluster { Cluster, can_avoid_drag, can_make, changes_between, exerts, no_drag }
 import ./computer { Computer }
 import ./craft { Craft }
 import ./panel { Command, Panel }
@@ -114,6 +114,9 @@ fn Bench.run_cycle(edit self) -> Report {
     result.delivery.scale.units,
     result.delivery.drag,
   )
+
+  claim (result.delivery.drag == no_drag)
+    == can_avoid_drag(old @cluster, result.vote.torque else no_torque)
 
   claim result.momentum.needs_unloading == @cluster.needs_unloading()
 

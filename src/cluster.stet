@@ -71,6 +71,15 @@ pub spec fn exerts(
   }
 }
 
+// Whether the wheels could put the command on the craft, whole or scaled down, and nothing else.
+pub spec fn can_avoid_drag(cluster: Cluster, command: Torque) -> Bool {
+  any changes: [Change; 4] {
+    any steps: Scale {
+      can_make(cluster, changes) and exerts(changes, command, 4 * steps, no_drag)
+    }
+  }
+}
+
 spec fn drag_of(wheel: Wheel) -> Int {
   if wheel.has_failed { wheel.coasting() } else { 0 }
 }
@@ -103,8 +112,7 @@ pub fn Cluster.drive(edit self, command: Torque) -> Delivery {
     }
   }
 
-  // Drag is only ever the friction of failed wheels, and only when the wheels couldn't have held
-  // the craft still against it.
+  // Drag is only ever the friction of failed wheels, and it's there just when no scale avoids it.
   claim result.drag == no_drag or every axis in 0..3 {
     result.drag[axis].units == reaction(
       [
@@ -117,9 +125,7 @@ pub fn Cluster.drive(edit self, command: Torque) -> Delivery {
     )
   }
 
-  claim every changes: [Change; 4] {
-    if can_make(before, changes) and exerts(changes, command, 0, no_drag) { result.drag == no_drag }
-  }
+  claim (result.drag == no_drag) == can_avoid_drag(before, command)
 
   // A failed wheel's friction is normally just a reach that the others have to fit in with. If they
   // can't, they share the command as if it stood still, and its friction gets through to the craft.
@@ -164,7 +170,7 @@ pub fn Cluster.drive(edit self, command: Torque) -> Delivery {
   }
 }
 
-const no_drag: [FineTorque; 3] = [0, 0, 0]
+pub const no_drag: [FineTorque; 3] = [0, 0, 0]
 
 // Adds up an amount for each wheel, as a vector along that wheel's axis.
 fn along_axes(amounts: [Speed; 4]) -> [Int; 3] {
