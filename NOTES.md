@@ -16,11 +16,13 @@
 1. One wrong computer can never outvote two that agree.
 2. Commands with different cycle numbers are never compared or combined.
 3. When the wheels can't deliver the full torque, it's scaled down with its direction preserved,
-   and no further than it has to be.
+   and no further than it has to be to keep rule 8.
 4. No wheel passes its speed limit or its motor's limit, and a failed wheel is never driven.
 5. A computer that keeps disagreeing is sidelined, and one that agrees with another never is.
 6. A computer by itself can't move the craft, use up a cycle, or speak for another.
 7. The warning to unload is on before any wheel reaches its speed limit.
+8. The craft never feels drag in a cycle in which the wheels could have given it the voted torque,
+   whole or scaled down by whole steps, without any.
 
 ## Other rules that a user would notice
 - A computer's first command for a cycle stands. A repeat only changes where its report is sent.

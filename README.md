@@ -65,8 +65,13 @@ Anything else is `refused`, with a `detail`, the `open_cycle`, and a `reason`: `
 - **Sidelining.** To disagree or be missing while the other two agree is a fault, and agreeing clears
   them. At its third fault, a computer's commands stop counting until it's reinstated.
 - **`delivery`.** `torque` is the voted torque times `scale`. A failed wheel coasts, and the others
-  cancel its friction. If they can't, as with two failed, that friction is reported as `drag`, and
-  the craft feels it on top of `torque`.
+  cancel its friction. `scale` goes from 0 to 1 in steps of 0.000004. If at any of those the wheels
+  can put exactly `torque` on the craft, and nothing else, then `drag` is zero and `scale` is the
+  largest such, even if letting drag through would allow a larger one.
+- **`drag`** is there exactly when there's no such scale. That can happen when one wheel has failed
+  and another is saturated, and is usual while two failed wheels coast. It's then all of the failed
+  wheels' friction, which the craft feels on top of `torque`, and `scale` is the largest that the
+  working wheels can deliver by themselves.
 - **`wheels`** 0 to 3 point along (1,1,1), (1,-1,-1), (-1,1,-1) and (-1,-1,1). Each is `working`,
   `saturated` or `failed`. The limit is 6,000 rpm. A motor adds up to 20 rpm a cycle, and friction
   takes 0.2 to 0.8. Together they can give about 0.2 N·m, and store 6 N·m·s, about one axis.
@@ -85,7 +90,9 @@ Anything else is `refused`, with a `detail`, the `open_cycle`, and a `reason`: `
   at most one is ever sidelined.
 - Apart from the `drag` that's reported, the wheels' torque on the craft is exactly the voted torque
   times one scale from 0 to 1. With the same drag, no larger scale, in steps of 0.000004, was
-  possible. There's no drag if the wheels could hold the craft still.
+  possible.
+- There's drag exactly when the wheels couldn't have delivered the voted torque without it at any of
+  those scales, and it's then the failed wheels' friction.
 - No wheel passes its speed limit or its motor's limit, and a failed wheel only coasts.
 - The warning is on in the cycle before any wheel reaches 4,821 rpm, well short of its limit.
 - The bench's own arithmetic and indexes can't overflow, short of 2^63 cycles.

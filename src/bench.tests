@@ -75,6 +75,13 @@ test "backing out too hard is scaled down, and has no drag" {
   expect bench.rpms() == [-2851.735, -2922.116, 5979.200, 5979.200]
 }
 
+test "a smaller scale with no drag is chosen over a larger one with drag" {
+  // Wheel 1's motor could give 0.170768 of this if it didn't also have to follow wheel 0.
+  var bench = saturated_by([100_000, 0, 0], failing: 0)
+  delivery = bench.play([-400_000, 300_000, 300_000]).delivery
+  expect delivery.scale == 0.166724 and delivery.drag == [0, 0, 0]
+}
+
 test "backing out gently has drag only until the wheels have room to cancel it" {
   var bench = saturated_by([100_000, 0, 0], failing: 0)
   expect bench.play([-2000, 0, 0]).delivery
@@ -93,15 +100,33 @@ test "saturated wheels that hold still or push on can't cancel a failed wheel's 
     == Delivery { scale: 0, torque: [0, 0, 0], drag: [-1212.933791; 3] }
 }
 
-test "two failed wheels drag, and a command isn't bent into the plane of the others" {
+// Wheels 0 and 2 coast from 1,000 rpm, in opposite directions.
+fn with_two_failed() -> Bench {
   var bench = Bench(1s)
   for _ in 0..100 { _ = bench.play([100_000, 0, 0]) }
   bench.fail_wheel(0)
   bench.fail_wheel(2)
+  bench
+}
+
+test "two failed wheels drag, and a command isn't bent into the plane of the others" {
+  var bench = with_two_failed()
   expect bench.play([0, 50_000, 0]).delivery
     == Delivery { scale: 1, torque: [0, 50_000, 0], drag: [-1500, 0, -1500] }
   expect bench.play([0, 50_000, 1]).delivery
     == Delivery { scale: 0, torque: [0, 0, 0], drag: [-1499.85, 0, -1499.85] }
+}
+
+test "a command outside that plane is delivered if the friction is exactly what it lacks" {
+  // The friction is the part outside the plane at a scale of 1, of 1/2, and of 3/7, which isn't a
+  // whole number of steps.
+  (z, expected) = each(
+    (-3000, Delivery { scale: 1, torque: [0, 50_000, -3000], drag: [0, 0, 0] }),
+    (-6000, Delivery { scale: 0.5, torque: [0, 25_000, -3000], drag: [0, 0, 0] }),
+    (-7000, Delivery { scale: 0, torque: [0, 0, 0], drag: [-1500, 0, -1500] }),
+  )
+  var bench = with_two_failed()
+  expect bench.play([0, 50_000, z]).delivery == expected
 }
 
 // With so few opinions and cycles, commands often agree and often collide.

@@ -2,7 +2,7 @@
 import json { Json }
 import vectors { vec3 }
 import ./craft { Vector, cycle_seconds }
-import ./sharing { Scale, WheelIndex, can_hold_still, each_wheel, reaction, share_out }
+import ./sharing { Scale, WheelIndex, can_deliver, each_wheel, reaction, share_out }
 import ./torque { Torque }
 import ./wheel { Change, Reach, Reading, Speed, Wheel, is_possible, ticks_per_rpm }
 
@@ -128,9 +128,10 @@ pub fn Cluster.drive(edit self, command: Torque) -> Delivery {
   claim (result.drag == no_drag) == can_avoid_drag(before, command)
 
   // A failed wheel's friction is normally just a reach that the others have to fit in with. If they
-  // can't, they share the command as if it stood still, and its friction gets through to the craft.
+  // can't at any scale, they share the command as if it stood still, and its friction gets through
+  // to the craft.
   var reaches = each_wheel(at => @wheels[at].reach()), dragging: [Change; 4] = [0; 4]
-  if not can_hold_still(reaches) {
+  if not can_deliver(command, reaches) {
     for at, wheel in @wheels {
       if not wheel.has_failed { continue }
       reaches[at] = Reach { low: 0, high: 0 }

@@ -40,9 +40,16 @@ pub spec fn is_within(changes: [Int; 4], reaches: [Reach; 4]) -> Bool {
   every at in 0..4 { reaches[at].low <= changes[at] <= reaches[at].high }
 }
 
-// Whether the wheels can leave the craft alone, which takes a change that they can all make.
-pub fn can_hold_still(reaches: [Reach; 4]) -> Bool {
-  reaches.all(first => reaches.all(second => first.low <= second.high))
+// Whether the wheels can deliver the command at some scale. Zero needn't be one of them, since a
+// saturated wheel may only be able to follow a failed one while the command is slowing it down.
+pub fn can_deliver(command: Torque, reaches: [Reach; 4]) -> Bool {
+  claim every changes: [Change; 4] {
+    every scale: Scale {
+      if is_within(changes, reaches) and delivers(changes, command, scale) { result }
+    }
+  }
+
+  largest_scale(weights_for(command), reaches) is not none
 }
 
 fn weights_for(command: Torque) -> [Weight; 4] {
@@ -51,27 +58,46 @@ fn weights_for(command: Torque) -> [Weight; 4] {
 }
 
 // A common amount that suits every wheel exists just when no two wheels are asked to move further
-// apart than their reaches allow. So each pair of wheels puts a limit on the scale.
-fn largest_scale(weights: [Weight; 4], reaches: [Reach; 4]) -> Scale {
-  proved require can_hold_still(reaches)
-  claim every up in 0..4 {
-    every down in 0..4 { pair_fits(weights, reaches, up, down, result) }
+// apart than their reaches allow. So each pair of wheels puts a limit on the scale, from above or
+// from below, and there may be no scale that meets them all.
+fn largest_scale(weights: [Weight; 4], reaches: [Reach; 4]) -> Scale? {
+  claim if result is some(largest) { all_pairs_fit(weights, reaches, largest) }
+  claim every scale: Scale {
+    if all_pairs_fit(weights, reaches, scale) { result is some(largest) and scale <= largest }
   }
 
-  claim result == full_scale or any up in 0..4 {
-    any down in 0..4 { not pair_fits(weights, reaches, up, down, result + 1) }
-  }
-
-  var scale: Scale = full_scale
+  var lowest = 0, highest = full_scale
   for up in 0..4 {
     for down in 0..4 {
       spread = weights[up] - weights[down]
       room = reaches[up].high - reaches[down].low
-      if scale * spread > room { scale = room / spread }
+      (low, high) = scales_that_fit(spread, room)
+      lowest = max(lowest, low)
+      highest = min(highest, high)
+      prove every scale: Scale {
+        if lowest <= scale <= highest { pair_fits(weights, reaches, up, down, scale) }
+      }
     }
   }
 
-  scale
+  if lowest <= highest { Scale(highest) } else { none }
+}
+
+// The first and the last scale that keep a pair within its room. If none does, they're out of
+// order.
+fn scales_that_fit(spread: Int, room: Int) -> (Int, Int) {
+  proved require room > Int.min_value() and spread > Int.min_value()
+  claim every scale: Scale { (result.0 <= scale <= result.1) == (scale * spread <= room) }
+
+  if spread > 0 { return (0, room.floor_div(spread)) }
+  if spread < 0 { return ((-room).ceil_div(-spread), full_scale) }
+  if room >= 0 { (0, full_scale) } else { (full_scale, 0) }
+}
+
+spec fn all_pairs_fit(weights: [Weight; 4], reaches: [Reach; 4], scale: Int) -> Bool {
+  every up in 0..4 {
+    every down in 0..4 { pair_fits(weights, reaches, up, down, scale) }
+  }
 }
 
 spec fn pair_fits(
@@ -93,7 +119,8 @@ pub inline fn each_wheel<T>(f: fn(WheelIndex) -> T) -> [T; 4] { [f(0), f(1), f(2
 // Delivers as much of the command as the reaches allow. Of the ways to do that, it picks the one
 // that leaves the fastest wheel slowest, which puts saturation off for as long as possible.
 pub fn share_out(command: Torque, reaches: [Reach; 4], speeds: [Speed; 4]) -> Share {
-  proved require can_hold_still(reaches)
+  proved require can_deliver(command, reaches)
+  claim never panics
   claim is_within(result.changes, reaches)
   claim delivers(result.changes, command, result.scale)
 
@@ -105,7 +132,7 @@ pub fn share_out(command: Torque, reaches: [Reach; 4], speeds: [Speed; 4]) -> Sh
   }
 
   weights = weights_for(command)
-  scale = largest_scale(weights, reaches)
+  scale = largest_scale(weights, reaches) else panic("can_deliver found a scale")
   parts = each_wheel(at => scale * weights[at])
 
   lowest_common = greatest(each_wheel(at => reaches[at].low - parts[at]))
