@@ -1,16 +1,7 @@
 # Notes
 
 ## Open questions about the spec
-- **How close is "agree"?** Here, within 100 µN·m on every axis, so that computers that round
-  differently still agree.
-- **What is "keeps disagreeing"?** Here, three faults with no agreement in between. Missing a
-  cycle's deadline is a fault too, or a dead computer would slow every cycle for ever.
-- **Does a sidelined computer break a tie?** Here it doesn't. If the other two then disagree, the
-  wheels deliver no torque. Only the operator brings it back.
-- **Is a cycle real time?** Here it's 0.1 s of simulated time, which passes when the cycle is
-  decided, so a test runs as fast as it can send. The computers can't skip a cycle number.
-- **With two failed wheels,** the other two span only a plane. A command outside that plane has no
-  part with the same direction, so it's scaled to nothing rather than bent into the plane.
+None.
 
 ## Rules that must always hold
 1. One wrong computer can never outvote two that agree.
@@ -23,8 +14,17 @@
 7. The warning to unload is on before any wheel reaches its speed limit.
 8. The craft never feels drag in a cycle in which the wheels could have given it the voted torque,
    whole or scaled down by whole steps, without any.
+9. Commands agree if they're within 100 µN·m on every axis.
+10. Three faults with no agreement in between sideline a computer, and missing a cycle's deadline is
+    a fault.
+11. A sidelined computer breaks no tie. If the other two disagree, the wheels are asked for zero.
+12. A cycle is 0.1 s of simulated time, which passes when the cycle is decided. The computers can't
+    skip a cycle number.
+13. With two failed wheels, a command is never bent into the plane that the other two span.
 
 ## Other rules that a user would notice
+- With two failed wheels, a command outside the others' plane is scaled to nothing, unless at some
+  step of scale the failed wheels' friction is exactly the part that's outside it.
 - A computer's first command for a cycle stands. A repeat only changes where its report is sent.
 - Only the latest report is kept. A command for that cycle gets it again, whatever its torque, and a
   command for an earlier one is refused as `wrong_cycle`.
