@@ -93,6 +93,7 @@ Anything else is `refused`, with a `detail`, the `open_cycle`, and a `reason`: `
   possible.
 - There's drag exactly when the wheels couldn't have delivered the voted torque without it at any of
   those scales, and it's then the failed wheels' friction.
+- No other way of delivering the same `torque` and `drag` would have left the fastest wheel slower.
 - No wheel passes its speed limit or its motor's limit, and a failed wheel only coasts.
 - The warning is on in the cycle before any wheel reaches 4,821 rpm, well short of its limit.
 - The bench's own arithmetic and indexes can't overflow, short of 2^63 cycles.
@@ -101,8 +102,8 @@ Anything else is `refused`, with a `detail`, the `open_cycle`, and a `reason`: `
 
 Telling callers apart by token, reading and writing JSON, sending replies and waking at the
 deadline; a report's `outcome` and lists of names, which are compared with a plain model; the
-`wheels` and `stored` readings; the exact amount of friction; keeping the fastest wheel as slow as
-possible; and the craft's motion, which is in floating point and is compared with Euler's equations.
+`wheels` and `stored` readings; the exact amount of friction; and the craft's motion, which is in
+floating point and is compared with Euler's equations.
 test/run.stet flies the built program through a turn, with a lying computer and a failed wheel.
 
 ## The code

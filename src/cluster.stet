@@ -80,6 +80,14 @@ pub spec fn can_avoid_drag(cluster: Cluster, command: Torque) -> Bool {
   }
 }
 
+// The speed of the fastest wheel, either way, once the changes are made.
+spec fn top_speed(cluster: Cluster, changes: [Int; 4]) -> Int {
+  max(
+    max((cluster.wheels[0].speed + changes[0]).abs(), (cluster.wheels[1].speed + changes[1]).abs()),
+    max((cluster.wheels[2].speed + changes[2]).abs(), (cluster.wheels[3].speed + changes[3]).abs()),
+  )
+}
+
 spec fn drag_of(wheel: Wheel) -> Int {
   if wheel.has_failed { wheel.coasting() } else { 0 }
 }
@@ -109,6 +117,13 @@ pub fn Cluster.drive(edit self, command: Torque) -> Delivery {
       if can_make(before, changes) and exerts(changes, command, 4 * steps, result.drag) {
         4 * steps <= result.scale.units
       }
+    }
+  }
+
+  // No other way of delivering it would have left the fastest wheel slower.
+  claim every changes: [Change; 4] {
+    if can_make(before, changes) and exerts(changes, command, result.scale.units, result.drag) {
+      top_speed(before, changes_between(before, self)) <= top_speed(before, changes)
     }
   }
 
