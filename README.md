@@ -74,7 +74,8 @@ Anything else is `refused`, with a `detail`, the `open_cycle`, and a `reason`: `
   working wheels can deliver by themselves.
 - **`wheels`** 0 to 3 point along (1,1,1), (1,-1,-1), (-1,1,-1) and (-1,-1,1). Each is `working`,
   `saturated` or `failed`. The limit is 6,000 rpm. A motor adds up to 20 rpm a cycle, and friction
-  takes 0.2 to 0.8. Together they can give about 0.2 N·m, and store 6 N·m·s, about one axis.
+  takes 0.2 rpm and a ten-thousandth of the speed, but never reverses a wheel. Together the wheels
+  can give about 0.2 N·m, and store 6 N·m·s, about one axis.
 - **`momentum`** is in N·m·s. `needs_unloading` is true while any wheel is at 4,800 rpm or more. To
   unload, set an external torque against `stored`, as thrusters would, and command its opposite.
 - **`craft`** has moments of inertia of 12, 10 and 8 kg·m². `rate` is in rad/s about its own axes,
@@ -94,7 +95,8 @@ Anything else is `refused`, with a `detail`, the `open_cycle`, and a `reason`: `
 - There's drag exactly when the wheels couldn't have delivered the voted torque without it at any of
   those scales, and it's then the failed wheels' friction.
 - No other way of delivering the same `torque` and `drag` would have left the fastest wheel slower.
-- No wheel passes its speed limit or its motor's limit, and a failed wheel only coasts.
+- No wheel passes its speed limit or its motor's limit, and a failed wheel only coasts, losing
+  exactly the friction given above.
 - The warning is on in the cycle before any wheel reaches 4,821 rpm, well short of its limit.
 - The bench's own arithmetic and indexes can't overflow, short of 2^63 cycles.
 
@@ -102,7 +104,7 @@ Anything else is `refused`, with a `detail`, the `open_cycle`, and a `reason`: `
 
 Telling callers apart by token, reading and writing JSON, sending replies and waking at the
 deadline; a report's `outcome` and lists of names, which are compared with a plain model; the
-`wheels` and `stored` readings; the exact amount of friction; and the craft's motion, which is in
+`wheels` and `stored` readings; and the craft's motion, which is in
 floating point and is compared with Euler's equations.
 test/run.stet flies the built program through a turn, with a lying computer and a failed wheel.
 

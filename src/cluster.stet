@@ -4,7 +4,7 @@ import vectors { vec3 }
 import ./craft { Vector, cycle_seconds }
 import ./sharing { Scale, WheelIndex, can_deliver, each_wheel, reaction, share_out }
 import ./torque { Torque }
-import ./wheel { Change, Reach, Reading, Speed, Wheel, is_possible, ticks_per_rpm }
+import ./wheel { Change, Reach, Reading, Speed, Wheel, friction, is_possible, ticks, ticks_per_rpm }
 
 // Four fifths of the limit.
 const unloading_speed = 4800 * ticks_per_rpm
@@ -41,7 +41,7 @@ pub fn Cluster.momentum(self) -> Vector {
 
 // Sharing keeps the fastest wheel as slow as it can, so a fast wheel means that much is stored.
 pub fn Cluster.needs_unloading(self) -> Bool {
-  claim result == any wheel in @wheels { wheel.speed.abs() >= 4800 * ticks_per_rpm }
+  claim result == any wheel in @wheels { wheel.speed.abs() >= ticks(4800) }
 
   @wheels.any(wheel => wheel.speed.abs() >= unloading_speed)
 }
@@ -89,7 +89,7 @@ spec fn top_speed(cluster: Cluster, changes: [Int; 4]) -> Int {
 }
 
 spec fn drag_of(wheel: Wheel) -> Int {
-  if wheel.has_failed { wheel.coasting() } else { 0 }
+  if wheel.has_failed { friction(wheel.speed) } else { 0 }
 }
 
 // Runs the wheels for one cycle, delivering as much of the command as they can.
@@ -100,7 +100,7 @@ pub fn Cluster.drive(edit self, command: Torque) -> Delivery {
 
   // The warning comes before a wheel is anywhere near its limit.
   claim if not before.needs_unloading() {
-    every wheel in @wheels { wheel.speed.abs() < 4821 * ticks_per_rpm }
+    every wheel in @wheels { wheel.speed.abs() < ticks(4821) }
   }
 
   // The command is scaled down by one factor, and that's what the craft feels.

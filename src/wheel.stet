@@ -23,11 +23,25 @@ pub data Reach { low: Change, high: Change }
 // A wheel that has failed has no motor, and coasts.
 pub data Wheel { speed: Speed = 0, has_failed: Bool = false }
 
+// A speed in ticks, for claims, which take no number from the code that they judge.
+pub spec fn ticks(rpm: Int) -> Int { rpm * 2_500_000_000 }
+
+// In each cycle, friction takes 0.2 rpm and a ten-thousandth of the speed, or all that's left.
+pub spec fn friction(speed: Int) -> Int {
+  if speed >= 0 {
+    max(-speed, -ticks(1) / 5 - speed / 10_000)
+  } else {
+    min(-speed, ticks(1) / 5 + -speed / 10_000)
+  }
+}
+
 // The change in speed that friction would make by itself.
 pub fn Wheel.coasting(self) -> Change {
+  claim result == friction(@speed)
+
   // Friction slows a wheel that's turning, by at most 0.8 rpm, and never reverses it.
   claim result.sign() == -@speed.sign() and result.abs() <= @speed.abs()
-  claim 5 * result.abs() <= 4 * ticks_per_rpm
+  claim 5 * result.abs() <= ticks(4)
 
   pace = @speed.abs()
   loss = min(pace, dry_friction + pace / viscous_divisor)
@@ -36,9 +50,9 @@ pub fn Wheel.coasting(self) -> Change {
 
 // Whether the wheel could make this change: the motor supplies all of it but friction's part.
 pub spec fn is_possible(wheel: Wheel, change: Int) -> Bool {
-  motor_limit = if wheel.has_failed { 0 } else { 20 * ticks_per_rpm }
-  -motor_limit <= change - wheel.coasting() <= motor_limit
-    and -6000 * ticks_per_rpm <= wheel.speed + change <= 6000 * ticks_per_rpm
+  motor_limit = if wheel.has_failed { 0 } else { ticks(20) }
+  -motor_limit <= change - friction(wheel.speed) <= motor_limit
+    and ticks(-6000) <= wheel.speed + change <= ticks(6000)
 }
 
 pub fn Wheel.reach(self) -> Reach {
