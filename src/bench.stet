@@ -1,6 +1,6 @@
 // The whole bench, as a plain value: it takes requests and returns replies, and uses no port.
 import ./callers { Caller }
-import ./cluster { Cluster, can_avoid_drag, can_make, changes_between, exerts, no_drag }
+import ./cluster { Cluster, can_avoid_drag, can_make, changes_between, exerts }
 import ./computer { Computer }
 import ./craft { Craft }
 import ./panel { Command, Panel }
@@ -110,13 +110,13 @@ fn Bench.run_cycle(edit self) -> Report {
   claim can_make(old @cluster, changes_between(old @cluster, @cluster))
   claim exerts(
     changes_between(old @cluster, @cluster),
-    result.vote.torque else no_torque,
+    result.vote.torque else [0, 0, 0],
     result.delivery.scale.units,
     result.delivery.drag,
   )
 
-  claim (result.delivery.drag == no_drag)
-    == can_avoid_drag(old @cluster, result.vote.torque else no_torque)
+  claim (result.delivery.drag == [0, 0, 0])
+    == can_avoid_drag(old @cluster, result.vote.torque else [0, 0, 0])
 
   claim result.momentum.needs_unloading == @cluster.needs_unloading()
 

@@ -72,10 +72,43 @@ pub spec fn exerts(
 }
 
 // Whether the wheels could put the command on the craft, whole or scaled down, and nothing else.
+// The claims spell out the steps of scale, so that narrowing Scale or Change can't narrow them too.
 pub spec fn can_avoid_drag(cluster: Cluster, command: Torque) -> Bool {
-  any changes: [Change; 4] {
-    any steps: Scale {
-      can_make(cluster, changes) and exerts(changes, command, 4 * steps, no_drag)
+  any changes: [Int; 4] {
+    any steps in 0..=250_000 {
+      can_make(cluster, changes) and exerts(changes, command, 4 * steps, [0, 0, 0])
+    }
+  }
+}
+
+// Whether the delivery's torque is the command times one scale, in whole steps from 0 to 1.
+pub spec fn is_scaled(delivery: Delivery, command: Torque) -> Bool {
+  0 <= delivery.scale <= 1 and delivery.scale.units % 4 == 0 and every axis in 0..3 {
+    delivery.torque[axis].units == delivery.scale.units * command[axis]
+  }
+}
+
+// Whether the wheels couldn't have delivered one more step of the command, with the same drag.
+pub spec fn is_largest(cluster: Cluster, command: Torque, delivery: Delivery) -> Bool {
+  every changes: [Int; 4] {
+    every steps in 0..=250_000 {
+      if can_make(cluster, changes) and exerts(changes, command, 4 * steps, delivery.drag) {
+        4 * steps <= delivery.scale.units
+      }
+    }
+  }
+}
+
+// Whether no other way of making the delivery would have left the fastest wheel slower.
+pub spec fn is_balanced(
+  before: Cluster,
+  after: Cluster,
+  command: Torque,
+  delivery: Delivery,
+) -> Bool {
+  every changes: [Int; 4] {
+    if can_make(before, changes) and exerts(changes, command, delivery.scale.units, delivery.drag) {
+      top_speed(before, changes_between(before, after)) <= top_speed(before, changes)
     }
   }
 }
@@ -92,6 +125,14 @@ spec fn drag_of(wheel: Wheel) -> Int {
   if wheel.has_failed { friction(wheel.speed) } else { 0 }
 }
 
+// Whether `drag` is the friction of all the failed wheels, and nothing else.
+pub spec fn is_friction(cluster: Cluster, drag: [FineTorque; 3]) -> Bool {
+  [w0, w1, w2, w3] = cluster.wheels
+  every axis in 0..3 {
+    drag[axis].units == reaction([drag_of(w0), drag_of(w1), drag_of(w2), drag_of(w3)], axis)
+  }
+}
+
 // Runs the wheels for one cycle, delivering as much of the command as they can.
 pub fn Cluster.drive(edit self, command: Torque) -> Delivery {
   spec before = old self
@@ -104,48 +145,33 @@ pub fn Cluster.drive(edit self, command: Torque) -> Delivery {
   }
 
   // The command is scaled down by one factor, and that's what the craft feels.
-  claim 0 <= result.scale <= 1
-  claim every axis in 0..3 {
-    result.torque[axis].units == result.scale.units * command[axis]
-  }
-
+  claim is_scaled(result, command)
   claim exerts(changes_between(before, self), command, result.scale.units, result.drag)
-
-  // The wheels couldn't have delivered one more step of it.
-  claim every changes: [Change; 4] {
-    every steps: Scale {
-      if can_make(before, changes) and exerts(changes, command, 4 * steps, result.drag) {
-        4 * steps <= result.scale.units
-      }
-    }
-  }
-
-  // No other way of delivering it would have left the fastest wheel slower.
-  claim every changes: [Change; 4] {
-    if can_make(before, changes) and exerts(changes, command, result.scale.units, result.drag) {
-      top_speed(before, changes_between(before, self)) <= top_speed(before, changes)
-    }
-  }
+  claim is_largest(before, command, result)
+  claim is_balanced(before, self, command, result)
 
   // Drag is only ever the friction of failed wheels, and it's there just when no scale avoids it.
-  claim result.drag == no_drag or every axis in 0..3 {
-    result.drag[axis].units == reaction(
-      [
-        drag_of(before.wheels[0]),
-        drag_of(before.wheels[1]),
-        drag_of(before.wheels[2]),
-        drag_of(before.wheels[3]),
-      ],
-      axis,
-    )
-  }
-
-  claim (result.drag == no_drag) == can_avoid_drag(before, command)
+  claim result.drag == [0, 0, 0] or is_friction(before, result.drag)
+  claim (result.drag == [0, 0, 0]) == can_avoid_drag(before, command)
 
   // A failed wheel's friction is normally just a reach that the others have to fit in with. If they
   // can't at any scale, they share the command as if it stood still, and its friction gets through
   // to the craft.
   var reaches = each_wheel(at => @wheels[at].reach()), dragging: [Change; 4] = [0; 4]
+
+  // Any way of avoiding drag is one that can_deliver would find.
+  prove every changes: [Int; 4] {
+    every steps in 0..=250_000 {
+      if can_make(before, changes) and exerts(changes, command, 4 * steps, [0, 0, 0]) {
+        can_deliver(command, reaches)
+      }
+    }
+  } by {
+    if can_make(before, changes) and exerts(changes, command, 4 * steps, [0, 0, 0]) {
+      prove sharing.is_within(changes, reaches) and sharing.delivers(changes, command, steps)
+    }
+  }
+
   if not can_deliver(command, reaches) {
     for at, wheel in @wheels {
       if not wheel.has_failed { continue }
@@ -157,8 +183,8 @@ pub fn Cluster.drive(edit self, command: Torque) -> Delivery {
   share = share_out(command, reaches, each_wheel(at => @wheels[at].speed))
 
   // Any other way of running the wheels, less the drag, was open to share_out.
-  prove every changes: [Change; 4] {
-    every steps: Scale {
+  prove every changes: [Int; 4] {
+    every steps in 0..=250_000 {
       if can_make(before, changes)
           and exerts(changes, command, 4 * steps, torque_on_craft(dragging)) {
         steps <= share.scale
@@ -185,8 +211,6 @@ pub fn Cluster.drive(edit self, command: Torque) -> Delivery {
     drag: torque_on_craft(dragging),
   }
 }
-
-pub const no_drag: [FineTorque; 3] = [0, 0, 0]
 
 // Adds up an amount for each wheel, as a vector along that wheel's axis.
 fn along_axes(amounts: [Speed; 4]) -> [Int; 3] {

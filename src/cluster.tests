@@ -1,5 +1,7 @@
 import ./wheel { max_speed, ticks_per_rpm }
 
+const no_drag: [FineTorque; 3] = [0, 0, 0]
+
 fn Cluster.rpms(self) -> List<Int> { @wheels.map(wheel => wheel.speed / ticks_per_rpm) }
 
 fn spinning_at(rpms: [Int; 4]) -> Cluster {

@@ -43,7 +43,7 @@ pub spec fn is_within(changes: [Int; 4], reaches: [Reach; 4]) -> Bool {
 // Whether the wheels can deliver the command at some scale. Zero needn't be one of them, since a
 // saturated wheel may only be able to follow a failed one while the command is slowing it down.
 pub fn can_deliver(command: Torque, reaches: [Reach; 4]) -> Bool {
-  claim every changes: [Change; 4] {
+  claim every changes: [Int; 4] {
     every scale: Scale {
       if is_within(changes, reaches) and delivers(changes, command, scale) { result }
     }
@@ -125,7 +125,7 @@ pub fn share_out(command: Torque, reaches: [Reach; 4], speeds: [Speed; 4]) -> Sh
   claim delivers(result.changes, command, result.scale)
 
   // Nothing that the wheels could do would deliver more of it.
-  claim every changes: [Change; 4] {
+  claim every changes: [Int; 4] {
     every scale: Scale {
       if is_within(changes, reaches) and delivers(changes, command, scale) { scale <= result.scale }
     }
