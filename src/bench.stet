@@ -6,7 +6,7 @@ import ./craft { Craft }
 import ./panel { Command, Panel }
 import ./protocol { Momentum, Reason, Refusal, Reply, Report, Request, Status, Waiting }
 import ./torque { no_torque }
-import ./vote { has_ally, is_between, two_agree }
+import ./vote { has_ally, respects_agreement }
 
 pub type Bench {
   // How long a cycle waits for its third command, once it has two.
@@ -96,14 +96,7 @@ pub fn Bench.run_cycle_if_due(edit self, now: MonotonicTime) -> Report? {
 fn Bench.run_cycle(edit self) -> Report {
   spec counted = (old @panel).counted_commands()
   claim result.cycle == old @panel.open_cycle and @panel.open_cycle == result.cycle + 1
-  claim every first: Computer {
-    every second: Computer {
-      if two_agree(counted, first, second) {
-        is_between(result.vote.torque, counted[Int(first)], counted[Int(second)])
-      }
-    }
-  }
-
+  claim respects_agreement(counted, result.vote.torque)
   claim (result.vote.torque is not none) == (has_ally(counted, :a) or has_ally(counted, :b))
 
   // The wheels are driven by the vote's torque and nothing else, and hold still if there's none.

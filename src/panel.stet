@@ -3,7 +3,7 @@
 import json { Json }
 import ./computer { Computer }
 import ./torque { Torque }
-import ./vote { Commands, has_ally, is_between, two_agree }
+import ./vote { Commands, has_ally, is_decision, respects_agreement }
 
 const faults_to_sideline = 3
 
@@ -51,6 +51,8 @@ pub fn Panel.is_sidelined(self, computer: Computer) -> Bool {
 }
 
 pub fn Panel.sidelined(self) -> List<Computer> {
+  claim every computer: Computer { result.has(computer) == @is_sidelined(computer) }
+
   Computer.all.filter(computer => @is_sidelined(computer))
 }
 
@@ -116,33 +118,46 @@ pub fn Panel.has_quorum(self) -> Bool {
   @counted_commands().count(command => command is not none) >= 2
 }
 
+// A computer that agrees with another has a clean record. One that doesn't is a fault nearer to
+// being sidelined, unless there's no majority to say who was wrong.
+pub spec fn counts_faults(before: Panel, after: Panel) -> Bool {
+  counted = before.counted_commands()
+  every computer: Computer {
+    after.faults[Int(computer)]
+      == if has_ally(counted, computer) {
+        0
+      } else if has_ally(counted, :a) or has_ally(counted, :b) {
+        min(before.faults[Int(computer)] + 1, 3)
+      } else {
+        before.faults[Int(computer)]
+      }
+  }
+}
+
+// Whether the verdict's outcome and lists of names tell the truth about the vote.
+pub spec fn describes_vote(verdict: Verdict, before: Panel, after: Panel) -> Bool {
+  counted = before.counted_commands()
+  allies = (has_ally(counted, :a), has_ally(counted, :b), has_ally(counted, :c))
+  (verdict.outcome == :unanimous) == (allies == (true, true, true))
+    and (verdict.outcome == :no_majority) == (allies == (false, false, false))
+    and every computer: Computer {
+      spec at = Int(computer)
+      verdict.agreed.has(computer) == has_ally(counted, computer)
+        and verdict.disagreed.has(computer)
+          == (counted[at] is not none and not has_ally(counted, computer))
+        and verdict.missing.has(computer) == (before.ballots[at] is none and before.faults[at] < 3)
+        and verdict.sidelined.has(computer) == (after.faults[at] == 3)
+    }
+}
+
 // Holds the open cycle's vote, and opens the next cycle.
 pub fn Panel.close_cycle(edit self) -> Verdict {
   spec counted = (old self).counted_commands()
-  claim every first: Computer {
-    every second: Computer {
-      if two_agree(counted, first, second) {
-        is_between(result.torque, counted[Int(first)], counted[Int(second)])
-      }
-    }
-  }
-
+  claim is_decision(counted, result.torque) and respects_agreement(counted, result.torque)
   claim (result.torque is not none) == (has_ally(counted, :a) or has_ally(counted, :b))
   claim @open_cycle == old @open_cycle + 1 and @ballots == [none, none, none]
-
-  // A computer that agrees with another has a clean record. One that doesn't is a fault nearer to
-  // being sidelined, unless there's no majority to say who was wrong.
-  claim every computer: Computer {
-    spec before = old @faults[Int(computer)]
-    @faults[Int(computer)]
-      == if has_ally(counted, computer) {
-        0
-      } else if result.torque is none {
-        before
-      } else {
-        min(before + 1, 3)
-      }
-  }
+  claim counts_faults(old self, self)
+  claim describes_vote(result, old self, self)
 
   commands = @counted_commands()
   torque = vote.decide(commands)

@@ -32,6 +32,39 @@ pub spec fn is_between(torque: Torque?, one: Torque?, other: Torque?) -> Bool {
   }
 }
 
+// Whatever the third computer says, two that agree get what they asked for.
+pub spec fn respects_agreement(commands: Commands, torque: Torque?) -> Bool {
+  every first: Computer {
+    every second: Computer {
+      if two_agree(commands, first, second) {
+        is_between(torque, commands[Int(first)], commands[Int(second)])
+      }
+    }
+  }
+}
+
+// Whether `torque` is halfway from one to the other on every axis, rounded toward zero.
+spec fn is_midpoint(torque: Torque?, one: Torque?, other: Torque?) -> Bool {
+  torque is some(value)
+    and one is some(first)
+    and other is some(second)
+    and every axis in 0..3 { value[axis] == (first[axis] + second[axis]) / 2 }
+}
+
+// Whether `torque` is the median of three commands that have allies, or the midpoint of two, or
+// else none. The median is the only value that's between each pair.
+pub spec fn is_decision(commands: Commands, torque: Torque?) -> Bool {
+  [a, b, c] = commands
+  match (has_ally(commands, :a), has_ally(commands, :b), has_ally(commands, :c)) {
+    (true, true, true) =>
+      is_between(torque, a, b) and is_between(torque, a, c) and is_between(torque, b, c)
+    (true, true, false) => is_midpoint(torque, a, b)
+    (true, false, true) => is_midpoint(torque, a, c)
+    (false, true, true) => is_midpoint(torque, b, c)
+    else => torque is none
+  }
+}
+
 fn agree(first: Torque, second: Torque) -> Bool {
   claim result == is_close(first, second)
 
@@ -67,14 +100,8 @@ fn median(first: Component, second: Component, third: Component) -> Component {
 // Agreement isn't transitive: a wrong command may agree with just one of two right ones. Taking the
 // median, and not the mean, keeps the result between the right ones even then.
 pub fn decide(commands: Commands) -> Torque? {
-  // Whatever the third computer says, two that agree get what they asked for.
-  claim every first: Computer {
-    every second: Computer {
-      if two_agree(commands, first, second) {
-        is_between(result, commands[Int(first)], commands[Int(second)])
-      }
-    }
-  }
+  claim is_decision(commands, result)
+  claim respects_agreement(commands, result)
 
   // No computer gets its way alone.
   claim (result is not none) == (has_ally(commands, :a) or has_ally(commands, :b))
