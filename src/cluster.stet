@@ -4,7 +4,9 @@ import vectors { vec3 }
 import ./craft { Vector, cycle_seconds }
 import ./sharing { Scale, WheelIndex, can_deliver, each_wheel, reaction, share_out }
 import ./torque { Torque }
-import ./wheel { Change, Reach, Reading, Speed, Wheel, friction, is_possible, ticks, ticks_per_rpm }
+import ./wheel {
+  Change, Reach, Reading, Speed, Wheel, friction, is_possible, is_reading_of, ticks, ticks_per_rpm,
+}
 
 // Four fifths of the limit.
 const unloading_speed = 4800 * ticks_per_rpm
@@ -31,10 +33,30 @@ pub fn Cluster.set_failed(edit self, at: WheelIndex, has_failed: Bool) {
   @wheels[at].has_failed = has_failed
 }
 
-pub fn Cluster.readings(self) -> [Reading; 4] { each_wheel(at => @wheels[at].reading()) }
+pub fn Cluster.readings(self) -> [Reading; 4] {
+  claim every at in 0..4 { is_reading_of(result[at], @wheels[at]) }
+
+  each_wheel(at => @wheels[at].reading())
+}
+
+// What the wheels hold about one axis: the torque on the craft, in pN·m, that would stop them all
+// in one cycle.
+pub spec fn held(cluster: Cluster, axis: Int) -> Int {
+  [w0, w1, w2, w3] = cluster.wheels
+  reaction([-w0.speed, -w1.speed, -w2.speed, -w3.speed], axis)
+}
+
+// Whether `stored` is that in N·m·s, apart from rounding. A cycle is 0.1 s.
+pub spec fn is_stored(stored: [F64; 3], cluster: Cluster) -> Bool {
+  every axis in 0..3 {
+    (stored[axis] - F64(held(cluster, axis)) / 1e13).abs() <= 1e-14
+  }
+}
 
 // The momentum that the wheels hold, in N·m·s about the craft's axes.
 pub fn Cluster.momentum(self) -> Vector {
+  claim is_stored([result.x, result.y, result.z], self)
+
   [x, y, z] = along_axes(each_wheel(at => @wheels[at].speed))
   vec3(F64(x), F64(y), F64(z)) * (cycle_seconds / 1e12)
 }

@@ -76,7 +76,17 @@ pub Reading is Json
 // A scale has steps, so a wheel that's pushed to its limit may stop a hair short of it.
 pub fn Wheel.is_saturated(self) -> Bool { @speed.abs() > max_speed - ticks_per_rpm }
 
+// Whether the reading has the wheel's speed, cut to three places, and its condition.
+pub spec fn is_reading_of(reading: Reading, wheel: Wheel) -> Bool {
+  reading.rpm.units == 1000 * wheel.speed / ticks(1)
+    and (reading.condition == :failed) == wheel.has_failed
+    and (reading.condition == :saturated)
+      == (not wheel.has_failed and wheel.speed.abs() > ticks(5999))
+}
+
 pub fn Wheel.reading(self) -> Reading {
+  claim is_reading_of(result, self)
+
   Reading {
     rpm: Rpm.units(@speed / (ticks_per_rpm / 1000)),
     condition: if @has_failed { :failed } else if @is_saturated() { :saturated } else { :working },
