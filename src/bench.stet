@@ -1,12 +1,16 @@
 // The whole bench, as a plain value: it takes requests and returns replies, and uses no port.
 import ./callers { Caller }
-import ./cluster { Cluster, can_avoid_drag, can_make, changes_between, exerts }
+import ./cluster {
+  Cluster, can_avoid_drag, can_make, changes_between, exerts, is_balanced, is_friction, is_largest,
+  is_scaled, is_stored,
+}
 import ./computer { Computer }
 import ./craft { Craft }
-import ./panel { Command, Panel }
+import ./panel { Command, Panel, counts_faults, describes_vote }
 import ./protocol { Momentum, Reason, Refusal, Reply, Report, Request, Status, Waiting }
 import ./torque { no_torque }
-import ./vote { has_ally, respects_agreement }
+import ./vote { has_ally, is_decision, respects_agreement }
+import ./wheel { Reading, is_reading_of, ticks }
 
 pub type Bench {
   // How long a cycle waits for its third command, once it has two.
@@ -18,6 +22,9 @@ pub type Bench {
   last_report: Report? = none,
 }
   claim if @last_report is some(report) { report.cycle == @panel.open_cycle - 1 }
+
+  // No deadline is left over from an earlier cycle, to cut a computer's time short in this one.
+  claim if @deadline is not none { @panel.has_quorum() }
 
 pub fn Bench.new(patience: Duration) -> Bench { Bench { patience } }
 
@@ -70,6 +77,13 @@ fn Bench.answer_command(edit self, computer: Computer, command: Command) -> Repl
   :waiting(Waiting { cycle: command.cycle, missing: @panel.missing() })
 }
 
+// Whether the readings in a report or a status are those of the wheels.
+spec fn shows_wheels(wheels: [Reading; 4], momentum: Momentum, cluster: Cluster) -> Bool {
+  is_stored(momentum.stored, cluster)
+    and momentum.needs_unloading == cluster.needs_unloading()
+    and every at in 0..4 { is_reading_of(wheels[at], cluster.wheels[at]) }
+}
+
 // Runs the open cycle if every command has come or its deadline has passed, and returns its report.
 // Call it after each request, and at the deadline.
 pub fn Bench.run_cycle_if_due(edit self, now: MonotonicTime) -> Report? {
@@ -80,6 +94,62 @@ pub fn Bench.run_cycle_if_due(edit self, now: MonotonicTime) -> Report? {
   spec due = old @deadline else (now + old @patience)
   claim if (old @panel).has_quorum() {
     (result is not none) == ((old @panel).missing().is_empty() or now >= due)
+  }
+
+  // While two commands wait for the third, the deadline is set once and nothing else changes.
+  claim if result is none { identical(self, Bench { ..old self, deadline: @deadline }) }
+  claim if result is none and (old @panel).has_quorum() { @deadline == due }
+
+  // The next cycle starts afresh, and the report is kept for a computer that asks again.
+  claim if result is some(report) {
+    report.cycle == old @panel.open_cycle
+      and @panel.open_cycle == report.cycle + 1
+      and @panel.ballots == [none, none, none]
+      and @deadline is none
+      and @patience == old @patience
+      and identical(@last_report, result)
+  }
+
+  // The vote is among the commands that counted, and one wrong computer can't outvote two.
+  spec counted = (old @panel).counted_commands()
+  claim if result is some(report) {
+    respects_agreement(counted, report.vote.torque)
+      and (report.vote.torque is not none) == (has_ally(counted, :a) or has_ally(counted, :b))
+      and is_decision(counted, report.vote.torque)
+      and counts_faults(old @panel, @panel)
+      and describes_vote(report.vote, old @panel, @panel)
+  }
+
+  // The wheels keep to their limits, and none fails or is repaired.
+  claim if result is not none {
+    can_make(old @cluster, changes_between(old @cluster, @cluster))
+  }
+
+  claim every at in 0..4 {
+    @cluster.wheels[at].has_failed == old @cluster.wheels[at].has_failed
+  }
+
+  // They deliver as much of the vote's torque as they can, by one scale, or zero if there's none.
+  claim if result is some(report) {
+    spec voted = report.vote.torque else [0, 0, 0]
+    spec changes = changes_between(old @cluster, @cluster)
+    is_scaled(report.delivery, voted)
+      and exerts(changes, voted, report.delivery.scale.units, report.delivery.drag)
+      and is_largest(old @cluster, voted, report.delivery)
+      and is_balanced(old @cluster, @cluster, voted, report.delivery)
+  }
+
+  // Drag is the failed wheels' friction, and it's there just when no scale avoids it.
+  claim if result is some(report) {
+    spec drag = report.delivery.drag
+    (drag == [0, 0, 0]) == can_avoid_drag(old @cluster, report.vote.torque else [0, 0, 0])
+      and (drag == [0, 0, 0] or is_friction(old @cluster, drag))
+  }
+
+  // The report shows the wheels as they are now, and has warned before any is near its limit.
+  claim if result is some(report) { shows_wheels(report.wheels, report.momentum, @cluster) }
+  claim if not (old @cluster).needs_unloading() {
+    every wheel in @cluster.wheels { wheel.speed.abs() < ticks(4821) }
   }
 
   if not @panel.has_quorum() { return none }
@@ -94,24 +164,7 @@ pub fn Bench.run_cycle_if_due(edit self, now: MonotonicTime) -> Report? {
 }
 
 fn Bench.run_cycle(edit self) -> Report {
-  spec counted = (old @panel).counted_commands()
-  claim result.cycle == old @panel.open_cycle and @panel.open_cycle == result.cycle + 1
-  claim respects_agreement(counted, result.vote.torque)
-  claim (result.vote.torque is not none) == (has_ally(counted, :a) or has_ally(counted, :b))
-
-  // The wheels are driven by the vote's torque and nothing else, and hold still if there's none.
-  claim can_make(old @cluster, changes_between(old @cluster, @cluster))
-  claim exerts(
-    changes_between(old @cluster, @cluster),
-    result.vote.torque else [0, 0, 0],
-    result.delivery.scale.units,
-    result.delivery.drag,
-  )
-
-  claim (result.delivery.drag == [0, 0, 0])
-    == can_avoid_drag(old @cluster, result.vote.torque else [0, 0, 0])
-
-  claim result.momentum.needs_unloading == @cluster.needs_unloading()
+  proved require @deadline is none
 
   cycle = @panel.open_cycle
   verdict = @panel.close_cycle()
