@@ -2,11 +2,11 @@
 import ./callers { Caller }
 import ./cluster {
   Cluster, can_avoid_drag, can_make, changes_between, exerts, is_balanced, is_friction, is_largest,
-  is_scaled, is_stored,
+  is_scaled, is_stored, sets_failed,
 }
 import ./computer { Computer }
-import ./craft { Craft }
-import ./panel { Command, Panel, counts_faults, describes_vote }
+import ./craft { Craft, sets_external_torque }
+import ./panel { Command, Panel, counts_faults, describes_vote, reinstates }
 import ./protocol { Momentum, Reason, Refusal, Reply, Report, Request, Status, Waiting }
 import ./torque { no_torque }
 import ./vote { has_ally, is_decision, respects_agreement }
@@ -46,6 +46,21 @@ pub fn Bench.answer(edit self, caller: Caller, request: Request) -> Reply {
       @panel.ballots[Int(sender)] == command
     } else {
       @panel.ballots[Int(sender)] == earlier
+    }
+  }
+
+  // The operator changes what the request names, and nothing else.
+  claim if caller is :operator {
+    match request {
+      :command(_) | :status => identical(self, old self)
+      :reinstate(choice) => identical(self, Bench { ..old self, panel: @panel })
+        and reinstates(old @panel, @panel, choice.computer)
+      :fail_wheel(choice) => identical(self, Bench { ..old self, cluster: @cluster })
+        and sets_failed(old @cluster, @cluster, choice.wheel, true)
+      :repair_wheel(choice) => identical(self, Bench { ..old self, cluster: @cluster })
+        and sets_failed(old @cluster, @cluster, choice.wheel, false)
+      :external_torque(external) => identical(self, Bench { ..old self, craft: @craft })
+        and sets_external_torque(old @craft, @craft, external.torque)
     }
   }
 

@@ -29,7 +29,19 @@ pub type Cluster { pub readonly wheels: [Wheel; 4] = [Wheel {}; 4] }
 
 pub fn Cluster.new() -> Cluster { Cluster {} }
 
+// Whether one wheel is marked as failed or repaired, and the others and every speed are as they
+// were.
+pub spec fn sets_failed(before: Cluster, after: Cluster, named: Int, has_failed: Bool) -> Bool {
+  every at in 0..4 {
+    after.wheels[at].speed == before.wheels[at].speed
+      and after.wheels[at].has_failed
+        == if at == named { has_failed } else { before.wheels[at].has_failed }
+  }
+}
+
 pub fn Cluster.set_failed(edit self, at: WheelIndex, has_failed: Bool) {
+  claim sets_failed(old self, self, at, has_failed)
+
   @wheels[at].has_failed = has_failed
 }
 

@@ -23,8 +23,18 @@ pub type Craft {
 
 pub fn Craft.new() -> Craft { Craft {} }
 
+// Whether the craft has this external torque, and is otherwise as it was.
+pub spec fn sets_external_torque(before: Craft, after: Craft, torque: Torque) -> Bool {
+  identical(after, Craft { ..before, external_torque: after.external_torque })
+    and after.external_torque.x == F64(torque[0]) / 1e6
+    and after.external_torque.y == F64(torque[1]) / 1e6
+    and after.external_torque.z == F64(torque[2]) / 1e6
+}
+
 // Sets a torque that acts in every cycle from now on, as a disturbance or a thruster would.
 pub fn Craft.set_external_torque(edit self, torque: Torque) {
+  claim sets_external_torque(old self, self, torque)
+
   @external_torque = vectors.vec3(F64(torque[0]), F64(torque[1]), F64(torque[2])) / 1e6
 }
 

@@ -56,9 +56,20 @@ pub fn Panel.sidelined(self) -> List<Computer> {
   Computer.all.filter(computer => @is_sidelined(computer))
 }
 
+// Whether one computer has a clean record if it was sidelined, and everything else is as it was.
+pub spec fn reinstates(before: Panel, after: Panel, named: Computer) -> Bool {
+  after.open_cycle == before.open_cycle
+    and after.ballots == before.ballots
+    and every computer: Computer {
+      spec faults = before.faults[Int(computer)]
+      after.faults[Int(computer)] == if computer == named and faults == 3 { 0 } else { faults }
+    }
+}
+
 // Lets a sidelined computer vote again. It does nothing to any other, so it's safe to repeat.
 pub fn Panel.reinstate(edit self, computer: Computer) {
   claim not @is_sidelined(computer)
+  claim reinstates(old self, self, computer)
 
   if @is_sidelined(computer) { @faults[Int(computer)] = 0 }
 }
