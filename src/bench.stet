@@ -28,6 +28,47 @@ pub type Bench {
 
 pub fn Bench.new(patience: Duration) -> Bench { Bench { patience } }
 
+// Whether the readings in a report or a status are those of the wheels.
+spec fn shows_wheels(wheels: [Reading; 4], momentum: Momentum, cluster: Cluster) -> Bool {
+  is_stored(momentum.stored, cluster)
+    and momentum.needs_unloading == cluster.needs_unloading()
+    and every at in 0..4 { is_reading_of(wheels[at], cluster.wheels[at]) }
+}
+
+spec fn is_status_of(status: Status, bench: Bench) -> Bool {
+  status.open_cycle == bench.panel.open_cycle
+    and status.missing == bench.panel.missing()
+    and status.sidelined == bench.panel.sidelined()
+    and shows_wheels(status.wheels, status.momentum, bench.cluster)
+    and identical(status.craft, bench.craft.rotation())
+}
+
+spec fn refuses(reply: Reply, bench: Bench, reason: Reason) -> Bool {
+  reply is :refused(refusal)
+    and refusal.reason == reason
+    and refusal.open_cycle == bench.panel.open_cycle
+}
+
+spec fn answers_command(
+  reply: Reply,
+  before: Bench,
+  after: Bench,
+  sender: Computer,
+  command: Command,
+) -> Bool {
+  if command.cycle == before.panel.open_cycle - 1 and before.last_report is some(latest) {
+    reply is :report(report) and identical(report, latest)
+  } else if command.cycle != before.panel.open_cycle {
+    refuses(reply, after, :wrong_cycle)
+  } else if before.panel.ballots[Int(sender)] is some(first) and first != command {
+    refuses(reply, after, :changed_command)
+  } else {
+    reply is :waiting(waiting)
+      and waiting.cycle == command.cycle
+      and waiting.missing == after.panel.missing()
+  }
+}
+
 pub fn Bench.answer(edit self, caller: Caller, request: Request) -> Reply {
   // A computer can change nothing but its own ballot.
   claim if caller is :computer(sender) {
@@ -64,6 +105,15 @@ pub fn Bench.answer(edit self, caller: Caller, request: Request) -> Reply {
     }
   }
 
+  // Each request gets the reply that the protocol gives it, so a valid one is never refused.
+  claim match (caller, request) {
+    (:computer(sender), :command(command)) =>
+      answers_command(result, old self, self, sender, command)
+    (:operator, :command(_)) => refuses(result, self, :not_allowed)
+    (:operator, _) | (_, :status) => result is :status(status) and is_status_of(status, self)
+    else => refuses(result, self, :not_allowed)
+  }
+
   match (caller, request) {
     (:computer(computer), :command(command)) => return @answer_command(computer, command)
     (:operator, :command(_)) => return @refusal(:not_allowed, "only a flight computer can vote")
@@ -90,13 +140,6 @@ fn Bench.answer_command(edit self, computer: Computer, command: Command) -> Repl
   }
 
   :waiting(Waiting { cycle: command.cycle, missing: @panel.missing() })
-}
-
-// Whether the readings in a report or a status are those of the wheels.
-spec fn shows_wheels(wheels: [Reading; 4], momentum: Momentum, cluster: Cluster) -> Bool {
-  is_stored(momentum.stored, cluster)
-    and momentum.needs_unloading == cluster.needs_unloading()
-    and every at in 0..4 { is_reading_of(wheels[at], cluster.wheels[at]) }
 }
 
 // Runs the open cycle if every command has come or its deadline has passed, and returns its report.
