@@ -1,8 +1,8 @@
 // The whole bench, as a plain value: it takes requests and returns replies, and uses no port.
 import ./callers { Caller }
 import ./cluster {
-  Cluster, can_avoid_drag, can_make, changes_between, exerts, is_balanced, is_friction, is_largest,
-  is_scaled, is_stored, sets_failed,
+  Cluster, can_avoid_drag, can_make, changes_between, exerts, held, is_balanced, is_friction,
+  is_largest, is_scaled, is_stored, sets_failed,
 }
 import ./computer { Computer }
 import ./craft { Craft, sets_external_torque }
@@ -25,6 +25,9 @@ pub type Bench {
 
   // No deadline is left over from an earlier cycle, to cut a computer's time short in this one.
   claim if @deadline is not none { @panel.has_quorum() }
+
+  // The craft's rate is worked out from the momentum that the wheels really hold.
+  claim identical(@craft.wheel_momentum, @cluster.momentum())
 
 pub fn Bench.new(patience: Duration) -> Bench { Bench { patience } }
 
@@ -208,6 +211,21 @@ pub fn Bench.run_cycle_if_due(edit self, now: MonotonicTime) -> Report? {
   claim if result is some(report) { shows_wheels(report.wheels, report.momentum, @cluster) }
   claim if not (old @cluster).needs_unloading() {
     every wheel in @cluster.wheels { wheel.speed.abs() < ticks(4821) }
+  }
+
+  // The wheels give up exactly the momentum that the report says the craft was given.
+  claim if result is some(report) {
+    every axis in 0..3 {
+      held(old @cluster, axis) - held(@cluster, axis)
+        == report.delivery.torque[axis].units + report.delivery.drag[axis].units
+    }
+  }
+
+  // The craft moves on by one cycle, as that momentum leaves the wheels, and the report shows it.
+  claim if result is some(report) {
+    identical(@craft, (old @craft).advanced(@cluster.momentum()))
+      and identical(@craft.external_torque, old @craft.external_torque)
+      and identical(report.craft, @craft.rotation())
   }
 
   if not @panel.has_quorum() { return none }

@@ -15,10 +15,10 @@ const steps_per_cycle = 10
 const inertia = Vector { x: 12, y: 10, z: 8 }
 
 pub type Craft {
-  attitude: Quat<F64> = Quat.identity(),  // from the craft's axes to the stars'
-  total_momentum: Vector = Vec3.zero(),   // in the stars' axes
-  wheel_momentum: Vector = Vec3.zero(),   // in the craft's axes
-  external_torque: Vector = Vec3.zero(),  // in the craft's axes
+  attitude: Quat<F64> = Quat.identity(),               // from the craft's axes to the stars'
+  total_momentum: Vector = Vec3.zero(),                // in the stars' axes
+  pub readonly wheel_momentum: Vector = Vec3.zero(),   // in the craft's axes
+  pub readonly external_torque: Vector = Vec3.zero(),  // in the craft's axes
 }
 
 pub fn Craft.new() -> Craft { Craft {} }
@@ -45,6 +45,9 @@ fn Craft.rate(self) -> Vector {
 
 // Moves on by one cycle, over which the wheels' momentum changes steadily to `wheel_momentum`.
 pub fn Craft.advance(edit self, wheel_momentum: Vector) {
+  claim identical(@wheel_momentum, wheel_momentum)
+  claim identical(@external_torque, old @external_torque)
+
   wheel_torque = (wheel_momentum - @wheel_momentum) / cycle_seconds
   seconds = cycle_seconds / F64(steps_per_cycle)
   for _ in 0..steps_per_cycle {
@@ -54,6 +57,13 @@ pub fn Craft.advance(edit self, wheel_momentum: Vector) {
   }
 
   @wheel_momentum = wheel_momentum
+}
+
+// The craft one cycle later, for claims, which can't call a method that edits.
+pub fn Craft.advanced(self, wheel_momentum: Vector) -> Craft {
+  var later = self
+  later.advance(wheel_momentum)
+  later
 }
 
 // The craft after `seconds` of changing as fast as `pace` does.
