@@ -1,5 +1,5 @@
 import ./cluster { Delivery }
-import ./panel { Verdict }
+import ./model { Voting }
 import ./protocol { ComputerChoice, ExternalTorque, WheelChoice }
 import ./sharing { WheelIndex }
 import ./torque { Torque }
@@ -129,95 +129,82 @@ test "a command outside that plane is delivered if the friction is exactly what 
   expect bench.play([0, 50_000, z]).delivery == expected
 }
 
-// With so few opinions and cycles, commands often agree and often collide.
-type Opinion = Int where 0 <= it <= 2
+type Axis = Int where 0 <= it <= 2
+
+// How far a computer strays from what it should ask. With so few choices, commands are often equal,
+// just near enough to agree, or just too far apart, and two may each agree only with the third.
+table Stray  | amount: Int {
+  not_at_all | 0
+  slightly   | -1
+  to_edge    | 100
+  past_edge  | 101
+  back       | -100
+  far        | 1000
+  further    | 2000
+}
+
+data Opinion { axis: Axis, stray: Stray }
+
+table Pause | length: Duration {
+  short     | 1us
+  half      | 500ms
+  almost    | 999_999us
+  deadline  | 1s
+}
+
 type Slip = Int where -2 <= it <= 1
+type Repeats = Int where 1 <= it <= 4
 
 type Step =
   | send(Computer, Opinion)
   | send_for_another_cycle(Computer, Slip, Opinion)
-  | all_send([Opinion; 3])
-  | wait_out_deadline
+  | all_send([Opinion; 3], Repeats)
+  | wait(Pause)
   | reinstate(Computer)
 
-// Different opinions are too far apart to agree.
-fn torque_for(opinion: Opinion) -> Torque { [1000 * opinion, 0, -7] }
-
-// The voting rules as README.md gives them.
-type Model {
-  cycle: Int = 1,
-  opinions: Map<Computer, Opinion> = Map(),
-  faults: Map<Computer, Int> = Map(),
+// The bench and its model, which are given the same requests and compared after each.
+type Trial {
+  bench: Bench = Bench(1s),
+  voting: Voting = Voting {},
+  now: MonotonicTime,
+  aim: Torque = [5000, 0, -7],  // what the computers should ask for
 }
 
-fn Model.is_out(self, computer: Computer) -> Bool { (@faults.get(computer) else 0) >= 3 }
+fn Trial.compare(edit self) {
+  expect @bench.run_cycle_if_due(@now)?.vote == @voting.vote_if_due(@now)
+  expect @bench.deadline == @voting.deadline and @bench.status().open_cycle == @voting.cycle
+}
 
-fn Model.vote_if_due(edit self, is_late: Bool) -> Verdict? {
-  voters = Computer.all.filter(computer => not @is_out(computer))
-  heard = voters.filter(computer => @opinions.has(computer))
-  if heard.size < 2 or (heard != voters and not is_late) { return none }
+fn Trial.send(edit self, computer: Computer, cycle: Int, opinion: Opinion) {
+  var torque = @aim
+  torque[opinion.axis] += opinion.stray.amount
+  _ = @bench.answer(:computer(computer), :command(Command { cycle, torque }))
+  @voting.send(computer, Command { cycle, torque })
+  @compare()
+}
 
-  agreed = heard.filter(one => heard.count(other => @opinions.get(other) == @opinions.get(one)) > 1)
-  if not agreed.is_empty() {
-    for computer in voters {
-      if agreed.has(computer) { @faults[computer] = 0 } else { @faults.increment(computer) }
+fn Trial.all_send(edit self, opinions: [Opinion; 3]) {
+  cycle = @voting.cycle
+  for computer in Computer.all { @send(computer, cycle, opinions[Int(computer)]) }
+}
+
+fn Trial.take_step(edit self, step: Step) {
+  match step {
+    :send(computer, opinion) => @send(computer, @voting.cycle, opinion)
+    :send_for_another_cycle(computer, slip, opinion) =>
+      @send(computer, @voting.cycle + slip, opinion)
+    :all_send(opinions, repeats) => for _ in 0..repeats { @all_send(opinions) }
+    :wait(pause) => @now += pause.length
+    :reinstate(computer) => {
+      _ = @bench.answer(:operator, :reinstate(ComputerChoice { computer }))
+      @voting.reinstate(computer)
     }
   }
 
-  verdict = Verdict {
-    outcome: match agreed.size {
-      0 => :no_majority
-      2 => :majority
-      else => :unanimous
-    },
-    torque: if agreed.first() is some(winner) {
-      @opinions.get(winner).map(torque_for)
-    } else {
-      none
-    },
-    agreed,
-    disagreed: heard.filter(computer => not agreed.has(computer)),
-    missing: voters.filter(computer => not heard.has(computer)),
-    sidelined: Computer.all.filter(computer => @is_out(computer)),
-  }
-
-  @cycle += 1
-  @opinions = Map()
-  verdict
-}
-
-fn send_to_both(
-  edit bench: Bench,
-  edit model: Model,
-  computer: Computer,
-  cycle: Int,
-  opinion: Opinion,
-) {
-  _ = bench.answer(:computer(computer), :command(Command { cycle, torque: torque_for(opinion) }))
-  if cycle == model.cycle and not model.opinions.has(computer) {
-    model.opinions[computer] = opinion
-  }
+  @compare()
 }
 
 test "the bench votes as a plain model does" (steps: List<Step>) {
-  var bench = Bench(1s), model = Model {}, now = Clock.monotonic()
-  for step in steps {
-    cycle = model.cycle
-    match step {
-      :send(computer, opinion) => send_to_both(edit bench, edit model, computer, cycle, opinion)
-      :send_for_another_cycle(computer, slip, opinion) =>
-        send_to_both(edit bench, edit model, computer, cycle + slip, opinion)
-      :all_send(opinions) => for computer in Computer.all {
-        send_to_both(edit bench, edit model, computer, cycle, opinions[Int(computer)])
-      }
-      :wait_out_deadline => now += 1s
-      :reinstate(computer) => {
-        _ = bench.answer(:operator, :reinstate(ComputerChoice { computer }))
-        if model.is_out(computer) { model.faults[computer] = 0 }
-      }
-    }
-
-    expect bench.run_cycle_if_due(now)?.vote == model.vote_if_due(step is :wait_out_deadline)
-    expect bench.status().open_cycle == model.cycle
-  }
+  var trial = Trial { now: Clock.monotonic() }
+  for step in steps { trial.take_step(step) }
 }
