@@ -1,5 +1,5 @@
 import ./cluster { Delivery }
-import ./model { Voting }
+import ./model { Voting, Wheels }
 import ./protocol { ComputerChoice, ExternalTorque, WheelChoice }
 import ./sharing { WheelIndex }
 import ./torque { Torque }
@@ -152,6 +152,22 @@ table Pause | length: Duration {
   deadline  | 1s
 }
 
+// A torque about one axis, from about as little as friction to far more than the wheels can give.
+table Effort  | amount: Int {
+  idle        | 0
+  firm        | 100_000
+  firm_back   | -100_000
+  gentle      | 2000
+  gentle_back | -2000
+  hard        | 433_337
+  hard_back   | -600_000
+  utmost_back | -9_999_900
+}
+
+fn torque_for(efforts: [Effort; 3]) -> Torque {
+  [efforts[0].amount, efforts[1].amount, efforts[2].amount]
+}
+
 type Slip = Int where -2 <= it <= 1
 type Repeats = Int where 1 <= it <= 4
 
@@ -161,18 +177,25 @@ type Step =
   | all_send([Opinion; 3], Repeats)
   | wait(Pause)
   | reinstate(Computer)
+  | fly([Effort; 3], Repeats)
+  | fail_wheel(WheelIndex)
+  | repair_wheel(WheelIndex)
 
 // The bench and its model, which are given the same requests and compared after each.
 type Trial {
   bench: Bench = Bench(1s),
   voting: Voting = Voting {},
+  wheels: Wheels = Wheels {},
   now: MonotonicTime,
   aim: Torque = [5000, 0, -7],  // what the computers should ask for
 }
 
 fn Trial.compare(edit self) {
-  expect @bench.run_cycle_if_due(@now)?.vote == @voting.vote_if_due(@now)
+  outcome = @bench.run_cycle_if_due(@now)
+  expect outcome?.vote == @voting.vote_if_due(@now)
   expect @bench.deadline == @voting.deadline and @bench.status().open_cycle == @voting.cycle
+  report = outcome else return
+  @wheels.check_cycle(report, @bench.cluster.wheels.map(wheel => Int(wheel.speed)))
 }
 
 fn Trial.send(edit self, computer: Computer, cycle: Int, opinion: Opinion) {
@@ -188,6 +211,12 @@ fn Trial.all_send(edit self, opinions: [Opinion; 3]) {
   for computer in Computer.all { @send(computer, cycle, opinions[Int(computer)]) }
 }
 
+// Has the computers agree on a new aim for some cycles.
+fn Trial.fly(edit self, efforts: [Effort; 3], cycles: Int) {
+  @aim = torque_for(efforts)
+  for _ in 0..cycles { @all_send([Opinion { axis: 0, stray: :not_at_all }; 3]) }
+}
+
 fn Trial.take_step(edit self, step: Step) {
   match step {
     :send(computer, opinion) => @send(computer, @voting.cycle, opinion)
@@ -199,12 +228,34 @@ fn Trial.take_step(edit self, step: Step) {
       _ = @bench.answer(:operator, :reinstate(ComputerChoice { computer }))
       @voting.reinstate(computer)
     }
+    :fly(efforts, cycles) => @fly(efforts, cycles)
+    :fail_wheel(wheel) => {
+      @bench.fail_wheel(wheel)
+      @wheels.has_failed[wheel] = true
+    }
+    :repair_wheel(wheel) => {
+      _ = @bench.answer(:operator, :repair_wheel(WheelChoice { wheel }))
+      @wheels.has_failed[wheel] = false
+    }
   }
 
   @compare()
 }
 
-test "the bench votes as a plain model does" (steps: List<Step>) {
+test "the bench votes and drives its wheels as a plain model does" (steps: List<Step>) {
   var trial = Trial { now: Clock.monotonic() }
+  for step in steps { trial.take_step(step) }
+}
+
+// It takes some 300 cycles to saturate a wheel, which drawn steps alone would never reach.
+test "the bench agrees with the model once its wheels are saturated" (
+  filling: [Effort; 3],
+  failing: WheelIndex?,
+  steps: List<Step>,
+) {
+  var trial = Trial { now: Clock.monotonic() }
+  trial.fly(filling, 200)
+  if failing is some(wheel) { trial.take_step(:fail_wheel(wheel)) }
+  trial.fly(filling, 130)
   for step in steps { trial.take_step(step) }
 }

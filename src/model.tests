@@ -2,6 +2,7 @@
 // from the code that it checks.
 import ./computer { Computer }
 import ./panel { Command, Verdict }
+import ./protocol { Report }
 import ./torque { Component, Torque }
 
 pub data Voting {
@@ -70,4 +71,116 @@ pub fn Voting.vote_if_due(edit self, now: MonotonicTime) -> Verdict? {
 
   self = Voting { cycle: @cycle + 1, faults: @faults }
   verdict
+}
+
+// Speeds are in the bench's ticks, so a change of one in a cycle is 1 pN·m about each axis.
+const rpm = 2_500_000_000
+const wheel_axes: [[Int; 3]; 4] = [[1, 1, 1], [1, -1, -1], [-1, 1, -1], [-1, -1, 1]]
+const all_wheels = [0, 1, 2, 3]
+const all_axes = [0, 1, 2]
+const last_step = 250_000
+
+pub data Wheels { speeds: List<Int> = [0, 0, 0, 0], has_failed: [Bool; 4] = [false; 4] }
+
+// The changes in speed that one wheel can make in a cycle.
+data Span { low: Int, high: Int }
+
+fn Wheels.friction(self, at: Int) -> Int {
+  pace = @speeds[at].abs()
+  -@speeds[at].sign() * min(pace, rpm / 5 + pace / 10_000)
+}
+
+fn Wheels.span(self, at: Int) -> Span {
+  motor = if @has_failed[at] { 0 } else { 20 * rpm }
+  Span {
+    low: max(@friction(at) - motor, -6000 * rpm - @speeds[at]),
+    high: min(@friction(at) + motor, 6000 * rpm - @speeds[at]),
+  }
+}
+
+fn vector_sum(amounts: [Int]) -> List<Int> {
+  all_axes.map(axis => all_wheels.sum(at => amounts[at] * wheel_axes[at][axis]))
+}
+
+fn torque_from(changes: [Int]) -> List<Int> { vector_sum(changes).map(part => -part) }
+
+// How much room the wheels have to spare at this step of scale. Below zero, they can't deliver it.
+fn slack(spans: [Span], command: Torque, step: Int) -> Int {
+  var low = Int.min_value(), high = Int.max_value()
+  for at, span in spans {
+    share = -step * all_axes.sum(axis => wheel_axes[at][axis] * command[axis])
+    low = max(low, span.low - share)
+    high = min(high, span.high - share)
+  }
+
+  high - low
+}
+
+// The first step, from `start` on, for which `is_reached` holds, or else the last step.
+fn first_step(start: Int, is_reached: fn(Int) -> Bool) -> Int {
+  var low = start, high = last_step
+  while low < high {
+    middle = (low + high) / 2
+    if is_reached(middle) { high = middle } else { low = middle + 1 }
+  }
+
+  low
+}
+
+// The bench solves for this, and the model searches: slack rises to one peak, and then falls.
+fn largest_step(spans: [Span], command: Torque) -> Int? {
+  peak = first_step(0, step => slack(spans, command, step + 1) < slack(spans, command, step))
+  if slack(spans, command, peak) < 0 { return none }
+  first_step(peak, step => slack(spans, command, step + 1) < 0)
+}
+
+// The step of scale that's delivered, and the drag in pN·m.
+fn Wheels.delivery(self, command: Torque) -> (Int, List<Int>) {
+  if largest_step(all_wheels.map(at => @span(at)), command) is some(step) {
+    return (step, [0, 0, 0])
+  }
+
+  working = all_wheels.map(at => if @has_failed[at] { Span { low: 0, high: 0 } } else { @span(at) })
+  step = largest_step(working, command) else panic("working wheels can hold their speed")
+  (step, torque_from(all_wheels.map(at => if @has_failed[at] { @friction(at) } else { 0 })))
+}
+
+fn Wheels.can_reach(self, speeds: [Int]) -> Bool {
+  all_wheels.all(at => @span(at).low <= speeds[at] - @speeds[at] <= @span(at).high)
+}
+
+fn top_speed(speeds: [Int]) -> Int { speeds.map(speed => speed.abs()).max() else 0 }
+
+// Checks a cycle's report and the speeds that it left. Two sets of speeds may be equally good, so
+// the model judges the bench's and then goes on from them.
+pub fn Wheels.check_cycle(edit self, report: Report, speeds: [Int]) {
+  command = report.vote.torque else [0, 0, 0]
+  (step, drag) = @delivery(command)
+  torque = all_axes.map(axis => 4 * step * command[axis])
+  expect report.delivery.scale.units == 4 * step
+  expect report.delivery.torque.map(part => part.units) == torque
+  expect report.delivery.drag.map(part => part.units) == drag
+
+  expect @can_reach(speeds)
+  expect torque_from(all_wheels.map(at => speeds[at] - @speeds[at]))
+    == all_axes.map(axis => torque[axis] + drag[axis])
+  for nudge in [-1, 1] {
+    other = speeds.map(speed => speed + nudge)
+    expect not @can_reach(other) or top_speed(other) >= top_speed(speeds)
+  }
+
+  @speeds = copy speeds
+  for at, reading in report.wheels {
+    expect reading.rpm.units == 1000 * speeds[at] / rpm
+    expect reading.condition
+      == if @has_failed[at] {
+        :failed
+      } else if speeds[at].abs() > 5999 * rpm {
+        :saturated
+      } else {
+        :working
+      }
+  }
+
+  expect report.momentum.needs_unloading == (top_speed(speeds) >= 4800 * rpm)
 }
