@@ -1,5 +1,5 @@
 import ./cluster { Delivery }
-import ./model { Voting, Wheels }
+import ./model { Body, Voting, Wheels }
 import ./protocol { ComputerChoice, ExternalTorque, WheelChoice }
 import ./sharing { WheelIndex }
 import ./torque { Torque }
@@ -180,12 +180,15 @@ type Step =
   | fly([Effort; 3], Repeats)
   | fail_wheel(WheelIndex)
   | repair_wheel(WheelIndex)
+  | push_craft([Effort; 3])
 
 // The bench and its model, which are given the same requests and compared after each.
 type Trial {
   bench: Bench = Bench(1s),
   voting: Voting = Voting {},
   wheels: Wheels = Wheels {},
+  body: Body = Body {},
+  external_torque: Torque = [0, 0, 0],
   now: MonotonicTime,
   aim: Torque = [5000, 0, -7],  // what the computers should ask for
 }
@@ -196,6 +199,7 @@ fn Trial.compare(edit self) {
   expect @bench.deadline == @voting.deadline and @bench.status().open_cycle == @voting.cycle
   report = outcome else return
   @wheels.check_cycle(report, @bench.cluster.wheels.map(wheel => Int(wheel.speed)))
+  @body.check_cycle(report, @external_torque)
 }
 
 fn Trial.send(edit self, computer: Computer, cycle: Int, opinion: Opinion) {
@@ -237,12 +241,16 @@ fn Trial.take_step(edit self, step: Step) {
       _ = @bench.answer(:operator, :repair_wheel(WheelChoice { wheel }))
       @wheels.has_failed[wheel] = false
     }
+    :push_craft(efforts) => {
+      @external_torque = torque_for(efforts)
+      @bench.push_craft(@external_torque)
+    }
   }
 
   @compare()
 }
 
-test "the bench votes and drives its wheels as a plain model does" (steps: List<Step>) {
+test "the bench votes, drives its wheels and turns as a plain model does" (steps: List<Step>) {
   var trial = Trial { now: Clock.monotonic() }
   for step in steps { trial.take_step(step) }
 }

@@ -1,5 +1,6 @@
 // The bench's rules as README.md gives them, written the slow and obvious way. It takes only types
 // from the code that it checks.
+import vectors { Vec3, vec3 }
 import ./computer { Computer }
 import ./panel { Command, Verdict }
 import ./protocol { Report }
@@ -183,4 +184,70 @@ pub fn Wheels.check_cycle(edit self, report: Report, speeds: [Int]) {
   }
 
   expect report.momentum.needs_unloading == (top_speed(speeds) >= 4800 * rpm)
+}
+
+type Vector = Vec3<F64>
+
+fn vector_of(parts: [F64]) -> Vector { vec3(parts[0], parts[1], parts[2]) }
+
+// The craft as Euler's equations move it, in its own axes. It knows the wheels only by the `torque`
+// and `drag` in each report, where the bench goes by their speeds and works in the stars' axes.
+pub data Body {
+  rate: Vector = Vec3.zero(),
+  stored: Vector = Vec3.zero(),
+  turn: Vector = Vec3.zero(),  // the attitude's x, y and z
+  turn_w: F64 = 1,
+}
+
+// The body after `seconds` of changing as fast as `pace` does.
+fn Body.moved(self, pace: Body, felt: Vector, external: Vector, seconds: F64) -> Body {
+  moments: Vector = vec3(12, 10, 8)
+  gyroscopic = pace.rate.cross(pace.rate * moments + pace.stored)
+  Body {
+    rate: @rate + (felt + external - gyroscopic) / moments * seconds,
+    stored: @stored - felt * seconds,
+    turn: @turn + (pace.rate * pace.turn_w + pace.turn.cross(pace.rate)) * (seconds / 2),
+    turn_w: @turn_w - pace.turn.dot(pace.rate) * (seconds / 2),
+  }
+}
+
+// A cycle, in four steps of the classic Runge-Kutta method.
+fn Body.after_cycle(self, felt: Vector, external: Vector) -> Body {
+  seconds = 0.1 / 4
+  var body = self
+  for _ in 0..4 {
+    first = body
+    second = first.moved(first, felt, external, seconds / 2)
+    third = first.moved(second, felt, external, seconds / 2)
+    fourth = first.moved(third, felt, external, seconds)
+    for pace in [first, second, second, third, third, fourth] {
+      body = body.moved(pace, felt, external, seconds / 6)
+    }
+  }
+
+  body
+}
+
+// Checks a cycle's motion, and goes on from the reported one so that errors don't add up.
+pub fn Body.check_cycle(edit self, report: Report, external_torque: Torque) {
+  delivery = report.delivery
+  felt = vector_of(
+    all_axes.map(axis => F64(delivery.torque[axis].units + delivery.drag[axis].units) / 1e12)
+  )
+  external = vector_of(external_torque.map(part => F64(part) / 1e6))
+  expected = @after_cycle(felt, external)
+  self = Body {
+    rate: vector_of(report.craft.rate),
+    stored: vector_of(report.momentum.stored),
+    turn: vector_of(report.craft.attitude),
+    turn_w: report.craft.attitude[3],
+  }
+
+  // The bench's steps of 10 ms leave an error in angle of up to 0.1 s * (10 ms)² * pace³ / 20,
+  // where `pace` is how fast things change, in rad/s. This allows twice that.
+  pace = @rate.length() + @stored.length() / 8 + ((felt.length() + external.length()) / 8).sqrt()
+  angle_error = 1e-6 * pace.powi(3)
+  expect (@stored - expected.stored).length() <= 1e-13
+  expect (@rate - expected.rate).length() <= 1e-13 + angle_error * pace
+  expect (@turn - expected.turn).length() + (@turn_w - expected.turn_w).abs() <= 1e-13 + angle_error
 }
