@@ -13,6 +13,10 @@ import ./bench { Bench }
 import ./callers
 import ./server { Server }
 
+// Requests reach the bench, and replies leave, only by the ways that server.stet has claims for.
+claim never uses Bench.answer except [Server.handle_datagram]
+claim never uses Udp.reply except [Server.handle_datagram, Server.send_report]
+
 data Options is cli.Cli {
   listen: net.Address,      // where the computers and the operator send their datagrams
   patience: Duration = 1s,  // how long a cycle that has two commands waits for the third

@@ -23,6 +23,12 @@ pub fn Server.new(take socket: net.Socket, take callers: Callers, take bench: Be
 
 // Returns when the task is canceled or the socket fails.
 pub fn Server.run(edit self) {
+  // A datagram is handled with its own sender, and a report is sent as the bench made it.
+  claim before Server.handle_datagram(_, from, _) { last Udp.receive returned :ok(_, from) }
+  claim before Server.send_report(_, sent) {
+    last Bench.run_cycle_if_due returned some(ran) and identical(sent, ran)
+  }
+
   loop {
     var datagram = List<u8>()
     received = tasks.limit_waits(
@@ -45,6 +51,18 @@ fn Server.time_to_deadline(self) -> Duration {
 }
 
 fn Server.handle_datagram(edit self, sender: net.Peer, datagram: [u8]) {
+  // The bench is asked what the datagram says, in the name of its token's owner.
+  claim before Callers.identify(_, shown) { shown == datagram.cut(' ').0 }
+  claim before json.decode_strict<Request>(text) { text == (datagram.cut(' ').1 else []) }
+  claim before Bench.answer(_, asker, asked) {
+    last Callers.identify returned some(asker) and last json.decode_strict<Request> returned asked
+  }
+
+  // A stranger gets no reply and changes nothing. Anyone else gets at most one, where they asked.
+  claim before Udp.reply(_, to, _) { to == sender and Callers.identify returned some(_) }
+  claim if Callers.identify returned none { identical(@bench, old @bench) }
+  claim Udp.reply.calls.size <= 1 and Bench.answer.calls.size <= 1
+
   // A sender's address can be forged, so a reply to a stranger could be used to flood someone else.
   (token, body) = datagram.cut(' ')
   caller = @callers.identify(token) else return
