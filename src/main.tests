@@ -30,9 +30,9 @@ fn exchange(socket: Str, datagram: [u8], limit: Duration = 100ms) -> Text {
   write_bytes(socket, datagram, limit).bytes().utf8_lossy()
 }
 
-fn ask(caller: Str, request: Str) -> Reply {
-  json.decode<Reply>(exchange(caller, "{token_of(caller)} {request}"))
-}
+fn ask_raw(caller: Str, request: Str) -> Text { exchange(caller, "{token_of(caller)} {request}") }
+
+fn ask(caller: Str, request: Str) -> Reply { json.decode<Reply>(ask_raw(caller, request)) }
 
 fn status(caller: Str = "operator") -> Status {
   :status(current) = ask(caller, `{"type":"status"}`) else panic("that isn't a status")
@@ -256,11 +256,106 @@ test "the operator can fail a wheel, which the others make up for, and repair it
   })
 }
 
+// The other tests decode replies with the bench's own types, so they wouldn't see a field renamed.
+test "each kind of reply is spelled as README.md says" {
+  with_bench(() => {
+    expect ask_raw("operator", `{"type":"fail_wheel","wheel":1}`)
+      == [
+        `{"type":"status","open_cycle":1,"missing":["a","b","c"],"sidelined":[],`,
+        `"wheels":[{"rpm":0.000,"condition":"working"},{"rpm":0.000,"condition":"failed"},`,
+        `{"rpm":0.000,"condition":"working"},{"rpm":0.000,"condition":"working"}],`,
+        `"momentum":{"stored":[0,0,0],"needs_unloading":false},`,
+        `"craft":{"rate":[0,0,0],"attitude":[0,0,0,1]}}`,
+        "\n",
+      ].join("")
+    expect ask_raw("b", `{"type":"command","cycle":1,"torque":[9,9,9]}`)
+      == `{"type":"waiting","cycle":1,"missing":["a","c"]}` + "\n"
+    expect ask_raw("b", `{"type":"command","cycle":2,"torque":[9,9,9]}`)
+      == `{"type":"refused","reason":"wrong_cycle","detail":"cycle 2 isn't open","open_cycle":1}`
+        + "\n"
+
+    _ = command("a", 1, [500, 0, 0])
+    expect ask_raw("c", `{"type":"command","cycle":1,"torque":[500,0,0]}`).starts_with(
+      [
+        `{"type":"report","cycle":1,"vote":{"outcome":"majority","torque":[500,0,0],`,
+        `"agreed":["a","c"],"disagreed":["b"],"missing":[],"sidelined":[]},`,
+        `"delivery":{"scale":1.000000,"torque":[500.000000,0.000000,0.000000],`,
+        `"drag":[0.000000,0.000000,0.000000]},`,
+        `"wheels":[{"rpm":0.000,"condition":"working"},{"rpm":0.000,"condition":"failed"},`,
+        `{"rpm":0.100,"condition":"working"},{"rpm":0.100,"condition":"working"}],`,
+        `"momentum":{"stored":[`,
+      ].join("")
+    )
+    _ = next_reply("a")
+    _ = command("a", 2, right)
+    _ = command("c", 2, wrong)
+    expect exchange("c", [], 2s).starts_with(
+      [
+        `{"type":"report","cycle":2,"vote":{"outcome":"no_majority",`,
+        `"agreed":[],"disagreed":["a","c"],"missing":["b"],"sidelined":[]},`,
+      ].join("")
+    )
+  })
+}
+
+test "a datagram of 1,024 bytes is read, and a longer one is dropped whole" {
+  with_bench(() => {
+    datagram = "{token_of("a")} " + `{"type":"command","cycle":1,"torque":[0,0,0]}`
+    expect exchange("a", datagram.pad_end(1025)) == "" and status().missing == [:a, :b, :c]
+    expect json.decode<Reply>(exchange("a", datagram.pad_end(1024))) is :waiting(_)
+  })
+}
+
+// Every reply to a conversation that has each kind of request and refusal, under these tokens.
+fn conversation_with(secret: Str) -> List<Text> {
+  var replies = List<Text>()
+  tokens = everyone.map(name => "{name}:{secret}-{name}").join(",")
+  scenarios.run(main, settings: ["--listen", "127.0.0.1:8090", "TOKENS={tokens}"], () => {
+    since = checkpoint()
+    for name in everyone { udp_connect_to(name, 8090) }
+    requests = [
+      `{"type":"status"}`,
+      `{"type":"launch"}`,
+      `{"type":"reinstate","computer":"a"}`,
+      `{"type":"fail_wheel","wheel":0}`,
+      `{"type":"repair_wheel","wheel":0}`,
+      `{"type":"external_torque","torque":[0,0,1]}`,
+      `{"type":"command","cycle":7,"torque":[0,0,1]}`,
+      `{"type":"command","cycle":1,"torque":[0,0,1]}`,
+    ]
+    replies.push(exchange("a", "{secret}-a"))
+    for request in requests {
+      for name in everyone { replies.push(exchange(name, "{secret}-{name} {request}")) }
+    }
+
+    for name in ["a", "b"] { replies.push(exchange(name, [])) }
+    for z in [1, 2] {
+      replies.push(
+        exchange("a", "{secret}-a " + `{"type":"command","cycle":2,"torque":[0,0,` + "{z}]}")
+      )
+    }
+
+    expect not since.was_logged(secret) and not since.output().contains(secret)
+  })
+
+  replies
+}
+
+test "no reply depends on what the tokens are, and none is logged" {
+  replies = conversation_with("the-first-secret")
+  expect replies.all(reply => not reply.is_empty())
+  expect replies == conversation_with("quite-another-and-longer-one")
+}
+
 test "a datagram without a known token gets no reply" {
   with_bench(() => {
     expect exchange("a", `{"type":"status"}`) == ""
     expect exchange("a", `the-secret-token-of-d {"type":"status"}`) == ""
     expect exchange("a", ` {"type":"status"}`) == ""
+    for near_miss in ["the-secret-token-of-", "the-secret-token-of-aa", "THE-SECRET-TOKEN-OF-A"] {
+      expect exchange("a", "{near_miss} " + `{"type":"status"}`) == ""
+    }
+
     expect exchange("a", [0xff, ' ', 0]) == ""
     expect status("a").open_cycle == 1
   })
