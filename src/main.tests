@@ -2,7 +2,11 @@
 import json
 import tasks
 import server/scenarios { checkpoint, send_sigterm, start, udp_connect_to, wait, write_bytes }
-import ./protocol { Reason, Reply, Report, Status, Waiting }
+import ./callers { Caller }
+import ./computer { Computer }
+import ./panel { Command }
+import ./protocol { ComputerChoice, Reason, Reply, Report, Request, Status, Waiting, WheelChoice }
+import ./sharing { WheelIndex }
 import ./torque { Torque }
 
 with scenarios
@@ -18,11 +22,17 @@ fn tokens_setting(names: [Text]) -> Text {
 }
 
 // Each caller has a socket of its own, which has the caller's name.
-fn with_bench(scenario: fn()) {
-  scenarios.run(main, settings: ["--listen", "127.0.0.1:8090", tokens_setting(everyone)], () => {
-    for name in everyone { udp_connect_to(name, 8090) }
-    scenario()
-  })
+fn with_bench(scenario: fn()) { with_options([], scenario) }
+
+fn with_options(options: List<Text>, scenario: fn()) {
+  scenarios.run(
+    main,
+    settings: options + ["--listen", "127.0.0.1:8090", tokens_setting(everyone)],
+    () => {
+      for name in everyone { udp_connect_to(name, 8090) }
+      scenario()
+    },
+  )
 }
 
 // Sends a datagram, unless it's empty, and returns the next one that arrives in time.
@@ -61,6 +71,19 @@ fn run_cycle(torque: Torque) -> Report {
   report
 }
 
+// Sends a command again and again until its report comes, passing over replies to earlier ones.
+fn insist(computer: Str, cycle: Int, torque: Torque) -> Report {
+  for _ in 0..20 {
+    if command(computer, cycle, torque) is :report(report) and report.cycle == cycle {
+      return report
+    }
+
+    wait(10ms)
+  }
+
+  panic("no report came")
+}
+
 fn Reply.reason(self) -> Reason? {
   if self is :refused(refusal) { refusal.reason } else { none }
 }
@@ -91,6 +114,31 @@ test "computers that send at once get the same report, whatever the order" {
     }))
 
     expect reports.all(report => report == reports[0]) and reports[0].vote.torque == right
+  })
+}
+
+test "computers that repeat themselves while the operator acts still run each cycle once" {
+  with_bench(() => {
+    seen = simulate(only: [], () => tasks.map_index(4, i => {
+      if i < 3 {
+        return List.filled_by(
+          3,
+          past => insist(everyone[i], past + 1, if i == 0 { wrong } else { right }),
+        )
+      }
+
+      for request in [`{"type":"fail_wheel","wheel":1}`, `{"type":"repair_wheel","wheel":1}`] {
+        expect ask("operator", request) is :status(_)
+      }
+
+      []
+    }))
+
+    expect seen[0] == seen[1] and seen[1] == seen[2]
+    expect seen[0].all(report => report.delivery.torque == [5000, -2000, 0])
+    after = status()
+    expect after.open_cycle == 4 and after.sidelined == [:a]
+    expect (after.momentum.stored[0] + 3 * 0.1 * 0.005).abs() < 1e-12
   })
 }
 
@@ -131,6 +179,19 @@ test "repeating a command doesn't put the deadline off" {
     }
 
     expect status().open_cycle == 2
+  })
+}
+
+test "traffic from a stranger or the operator doesn't put the deadline off" {
+  with_bench(() => {
+    for computer in ["a", "b"] { _ = command(computer, 1, right) }
+    datagram = each("rubbish", "x".repeat(2000), "{token_of("operator")} " + `{"type":"status"}`)
+    for _ in 0..4 {
+      wait(300ms)
+      _ = exchange("operator", datagram, 1ms)
+    }
+
+    expect report_in(next_reply("a", 1ms)).vote.missing == [:c]
   })
 }
 
@@ -394,5 +455,93 @@ test "the bench stops cleanly when it's told to, even while a deadline runs" {
     since = checkpoint()
     send_sigterm()
     expect since.exit_codes() == [0] and checkpoint().at - since.at < 1000
+  })
+}
+
+type Slip = Int where -2 <= it <= 1
+
+type Action =
+  | command(Computer, Bool)
+  | command_for_another_cycle(Caller, Slip)
+  | outvote(Computer)
+  | reinstate(Caller, Computer)
+  | fail_wheel(Caller, WheelIndex)
+  | wait_out_deadline
+
+// These take far less than the patience to play, so only wait_out_deadline reaches a deadline.
+type Actions = List<Action> where it.size <= 12
+
+const patience = 1m
+
+// What each caller should receive. What's in the replies comes from a bench of its own, since that
+// part is proved, and this is about who is sent them.
+type Mirror {
+  bench: Bench = Bench(patience),
+  now: MonotonicTime,
+  open_cycle: Int = 1,
+  awaiting_report: Set<Computer> = Set(),
+}
+
+fn socket_of(caller: Caller) -> Text {
+  if caller is :computer(computer) { computer.name } else { "operator" }
+}
+
+fn Mirror.expect_reports(edit self) {
+  report = @bench.run_cycle_if_due(@now) else return
+  for computer in @awaiting_report { expect next_reply(computer.name, 1ms) == :report(report) }
+  @awaiting_report = Set()
+  @open_cycle += 1
+}
+
+fn Mirror.ask(edit self, caller: Caller, request: Request) {
+  reply = ask(socket_of(caller), json.encode(request))
+  expected = @bench.answer(caller, request)
+  if caller is :computer(computer) and expected is :waiting(waiting) {
+    if waiting.missing.is_empty() {
+      // This command completes the cycle, so its reply is the report, and there's no second one.
+      var ahead = copy @bench
+      expect ahead.run_cycle_if_due(@now) == report_in(reply)
+      @awaiting_report.swap_remove(computer)
+      return @expect_reports()
+    }
+
+    @awaiting_report.add(computer)
+  }
+
+  expect reply == expected
+  @expect_reports()
+}
+
+fn Mirror.command(edit self, caller: Caller, cycle: Int, is_right: Bool) {
+  @ask(caller, :command(Command { cycle, torque: if is_right { right } else { wrong } }))
+}
+
+fn Mirror.act(edit self, action: Action) {
+  match action {
+    :command(computer, is_right) => @command(:computer(computer), @open_cycle, is_right)
+    :command_for_another_cycle(caller, slip) => @command(caller, @open_cycle + slip, true)
+    :outvote(loser) => for _ in 0..3 {
+      cycle = @open_cycle
+      for computer in Computer.all { @command(:computer(computer), cycle, computer != loser) }
+    }
+    :reinstate(caller, computer) => @ask(caller, :reinstate(ComputerChoice { computer }))
+    :fail_wheel(caller, wheel) => @ask(caller, :fail_wheel(WheelChoice { wheel }))
+    :wait_out_deadline => {
+      wait(patience)
+      @now += patience
+      @expect_reports()
+    }
+  }
+}
+
+test "each caller is sent its own replies, and each report once, and nothing else" (
+  actions: Actions,
+) {
+  with_options(["--patience", "{patience}"], () => {
+    var mirror = Mirror { now: Clock.monotonic() }
+    for action in actions {
+      mirror.act(action)
+      for name in everyone { expect next_reply(name, 1ms) is none }
+    }
   })
 }
