@@ -60,7 +60,10 @@ fn Server.handle_datagram(edit self, sender: net.Peer, datagram: [u8]) {
 
   // A stranger gets no reply and changes nothing. Anyone else gets at most one, where they asked.
   claim before Udp.reply(_, to, _) { to == sender and Callers.identify returned some(_) }
-  claim if Callers.identify returned none { identical(@bench, old @bench) }
+  claim if Callers.identify returned none {
+    identical(@bench, old @bench) and identical(@report_addresses, old @report_addresses)
+  }
+
   claim Udp.reply.calls.size <= 1 and Bench.answer.calls.size <= 1
 
   // A sender's address can be forged, so a reply to a stranger could be used to flood someone else.
