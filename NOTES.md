@@ -32,6 +32,7 @@ None.
 - While fewer than two computers count and send, the open cycle waits and no simulated time passes.
 - If a wrong computer and a right one are heard, and the other right one misses the deadline, the
   cycle has no majority.
+- With `--patience 0s`, a cycle runs as soon as two commands count, so the third is always missing.
 - A vote with no majority neither adds nor clears a fault.
 - A sidelined computer still gets the reports that it asks for. If it's reinstated, a command that
   it has already sent for the open cycle counts.

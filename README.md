@@ -83,30 +83,69 @@ Anything else is `refused`, with a `detail`, the `open_cycle`, and a `reason`: `
 
 ## What's proved
 
+These hold for every request and every state, of the reports and replies that the bench hands to the
+server. They stop at those values: writing them as JSON is only tested.
+
+**The vote**
 - If two computers that aren't sidelined agree, and their commands come in time, the voted torque
-  lies between theirs on every axis, whatever the third sends. If no two agree, there's none.
-- A vote only sees commands for its own cycle, one from each computer.
-- A computer's request changes nothing but its own command, and one command never runs a cycle.
+  lies between theirs on every axis, whatever the third sends. It's exactly the midpoint or the
+  median given above. If no two agree, there's none, and the wheels are asked for zero.
+- A vote only sees commands for its own cycle, one from each computer. Cycle numbers go up by one.
 - Faults are counted as above, a computer that agrees with another isn't sidelined by that vote, and
   at most one is ever sidelined.
-- Apart from the `drag` that's reported, the wheels' torque on the craft is exactly the voted torque
-  times one scale from 0 to 1. With the same drag, no larger scale, in steps of 0.000004, was
-  possible.
+- A report's `outcome` is right, and each of its lists names just the computers that it should.
+- One command never runs a cycle. With two, it runs just when nobody is missing or the deadline has
+  passed, by the time that the server gives the bench. Until then only the deadline is set, and it's
+  never put off or carried into the next cycle.
+
+**The wheels**
+- A report's `torque` is exactly the voted torque times `scale`, which is a whole number of steps
+  from 0 to 1. With the same drag, no larger scale was possible.
+- The wheels' torque on the craft is exactly `torque` plus `drag`, and that's the momentum that they
+  give up.
 - There's drag exactly when the wheels couldn't have delivered the voted torque without it at any of
   those scales, and it's then the failed wheels' friction.
 - No other way of delivering the same `torque` and `drag` would have left the fastest wheel slower.
 - No wheel passes its speed limit or its motor's limit, and a failed wheel only coasts, losing
   exactly the friction given above.
+- In a report or a status, `rpm`, `condition` and `needs_unloading` are those of the wheels, and
+  `stored` is their momentum to within 1e-14 N·m·s.
 - The warning is on in the cycle before any wheel reaches 4,821 rpm, well short of its limit.
-- The bench's own arithmetic and indexes can't overflow, short of 2^63 cycles.
+- Each cycle moves the craft on once, by the wheels' real momentum, and `craft` is read from the
+  result. That this motion obeys physics is only tested.
+
+**Requests**
+- A computer's request changes nothing but its own command. An operator's changes just the one wheel,
+  computer or external torque that it names, and never a wheel's speed or a command that's held.
+- Each request that could be read gets the reply that the protocol gives it, so a valid one is never
+  refused. A command for the last cycle gets that cycle's report again.
+- A request is only ever put to the bench as it was decoded, in the name that TOKENS lists for its
+  token. A datagram with no known token gets no reply and changes nothing. Comparing tokens and
+  decoding JSON are left to Stet's libraries.
+
+The bench's own arithmetic and indexes can't overflow, short of 2^63 cycles.
+
+## What's checked at run time
+
+The craft's attitude is checked to be a rotation at each step, and the open socket to have a port.
+The bench would stop if either weren't so, and the proofs say nothing about a call that stops it.
 
 ## What's only tested
 
-Telling callers apart by token, reading and writing JSON, sending replies and waking at the
-deadline; a report's `outcome` and lists of names, which are compared with a plain model; the
-`wheels` and `stored` readings; and the craft's motion, which is in
-floating point and is compared with Euler's equations.
-test/run.stet flies the built program through a turn, with a lying computer and a failed wheel.
+- **The craft's motion,** which is in floating point. On generated flights, each cycle's `rate`,
+  `attitude` and `stored` are compared with Euler's equations, given the reported `torque` and `drag`
+  and the external torque. The error that's allowed grows with the spin.
+- **The server:** waking at the deadline, the size limit, the spelling of the JSON, and that each
+  reply and report is sent, once and to the right address. That's tried on generated traffic, and
+  with callers that overlap and repeat themselves.
+- **The tokens:** that only an exact one is accepted, that no reply depends on what they are, and
+  that none is logged. How long a reply takes isn't compared.
+- The order of the names in a list, the state that the bench starts in, the options, and stopping.
+
+The generated flights also compare the vote and the delivery with a plain model, src/model.tests.
+They draw commands at the edge of agreement, waits at the edge of the deadline, and failed and
+saturated wheels. test/run.stet flies the built program through a turn, with a lying computer and a
+failed wheel.
 
 ## The code
 
