@@ -1,7 +1,9 @@
 // These tests run the real main on a simulated network and clock.
 import json
 import tasks
-import server/scenarios { checkpoint, send_sigterm, start, udp_connect_to, wait, write_bytes }
+import server/scenarios {
+  checkpoint, main_host, send_sigterm, start, udp_connect_to, wait, write_bytes,
+}
 import ./callers { Caller }
 import ./computer { Computer }
 import ./panel { Command }
@@ -192,6 +194,19 @@ test "traffic from a stranger or the operator doesn't put the deadline off" {
     }
 
     expect report_in(next_reply("a", 1ms)).vote.missing == [:c]
+  })
+}
+
+test "a command that came in time counts, even if the bench was too busy to read it until later" {
+  with_bench(() => {
+    _ = command("a", 1, wrong)
+    _ = command("b", 1, right)
+    main_host().pause(2s)
+    expect ask_raw("operator", `{"type":"status"}`) == ""
+    expect ask_raw("c", `{"type":"command","cycle":1,"torque":[5000,-2000,0]}`) == ""
+
+    vote = report_in(next_reply("b", 3s)).vote
+    expect vote.missing == [] and vote.torque == right
   })
 }
 
