@@ -1,5 +1,6 @@
 // Flies the built bench over real sockets. Three computers steer the craft a quarter turn with a
-// feedback law, while one of them lies, a wheel fails and a stranger sends rubbish.
+// feedback law, while one of them lies, a wheel fails and a stranger sends rubbish. Then it checks
+// that a command which is waiting in a real socket isn't called missing.
 import exec
 import json
 import net
@@ -111,11 +112,30 @@ fn fly(port: net.Port) {
   }
 }
 
+// The bench has no patience, so the deadline passes as soon as it has read the second command.
+fn vote_behind_a_backlog(server: exec.Child, port: net.Port) {
+  computers = ["a", "b", "c"].map(name => connect(name, port))
+  stranger = connect("stranger", port)
+
+  if Exec.signal(server, :stop, false) is not :done { panic("couldn't hold the bench up") }
+  _ = tasks.sleep(500ms)
+  computers[0].send_command(1, [9000, 0, 0])
+  computers[1].send_command(1, [0, 0, 500])
+  for _ in 0..40 { stranger.send("x".repeat(max_datagram_size)) }
+  for _ in 0..40 { stranger.send("x") }
+  computers[2].send_command(1, [0, 0, 500])
+  if Exec.signal(server, :cont, false) is not :done { panic("couldn't let the bench go on") }
+
+  if computers[1].receive("report").at("vote").at("agreed").json() != `["b","c"]` {
+    panic("a command that had arrived wasn't counted")
+  }
+}
+
 fn port_in(ready_line: [u8]) -> net.Port? {
   net.Port.of(try (try ready_line.trim().strip_prefix("listening on 127.0.0.1:")).to_int())
 }
 
-fn main() {
+fn with_bench<E>(patience: Str, scenario: fn(exec.Child, net.Port) fails E) {
   program = Env.get("PROGRAM") else panic("PROGRAM isn't set")
   tokens = ["a", "b", "c", "operator"].map(name => "{name}:{token_of(name)}").join(",")
   command = exec.any_program("env", [
@@ -124,12 +144,17 @@ fn main() {
     "--listen",
     "127.0.0.1:0",
     "--patience",
-    "20s",
+    patience,
   ])
   :started(server) = exec.start(command, exec.Start { output: :pipe, error: :inherit })
     else panic("the bench didn't start")
   ready_line = Exec.stream(server, :output)?.next() else panic("the bench didn't start")
 
-  fly(port_in(ready_line) else panic("the bench didn't give its port"))
+  scenario(server, port_in(ready_line) else panic("the bench didn't give its port"))
   if exec.stop(server, :term, 10s) is not :exited(0) { panic("the bench didn't stop cleanly") }
+}
+
+fn main() {
+  with_bench("20s", (_, port) => fly(port))
+  with_bench("0s", vote_behind_a_backlog)
 }
