@@ -32,7 +32,10 @@ None.
 - While fewer than two computers count and send, the open cycle waits and no simulated time passes.
 - If a wrong computer and a right one are heard, and the other right one misses the deadline, the
   cycle has no majority.
-- With `--patience 0s`, a cycle runs as soon as two commands count, so the third is always missing.
+- Before a computer is called missing, the bench handles the datagrams that have already arrived, up
+  to 4,096 of them. So a command that came in time counts even if the bench was held up, and one
+  that came late then counts too.
+- With `--patience 0s`, the third command only counts if it has arrived when the second is read.
 - A vote with no majority neither adds nor clears a fault.
 - A sidelined computer still gets the reports that it asks for. If it's reinstated, a command that
   it has already sent for the open cycle counts.

@@ -97,6 +97,9 @@ server. They stop at those values: writing them as JSON is only tested.
 - One command never runs a cycle. With two, it runs just when nobody is missing or the deadline has
   passed, by the time that the server gives the bench. Until then only the deadline is set, and it's
   never put off or carried into the next cycle.
+- Before a computer is called missing, the server reads its socket until there's nothing more, or it
+  has read 4,096 datagrams. That it handles each of those is only tested, and a command that the
+  network or a full socket dropped never counts.
 
 **The wheels**
 - A report's `torque` is exactly the voted torque times `scale`, which is a whole number of steps
@@ -136,8 +139,8 @@ The bench would stop if either weren't so, and the proofs say nothing about a ca
   `attitude` and `stored` are compared with Euler's equations, given the reported `torque` and `drag`
   and the external torque. The error that's allowed grows with the spin.
 - **The server:** waking at the deadline, the size limit, the spelling of the JSON, and that each
-  reply and report is sent, once and to the right address. That's tried on generated traffic, and
-  with callers that overlap and repeat themselves.
+  reply and report is sent, once and to the right address. That's tried on generated traffic,
+  with callers that overlap and repeat themselves, and with the bench held up past a deadline.
 - **The tokens:** that only an exact one is accepted, that no reply depends on what they are, and
   that none is logged. How long a reply takes isn't compared.
 - The order of the names in a list, the state that the bench starts in, the options, and stopping.
@@ -145,7 +148,7 @@ The bench would stop if either weren't so, and the proofs say nothing about a ca
 The generated flights also compare the vote and the delivery with a plain model, src/model.tests.
 They draw commands at the edge of agreement, waits at the edge of the deadline, and failed and
 saturated wheels. test/run.stet flies the built program through a turn, with a lying computer and a
-failed wheel.
+failed wheel, and has it vote with a backlog in a real socket.
 
 ## The code
 

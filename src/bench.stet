@@ -145,6 +145,13 @@ fn Bench.answer_command(edit self, computer: Computer, command: Command) -> Repl
   :waiting(Waiting { cycle: command.cycle, missing: @panel.missing() })
 }
 
+// Whether a cycle that was run now would have to go without a computer's command.
+pub fn Bench.is_overdue(self, now: MonotonicTime) -> Bool {
+  @panel.has_quorum()
+    and not @panel.missing().is_empty()
+    and now >= (@deadline else (now + @patience))
+}
+
 // Runs the open cycle if every command has come or its deadline has passed, and returns its report.
 // Call it after each request, and at the deadline.
 pub fn Bench.run_cycle_if_due(edit self, now: MonotonicTime) -> Report? {
@@ -156,6 +163,10 @@ pub fn Bench.run_cycle_if_due(edit self, now: MonotonicTime) -> Report? {
   claim if (old @panel).has_quorum() {
     (result is not none) == ((old @panel).missing().is_empty() or now >= due)
   }
+
+  // is_overdue tells the server beforehand just when a computer would be called missing.
+  claim (old self).is_overdue(now)
+    == (result is some(report) and any computer: Computer { report.vote.missing.has(computer) })
 
   // While two commands wait for the third, the deadline is set once and nothing else changes.
   claim if result is none { identical(self, Bench { ..old self, deadline: @deadline }) }

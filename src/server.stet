@@ -8,6 +8,10 @@ import ./callers { Callers }
 import ./protocol { Reply, Report, Request }
 
 const max_datagram_size = 1024
+const largest_udp_datagram = 65_535
+
+// More than the socket can hold: Linux gives it up to 2 MiB, and counts over 512 bytes a datagram.
+const max_backlog = 4096
 
 pub type Server {
   socket: net.Socket,
@@ -23,26 +27,61 @@ pub fn Server.new(take socket: net.Socket, take callers: Callers, take bench: Be
 
 // Returns when the task is canceled or the socket fails.
 pub fn Server.run(edit self) {
-  // A datagram is handled with its own sender, and a report is sent as the bench made it.
-  claim before Server.handle_datagram(_, from, _) { last Udp.receive returned :ok(_, from) }
+  claim never uses Server.handle_datagram except [Server.handle_next, Server.catch_up]
+
+  // A deadline is only judged at a time that the server has caught up with.
+  claim before Bench.run_cycle_if_due(_, now) { last Server.catch_up(_, now) returned _ }
+
+  // A report is sent as the bench made it.
   claim before Server.send_report(_, sent) {
     last Bench.run_cycle_if_due returned some(ran) and identical(sent, ran)
   }
 
-  loop {
-    var datagram = List<u8>()
-    received = tasks.limit_waits(
-      @time_to_deadline(),
-      () => Udp.receive(@socket, edit datagram, max_datagram_size),
-    )
-    match received {
-      :ok(_, sender) => @handle_datagram(sender, datagram)
-      :refused | :timed_out => {}
-      :canceled => if tasks.is_canceled() { return }  // Otherwise the deadline had already passed.
-      :closed | :malformed => return
-    }
+  while @handle_next() {
+    now = Clock.monotonic()
+    @catch_up(now)
+    if @bench.run_cycle_if_due(now) is some(report) { @send_report(report) }
+  }
+}
 
-    if @bench.run_cycle_if_due(Clock.monotonic()) is some(report) { @send_report(report) }
+// Waits for a datagram, until the deadline at most, and handles it. Returns whether to go on.
+fn Server.handle_next(edit self) -> Bool {
+  // A datagram is handled with its own sender.
+  claim before Server.handle_datagram(_, from, _) { last Udp.receive returned :ok(_, from) }
+
+  var datagram = List<u8>()
+  received = tasks.limit_waits(
+    @time_to_deadline(),
+    () => Udp.receive(@socket, edit datagram, max_datagram_size),
+  )
+  match received {
+    :ok(_, sender) => @handle_datagram(sender, datagram)
+    :refused | :timed_out => {}
+    :canceled => if tasks.is_canceled() { return false }  // Or else the deadline had passed.
+    :closed | :malformed => return false
+  }
+
+  true
+}
+
+// Before a computer is called missing, handles what has already arrived, since its command may have
+// come in time and be waiting there. The limit keeps a flood from putting the deadline off.
+fn Server.catch_up(edit self, now: MonotonicTime) {
+  claim before Server.handle_datagram(_, from, _) { last Udp.receive_now returned :ok(_, from) }
+
+  // It stops when nobody would be called missing, or nothing more can be read, or at the limit.
+  claim Udp.receive_now.calls.size <= 4096
+  claim not @bench.is_overdue(now)
+    or Udp.receive_now.calls.size == 4096
+    or last Udp.receive_now returned :empty | :refused | :closed
+
+  for _ in 0..max_backlog {
+    if not @bench.is_overdue(now) { return }
+
+    // If receive_now were left to drop long datagrams, a run of them would look like no more.
+    var datagram = List<u8>()
+    :ok(size, sender) = Udp.receive_now(@socket, edit datagram, largest_udp_datagram) else return
+    if size <= max_datagram_size { @handle_datagram(sender, datagram) }
   }
 }
 
