@@ -122,9 +122,10 @@ server. They stop at those values: writing them as JSON is only tested.
   computer or external torque that it names, and never a wheel's speed or a command that's held.
 - Each request that could be read gets the reply that the protocol gives it, so a valid one is never
   refused. A command for the last cycle gets that cycle's report again.
-- A request is only ever put to the bench as it was decoded, in the name that TOKENS lists for its
-  token. A datagram with no known token gets no reply and changes nothing. Comparing tokens and
-  decoding JSON are left to Stet's libraries.
+- A request that's decoded is always put to the bench, as it was decoded, in the name that TOKENS
+  lists for its token. A datagram with no known token gets no reply and changes nothing. Comparing
+  tokens and decoding JSON are left to Stet's libraries, and that each listed token is accepted is
+  only tested.
 
 The bench's own arithmetic and indexes can't overflow, short of 2^63 cycles.
 

@@ -97,6 +97,11 @@ fn Server.handle_datagram(edit self, sender: net.Peer, datagram: [u8]) {
     last Callers.identify returned some(asker) and last json.decode_strict<Request> returned asked
   }
 
+  // No request from a known caller is dropped or refused on its way there, if it can be decoded.
+  claim Callers.identify called
+  claim after Callers.identify returned some(_) { json.decode_strict<Request> called }
+  claim after json.decode_strict<Request> returned _ { Bench.answer called }
+
   // A stranger gets no reply and changes nothing. Anyone else gets at most one, where they asked.
   claim before Udp.reply(_, to, _) { to == sender and Callers.identify returned some(_) }
   claim if Callers.identify returned none {
