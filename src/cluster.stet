@@ -73,7 +73,8 @@ pub fn Cluster.momentum(self) -> Vector {
   vec3(F64(x), F64(y), F64(z)) * (cycle_seconds / 1e12)
 }
 
-// Sharing keeps the fastest wheel as slow as it can, so a fast wheel means that much is stored.
+// Sharing keeps the fastest wheel as slow as it can, so a fast wheel means that much is stored, or
+// that a wheel failed while it was fast and the others have to keep pace with it.
 pub fn Cluster.needs_unloading(self) -> Bool {
   claim result == any wheel in @wheels { wheel.speed.abs() >= ticks(4800) }
 
