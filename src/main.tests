@@ -37,6 +37,19 @@ fn with_options(options: List<Text>, scenario: fn()) {
   )
 }
 
+// What the bench writes to standard error, as it exits with 2 and before it listens.
+fn refusal_to_start(settings: List<Text>) -> Text {
+  var message = ""
+  scenarios.run(main, autostart: false, () => {
+    since = checkpoint()
+    start(settings + ["--listen", "127.0.0.1:8090"])
+    expect since.exit_codes() == [2] and since.output() == ""
+    message = since.log_lines().join("\n")
+  })
+
+  message
+}
+
 // Sends a datagram, unless it's empty, and returns the next one that arrives in time.
 fn exchange(socket: Str, datagram: [u8], limit: Duration = 100ms) -> Text {
   write_bytes(socket, datagram, limit).bytes().utf8_lossy()
@@ -170,6 +183,30 @@ test "--patience sets how long the third command is waited for" {
       expect next_reply("a", 4800ms) is none and next_reply("a", 300ms) is some(:report(_))
     },
   )
+}
+
+test "the bench doesn't start with a patience under 10 ms" {
+  message =
+    refusal_to_start(["--patience", each("0s", "1ms", "9ms", "9999us"), tokens_setting(everyone)])
+  expect message.contains("--patience") and message.contains("10 ms")
+}
+
+test "a patience of exactly 10 ms is allowed" {
+  with_options(["--patience", "10ms"], () => {
+    for computer in ["a", "b"] { _ = command(computer, 1, [0, 0, 500]) }
+    for computer in ["a", "b"] {
+      vote = report_in(next_reply(computer)).vote
+      expect vote.outcome == :majority and vote.torque == [0, 0, 500] and vote.missing == [:c]
+    }
+  })
+}
+
+test "by default, a command that's 200 ms behind the others counts" {
+  with_bench(() => {
+    for computer in ["a", "b"] { _ = command(computer, 1, [0, 0, 500]) }
+    wait(200ms)
+    expect report_in(command("c", 1, [0, 0, 500])).vote.outcome == :unanimous
+  })
 }
 
 test "repeating a command doesn't put the deadline off" {
