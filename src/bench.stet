@@ -12,9 +12,12 @@ import ./torque { no_torque }
 import ./vote { has_ally, is_decision, respects_agreement }
 import ./wheel { Reading, is_reading_of, ticks }
 
+// How long a cycle waits for its third command, once it has two. With less, a healthy computer that
+// sent a moment after the others would be given a fault.
+pub type Patience = Duration where it >= 10ms
+
 pub type Bench {
-  // How long a cycle waits for its third command, once it has two.
-  patience: Duration,
+  patience: Patience,
   pub readonly deadline: MonotonicTime? = none,
   panel: Panel = Panel(),
   cluster: Cluster = Cluster(),
@@ -29,7 +32,7 @@ pub type Bench {
   // The craft's rate is worked out from the momentum that the wheels really hold.
   claim identical(@craft.wheel_momentum, @cluster.momentum())
 
-pub fn Bench.new(patience: Duration) -> Bench { Bench { patience } }
+pub fn Bench.new(patience: Patience) -> Bench { Bench { patience } }
 
 // Whether the readings in a report or a status are those of the wheels.
 spec fn shows_wheels(wheels: [Reading; 4], momentum: Momentum, cluster: Cluster) -> Bool {
@@ -162,6 +165,14 @@ pub fn Bench.run_cycle_if_due(edit self, now: MonotonicTime) -> Report? {
   spec due = old @deadline else (now + old @patience)
   claim if (old @panel).has_quorum() {
     (result is not none) == ((old @panel).missing().is_empty() or now >= due)
+  }
+
+  // However the bench was set up, the third computer has 10 ms before it can be called missing,
+  // unless the clock runs out, which takes 18,000 years.
+  spec starts_wait =
+    old @deadline is none and (old @panel).has_quorum() and not (old @panel).missing().is_empty()
+  claim if starts_wait and now <= MonotonicTime.distant_future() - 10ms {
+    result is none and @deadline is some(deadline) and deadline - now >= 10ms
   }
 
   // is_overdue tells the server beforehand just when a computer would be called missing.
