@@ -15,9 +15,6 @@
   7. The others have to keep pace with a wheel that fails near its limit, so after a full unloading
   all four can be at 5,020 rpm with `stored` at zero, and the warning stays on for 320 more cycles.
   The alternative is to warn by `stored`, and to have a second warning for speed.
-- **Should `--patience` have a least value?** Here even 0s is accepted. If it's shorter than the gap
-  between the computers' commands, the last is sidelined though it's healthy, or a wrong one that
-  sends early blocks the other two in every cycle. The alternative is to refuse, say, under 10 ms.
 - **How fast a spin does the bench have to follow?** Here the craft moves in steps of 10 ms. In
   trials of 3,000 cycles of free tumbling, its energy drifted by 0.1% at 10 rad/s, and by 50% at 33
   rad/s, where it ended up spinning about another axis. Only an external torque gets it that fast.
@@ -58,7 +55,6 @@
 - Before a computer is called missing, the bench handles the datagrams that have already arrived, up
   to 4,096 of them. So a command that came in time counts even if the bench was held up, and one
   that came late then counts too.
-- With `--patience 0s`, the third command only counts if it has arrived when the second is read.
 - A vote with no majority neither adds nor clears a fault.
 - A sidelined computer still gets the reports that it asks for. If it's reinstated, a command that
   it has already sent for the open cycle counts.

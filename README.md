@@ -57,8 +57,8 @@ Anything else is `refused`, with a `detail`, the `open_cycle`, and a `reason`: `
 `not_allowed`, `wrong_cycle` or `changed_command`. If no reply comes, send the request again.
 
 - **Cycles** count from 1, and one is open at a time. It runs once every computer that isn't
-  sidelined has sent its command, or `--patience` (1s by default) after two have. Each is 0.1 s of
-  simulated time.
+  sidelined has sent its command, or `--patience` (1s by default, and at least 10ms) after two have.
+  Each is 0.1 s of simulated time.
 - **`vote`.** Commands agree if they're within 100 µN·m on every axis. One that agrees with no other
   is left out, and the torque is the midpoint of two (`majority`) or the median of three
   (`unanimous`). With `no_majority` there's no `torque`, and the wheels are asked for zero.
@@ -97,6 +97,7 @@ server. They stop at those values: writing them as JSON is only tested.
 - One command never runs a cycle. With two, it runs just when nobody is missing or the deadline has
   passed, by the time that the server gives the bench. Until then only the deadline is set, and it's
   never put off or carried into the next cycle.
+- That deadline is at least 10 ms away when it's set, whatever the options.
 - Before a computer is called missing, the server reads its socket until there's nothing more, or it
   has read 4,096 datagrams. That it handles each of those is only tested, and a command that the
   network or a full socket dropped never counts.

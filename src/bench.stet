@@ -14,7 +14,7 @@ import ./wheel { Reading, is_reading_of, ticks }
 
 // How long a cycle waits for its third command, once it has two. With less, a healthy computer that
 // sent a moment after the others would be given a fault.
-pub type Patience = Duration where it >= 10ms
+pub type Patience = Duration where it >= 10ms, "has to be at least 10 ms"
 
 pub type Bench {
   patience: Patience,

@@ -9,7 +9,7 @@ import net
 import serving
 import tasks
 import server/config
-import ./bench { Bench }
+import ./bench { Bench, Patience }
 import ./callers
 import ./server { Server }
 
@@ -19,7 +19,7 @@ claim never uses Udp.reply except [Server.handle_datagram, Server.send_report]
 
 data Options is cli.Cli {
   listen: net.Address,      // where the computers and the operator send their datagrams
-  patience: Duration = 1s,  // how long a cycle that has two commands waits for the third
+  patience: Patience = 1s,  // how long a cycle that has two commands waits for the third
 }
 
 // The exit code is 2 for a bad option or setting, and 1 for any other failure.

@@ -112,18 +112,26 @@ fn fly(port: net.Port) {
   }
 }
 
-// The bench has no patience, so the deadline passes as soon as it has read the second command.
-fn vote_behind_a_backlog(server: exec.Child, port: net.Port) {
+// The bench is held up from the second command until after the deadline.
+fn vote_behind_a_backlog(server: exec.Child, port: net.Port, patience: Duration) {
   computers = ["a", "b", "c"].map(name => connect(name, port))
   stranger = connect("stranger", port)
 
-  if Exec.signal(server, :stop, false) is not :done { panic("couldn't hold the bench up") }
-  _ = tasks.sleep(500ms)
   computers[0].send_command(1, [9000, 0, 0])
   computers[1].send_command(1, [0, 0, 500])
-  for _ in 0..40 { stranger.send("x".repeat(max_datagram_size)) }
+
+  // By the time that this is answered, the deadline has been set.
+  computers[1].send(`{"type":"status"}`)
+  _ = computers[1].receive("status")
+
+  if Exec.signal(server, :stop, false) is not :done { panic("couldn't hold the bench up") }
+  _ = tasks.sleep(500ms)
+
+  // The short ones come first, or the read that the bench is waiting in would drop the long ones.
   for _ in 0..40 { stranger.send("x") }
+  for _ in 0..40 { stranger.send("x".repeat(max_datagram_size)) }
   computers[2].send_command(1, [0, 0, 500])
+  _ = tasks.sleep(patience)
   if Exec.signal(server, :cont, false) is not :done { panic("couldn't let the bench go on") }
 
   if computers[1].receive("report").at("vote").at("agreed").json() != `["b","c"]` {
@@ -135,7 +143,7 @@ fn port_in(ready_line: [u8]) -> net.Port? {
   net.Port.of(try (try ready_line.trim().strip_prefix("listening on 127.0.0.1:")).to_int())
 }
 
-fn with_bench<E>(patience: Str, scenario: fn(exec.Child, net.Port) fails E) {
+fn with_bench<E>(patience: Duration, scenario: fn(exec.Child, net.Port) fails E) {
   program = Env.get("PROGRAM") else panic("PROGRAM isn't set")
   tokens = ["a", "b", "c", "operator"].map(name => "{name}:{token_of(name)}").join(",")
   command = exec.any_program("env", [
@@ -144,7 +152,7 @@ fn with_bench<E>(patience: Str, scenario: fn(exec.Child, net.Port) fails E) {
     "--listen",
     "127.0.0.1:0",
     "--patience",
-    patience,
+    "{patience}",
   ])
   :started(server) = exec.start(command, exec.Start { output: :pipe, error: :inherit })
     else panic("the bench didn't start")
@@ -155,6 +163,7 @@ fn with_bench<E>(patience: Str, scenario: fn(exec.Child, net.Port) fails E) {
 }
 
 fn main() {
-  with_bench("20s", (_, port) => fly(port))
-  with_bench("0s", vote_behind_a_backlog)
+  with_bench(20s, (_, port) => fly(port))
+  patience = 3s
+  with_bench(patience, (server, port) => vote_behind_a_backlog(server, port, patience))
 }
