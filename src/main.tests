@@ -23,6 +23,11 @@ fn tokens_setting(names: [Text]) -> Text {
   "TOKENS={names.map(name => "{name}:{token_of(name)}").join(",")}"
 }
 
+// Everyone else has their usual token.
+fn tokens_with(owner: Str, token: Str) -> Text {
+  tokens_setting(everyone).replace(token_of(owner), token)
+}
+
 // Each caller has a socket of its own, which has the caller's name.
 fn with_bench(scenario: fn()) { with_options([], scenario) }
 
@@ -498,6 +503,28 @@ test "the bench doesn't start unless the tokens are for exactly the four callers
     since = checkpoint()
     _ = start(["--listen", "127.0.0.1:8090", tokens_setting(names)])
     expect since.exit_codes() == [2]
+  })
+}
+
+test "the bench doesn't start if a token has a space, and says whose without showing it" {
+  message = refusal_to_start([tokens_with("b", "correct horse battery")])
+  expect message.contains("b's token has a space")
+  expect not ["correct", "horse", "battery"].any(word => message.contains(word))
+}
+
+test "the bench doesn't start if a token is over 512 bytes, and says whose without showing it" {
+  (letter, count) = each(("x", 513), ("é", 257), ("x", 1000), ("x", 20_000))
+  message = refusal_to_start([tokens_with("operator", letter.repeat(count))])
+  expect message.contains("the operator's token is too long") and not message.contains(letter)
+}
+
+test "a token of 512 bytes leaves room for the largest torque" {
+  token = each("x".repeat(512), "é".repeat(256))
+  scenarios.run(main, settings: ["--listen", "127.0.0.1:8090", tokens_with("a", token)], () => {
+    udp_connect_to("a", 8090)
+    request = `{"type":"command","cycle":1,"torque":[-10000000,-10000000,-10000000]}`
+    expect json.decode<Reply>(exchange("a", "{token} {request}"))
+      == :waiting(Waiting { cycle: 1, missing: [:b, :c] })
   })
 }
 
