@@ -703,3 +703,97 @@ test "holding the bench up past a deadline changes no reply to what came in time
   traffic = earlier + third + later
   expect replies_to(traffic, is_held_up: true) == replies_to(traffic, is_held_up: false)
 }
+
+// A character that means something in a datagram or in TOKENS, or that looks as if it might.
+table Mark       | spelling: Str {
+  space          | " "
+  no_break_space | "\u{a0}"
+  accent         | "é"
+  colon          | ":"
+  comma          | ","
+  quote          | `"`
+  backslash      | `\`
+  open_brace     | "\{"
+  close_brace    | "}"
+}
+
+table TokenSize | bytes: Int {
+  usual         | 32
+  near_limit    | 511
+  at_limit      | 512
+  past_limit    | 513
+  past_datagram | 1024
+}
+
+type Position = first | middle | last
+type DrawnToken { owner: Caller, size: TokenSize, mark: Mark?, position: Position }
+type DrawnTokens = List<DrawnToken> where it.size <= 3
+
+// The number keeps two tokens from being the same. No message has a Z in it.
+fn DrawnToken.spelled(self, number: Int) -> Text {
+  mark = @mark?.spelling else ""
+  rest = "Z{number}".pad_end(@size.bytes - mark.size, 'Z')
+  match @position {
+    :first => "{mark}{rest}"
+    :middle => "Z{mark}{rest.trim_prefix("Z")}"
+    :last => "{rest}{mark}"
+  }
+}
+
+// Only the JSON form can hold a quote or a comma.
+fn setting_for(listed: [(Text, Text)], prefers_json: Bool) -> Text {
+  if prefers_json or listed.any(((_, token)) => token.contains(`"`) or token.contains(",")) {
+    members = listed.map(((name, token)) => "{json.quote(token)}: {json.quote(name)}")
+    "TOKENS= \{ {members.join(", ").replace("}", `\u007d`)} }"
+  } else {
+    "TOKENS={listed.map(((name, token)) => "{name}:{token}").join(",")}"
+  }
+}
+
+// Each kind of request, at its longest.
+const longest_requests: List<Text> = [
+  `{"type":"command","cycle":-9223372036854775808,"torque":[-10000000,-10000000,-10000000]}`,
+  `{"type":"status"}`,
+  `{"type":"fail_wheel","wheel":0}`,
+  `{"type":"repair_wheel","wheel":0}`,
+  `{"type":"reinstate","computer":"a"}`,
+  `{"type":"external_torque","torque":[-10000000,-10000000,-10000000]}`,
+]
+
+test "the bench answers every request under every token, or else says which it can't start with" (
+  drawn: DrawnTokens,
+  prefers_json: Bool,
+) {
+  var listed = List<(Text, Text)>(), complaints = List<Text>()
+  for name in everyone {
+    if not drawn.any(one => socket_of(one.owner) == name) { listed.push((name, token_of(name))) }
+  }
+
+  for number, one in drawn {
+    listed.push((socket_of(one.owner), one.spelled(number)))
+    whose = if one.owner is :computer(computer) { "{computer.name}'s" } else { "the operator's" }
+    if one.mark == :space { complaints.push("{whose} token has a space") }
+    if one.size.bytes > 512 { complaints.push("{whose} token is too long") }
+  }
+
+  setting = setting_for(listed, prefers_json)
+  if not complaints.is_empty() {
+    message = refusal_to_start([setting])
+    expect complaints.any(complaint => message.contains(complaint))
+    expect not message.contains("Z") and not message.contains("secret")
+    return
+  }
+
+  scenarios.run(main, settings: ["--listen", "127.0.0.1:8090", setting], () => {
+    since = checkpoint()
+    udp_connect_to("anyone", 8090)
+    for (_, token) in listed {
+      for request in longest_requests {
+        reply = exchange("anyone", "{token} {request}")
+        expect json.decode<Reply>(reply).reason() != :malformed and not reply.contains("Z")
+      }
+    }
+
+    expect not since.was_logged("Z")
+  })
+}
