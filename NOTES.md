@@ -19,9 +19,6 @@
   trials of 3,000 cycles of free tumbling, its energy drifted by 0.1% at 10 rad/s, and by 50% at 33
   rad/s, where it ended up spinning about another axis. Only an external torque gets it that fast.
   The alternative is more steps as it speeds up, which makes those cycles slower.
-- **Should the bench refuse to start with a token that can't be sent?** Here it starts with one that
-  has a space or doesn't fit in a datagram, and that caller never gets a reply. Stet's library keeps
-  only the tokens' hashes, so the alternative is for the bench to read TOKENS itself.
 
 ## Rules that must always hold
 1. One wrong computer can never outvote two that agree.
@@ -41,6 +38,9 @@
 12. A cycle is 0.1 s of simulated time, which passes when the cycle is decided. The computers can't
     skip a cycle number.
 13. With two failed wheels, a command is never bent into the plane that the other two span.
+14. If the bench starts, each of the four callers can send any request of the protocol with its
+    token, and be answered.
+15. No message, reply or log gives a token away.
 
 ## Other rules that a user would notice
 - With two failed wheels, a command outside the others' plane is scaled to nothing, unless at some
@@ -65,5 +65,7 @@
 - The operator's requests take effect in the order that they arrive, so wait for each one's reply.
 - The craft moves in steps of 10 ms, so its rate and attitude lose accuracy if an external torque
   spins it up to many rad/s.
-- The bench exits with 2 if TOKENS doesn't name exactly `a`, `b`, `c` and `operator`. A token can't
-  contain a space.
+- The bench exits with 2 if TOKENS doesn't name exactly `a`, `b`, `c` and `operator`.
+- TOKENS may also be a JSON object from token to name, and may list several tokens for one caller.
+  Every one of them is checked, so one that can't be sent stops the bench from starting.
+- In a token, a space means the ASCII one. A no-break space can be sent, and is accepted.

@@ -15,8 +15,10 @@ An `operator` injects the faults. Nothing is saved, so restart it for a fresh cr
       tmp/main --listen 127.0.0.1:9000 &
 
 It prints `listening on HOST:PORT` when it's ready (port 0 picks a free one), and stops on SIGTERM.
-Tokens travel unencrypted, so keep it on a network that you trust. In the same shell, this plays a
-cycle in which `b` is wrong and the others ask for too much:
+If `--patience` is under 10 ms, or a token has a space or is over 512 bytes, it says so on standard
+error and exits with 2 instead. Tokens travel unencrypted, so keep it on a network that you trust.
+
+In the same shell, this plays a cycle in which `b` is wrong and the others ask for too much:
 
     python3 - <<'END'
     import json, os, socket
@@ -127,6 +129,9 @@ server. They stop at those values: writing them as JSON is only tested.
   lists for its token. A datagram with no known token gets no reply and changes nothing. Comparing
   tokens and decoding JSON are left to Stet's libraries, and that each listed token is accepted is
   only tested.
+- The check at the start passes a token just if it has no space and at most 512 bytes, so that it
+  fits in a datagram with any request of up to 511 bytes. Finding the tokens in TOKENS, and refusing
+  to start, are only tested.
 
 The bench's own arithmetic and indexes can't overflow, short of 2^63 cycles.
 
@@ -144,7 +149,9 @@ The bench would stop if either weren't so, and the proofs say nothing about a ca
   reply and report is sent, once and to the right address. That's tried on generated traffic,
   with callers that overlap and repeat themselves, and with the bench held up past a deadline.
 - **The tokens:** that only an exact one is accepted, that no reply depends on what they are, and
-  that none is logged. How long a reply takes isn't compared.
+  that none is logged. How long a reply takes isn't compared. On generated lists of tokens, the
+  bench either answers the longest request of each kind under every one, or refuses to start and
+  says whose is wrong, without showing it.
 - The order of the names in a list, the state that the bench starts in, the options, and stopping.
 
 The generated flights also compare the vote and the delivery with a plain model, src/model.tests.

@@ -518,6 +518,17 @@ test "the bench doesn't start if a token is over 512 bytes, and says whose witho
   expect message.contains("the operator's token is too long") and not message.contains(letter)
 }
 
+test "a token is checked as the JSON form spells it out, whatever the others hold" {
+  others = `"half-a-surrogate-\ud800":"a","secret,\"of\"-b":"b","the-operators-secret":"operator"`
+  message = refusal_to_start(["TOKENS=\{{others}," + `"correct\u0020horse":"c"}`])
+  expect message.contains("c's token has a space")
+}
+
+test "a token that's put where its name should be isn't shown" {
+  message = refusal_to_start(["{tokens_setting(everyone)},the-secret-token-of-d:flight computer"])
+  expect message.contains("must name a, b, c and operator") and not message.contains("secret")
+}
+
 test "a token of 512 bytes leaves room for the largest torque" {
   token = each("x".repeat(512), "é".repeat(256))
   scenarios.run(main, settings: ["--listen", "127.0.0.1:8090", tokens_with("a", token)], () => {

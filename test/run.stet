@@ -8,6 +8,7 @@ import tasks
 
 const cycles = 3000
 const max_datagram_size = 1024
+const max_token_size = 512
 
 // The attitude to reach, which is 90° about (2, 1, 2) / 3.
 const half_root_two = F64(0.5).sqrt()
@@ -21,7 +22,11 @@ const target: [F64; 4] = [
 
 type Caller { token: Text, socket: net.Socket }
 
-fn token_of(name: Str) -> Text { "the-secret-token-of-{name}" }
+// The four callers' tokens are as long as the bench allows.
+fn token_of(name: Str) -> Text {
+  token = "the-secret-token-of-{name}"
+  if name == "stranger" { token } else { token.pad_end(max_token_size, 'x') }
+}
 
 fn connect(name: Str, port: net.Port) -> Caller {
   :ok(socket) = Udp.connect("127.0.0.1", port) else panic("no socket")
