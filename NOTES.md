@@ -1,25 +1,5 @@
 # Notes
 
-## Open questions about the spec
-- **Should a computer that floods the bench be kept apart from the others?** Here all callers share
-  one socket. Valid requests at some 400,000 a second fill it, so the system drops the others'
-  commands, and a healthy computer that doesn't repeat itself within the patience gets a fault. That
-  can cost two that agree their majority. A port for each caller would prevent it.
-- **With two failed wheels, may a third computer cost the other two their torque?** Here it can.
-  With wheels 0 and 1 failed, [0,50000,-50000] and [0,50010,-50010] are delivered whole. If the
-  third sends [0,50110,-49910], which agrees with only the second, the vote is `unanimous` and the
-  median is [0,50010,-50000]. That's outside the plane, so by rule 13 nothing is delivered, and
-  nobody gets a fault. The alternative is the midpoint of the closest two, which wouldn't always lie
-  between every two that agree.
-- **Should the warning be on when nothing is stored?** Here it goes by the fastest wheel, for rule
-  7. The others have to keep pace with a wheel that fails near its limit, so after a full unloading
-  all four can be at 5,020 rpm with `stored` at zero, and the warning stays on for 320 more cycles.
-  The alternative is to warn by `stored`, and to have a second warning for speed.
-- **How fast a spin does the bench have to follow?** Here the craft moves in steps of 10 ms. In
-  trials of 3,000 cycles of free tumbling, its energy drifted by 0.1% at 10 rad/s, and by 50% at 33
-  rad/s, where it ended up spinning about another axis. Only an external torque gets it that fast.
-  The alternative is more steps as it speeds up, which makes those cycles slower.
-
 ## Rules that must always hold
 1. One wrong computer can never outvote two that agree.
 2. Commands with different cycle numbers are never compared or combined.
@@ -63,8 +43,6 @@
 - Wheels may change speed under a zero command, as after a repair, to even out what they store. The
   craft doesn't feel that.
 - The operator's requests take effect in the order that they arrive, so wait for each one's reply.
-- The craft moves in steps of 10 ms, so its rate and attitude lose accuracy if an external torque
-  spins it up to many rad/s.
 - The bench exits with 2 if TOKENS doesn't name exactly `a`, `b`, `c` and `operator`.
 - TOKENS may also be a JSON object from token to name, and may list several tokens for one caller.
   Every one of them is checked, so one that can't be sent stops the bench from starting.

@@ -83,6 +83,21 @@ Anything else is `refused`, with a `detail`, the `open_cycle`, and a `reason`: `
 - **`craft`** has moments of inertia of 12, 10 and 8 kg·m². `rate` is in rad/s about its own axes,
   and `attitude` is the quaternion (x, y, z, w) of its turn since the start.
 
+## Limits
+
+- **A flood.** All callers share one port. A command that a full socket drops is a lost datagram,
+  like any other. So a computer should repeat its command, well within the patience, until its
+  report comes. With `c` sending over 300,000 commands a second and the others repeating every
+  50 ms, neither was missing in any of 1,854 cycles.
+- **Two failed wheels.** The bench is meant to ride out one failed wheel, and the vote takes no
+  account of the wheels. It stays between any two commands that agree, even when that puts it
+  outside the plane of the two working wheels, so that nothing is delivered.
+- **The warning.** `needs_unloading` goes by the fastest wheel, because a wheel near its limit has
+  little left to give, whatever is stored. After a wheel fails at speed, it can stay on with nothing
+  left to unload. So stop an unloading by `stored`.
+- **A fast spin.** The craft's `rate` and `attitude` are meant to be right up to 10 rad/s. Above
+  that the bench keeps running, but they aren't to be relied on.
+
 ## What's proved
 
 These hold for every request and every state, of the reports and replies that the bench hands to the

@@ -374,6 +374,20 @@ test "the operator can fail a wheel, which the others make up for, and repair it
   })
 }
 
+test "the vote takes no account of two failed wheels, even if nothing can then be delivered" {
+  with_bench(() => {
+    for wheel in [0, 1] {
+      _ = ask("operator", `{"type":"fail_wheel","wheel":` + "{wheel}}")
+    }
+
+    _ = command("a", 1, [0, 50_000, -50_000])
+    _ = command("b", 1, [0, 50_010, -50_010])
+    Report { vote, delivery, .. } = report_in(command("c", 1, [0, 50_110, -49_910]))
+    expect vote.outcome == :unanimous and vote.torque == [0, 50_010, -50_000]
+    expect delivery.scale == 0
+  })
+}
+
 // The other tests decode replies with the bench's own types, so they wouldn't see a field renamed.
 test "each kind of reply is spelled as README.md says" {
   with_bench(() => {
