@@ -3,15 +3,15 @@
 ## Rules that must always hold
 1. One wrong computer can never outvote two that agree.
 2. Commands with different cycle numbers are never compared or combined.
-3. When the wheels can't deliver the full torque, it's scaled down with its direction preserved,
-   and no further than it has to be to keep rule 8.
+3. When the wheels alone can't deliver the full torque, it's scaled down with its direction
+   preserved, and no further than it has to be to keep rule 8.
 4. No wheel passes its speed limit or its motor's limit, and a failed wheel is never driven.
 5. A computer that keeps disagreeing is sidelined, and one that agrees with another never is.
 6. A computer by itself can't move the craft, use up a cycle, or speak for another.
 7. The warning to unload is on before any wheel reaches its speed limit.
-8. The craft never feels drag in a cycle in which the wheels could have given it the voted torque,
-   whole or scaled down by whole steps, without any.
-9. Commands agree if they're within 100 µN·m on every axis.
+8. The craft never feels drag in a cycle in which the wheels alone could have given it the voted
+   torque, whole or scaled down by whole steps, without any.
+9. Commands agree if their torques are within 100 µN·m on every axis, and their `unload` is the same.
 10. Three faults with no agreement in between sideline a computer, and missing a cycle's deadline is
     a fault.
 11. A sidelined computer breaks no tie. If the other two disagree, the wheels are asked for zero.
@@ -21,13 +21,18 @@
 14. If the bench starts, each of the four callers can send any request of the protocol with its
     token, and be answered.
 15. No message, reply or log gives a token away.
+16. Unloading never disturbs the craft. The thrusters and wheels together give it exactly the
+    `torque` and `drag` that the wheels alone would have given it in that cycle.
+17. The thrusters fire only in a cycle for which two agreeing computers asked them to.
+18. Fuel never goes below zero. Only thrust or the operator changes it, and no thrust is free.
 
 ## Other rules that a user would notice
 - With two failed wheels, a command outside the others' plane is scaled to nothing, unless at some
   step of scale the failed wheels' friction is exactly the part that's outside it.
 - A computer's first command for a cycle stands. A repeat only changes where its report is sent.
-- Only the latest report is kept. A command for that cycle gets it again, whatever its torque, and a
-  command for an earlier one is refused as `wrong_cycle`.
+- Only the latest report is kept. A command for that cycle gets it again, whatever its torque and
+  `unload`, and with the `fuel` that it had then. A command for an earlier one is refused as
+  `wrong_cycle`.
 - A refused command isn't a vote, so a computer that only sends those is `missing`.
 - While fewer than two computers count and send, the open cycle waits and no simulated time passes.
 - If a wrong computer and a right one are heard, and the other right one misses the deadline, the
@@ -42,6 +47,10 @@
 - A wheel is `saturated` within 1 rpm of its limit. A failed wheel's speed counts toward the warning.
 - Wheels may change speed under a zero command, as after a repair, to even out what they store. The
   craft doesn't feel that.
+- `"unload":null` is `malformed`. So is a `set_fuel` with a bad amount, even from a computer, since a
+  request is read before its sender's rights are checked.
+- A cycle is paid for from the fuel that's there when it runs, even if `set_fuel` came after some of
+  its commands.
 - The operator's requests take effect in the order that they arrive, so wait for each one's reply.
 - The bench exits with 2 if TOKENS doesn't name exactly `a`, `b`, `c` and `operator`.
 - TOKENS may also be a JSON object from token to name, and may list several tokens for one caller.
