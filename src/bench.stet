@@ -2,7 +2,7 @@
 import ./callers { Caller }
 import ./cluster {
   Cluster, can_avoid_drag, can_make, changes_between, exerts, held, is_balanced, is_friction,
-  is_largest, is_scaled, is_stored, sets_failed,
+  is_largest, is_scaled, is_stored, is_unloadable, sets_failed,
 }
 import ./computer { Computer }
 import ./craft { Craft, sets_external_torque }
@@ -37,6 +37,7 @@ pub fn Bench.new(patience: Patience) -> Bench { Bench { patience } }
 // Whether the readings in a report or a status are those of the wheels.
 spec fn shows_wheels(wheels: [Reading; 4], momentum: Momentum, cluster: Cluster) -> Bool {
   is_stored(momentum.stored, cluster)
+    and is_unloadable(momentum.unloadable, cluster)
     and momentum.needs_unloading == cluster.needs_unloading()
     and every at in 0..4 { is_reading_of(wheels[at], cluster.wheels[at]) }
 }
@@ -283,7 +284,12 @@ fn Bench.run_cycle(edit self) -> Report {
 
 fn momentum_of(cluster: Cluster) -> Momentum {
   stored = cluster.momentum()
-  Momentum { stored: [stored.x, stored.y, stored.z], needs_unloading: cluster.needs_unloading() }
+  unloadable = cluster.unloadable()
+  Momentum {
+    stored: [stored.x, stored.y, stored.z],
+    unloadable: [unloadable.x, unloadable.y, unloadable.z],
+    needs_unloading: cluster.needs_unloading(),
+  }
 }
 
 fn Bench.status(self) -> Status {

@@ -69,8 +69,44 @@ pub spec fn is_stored(stored: [F64; 3], cluster: Cluster) -> Bool {
 pub fn Cluster.momentum(self) -> Vector {
   claim is_stored([result.x, result.y, result.z], self)
 
-  [x, y, z] = along_axes(each_wheel(at => @wheels[at].speed))
-  vec3(F64(x), F64(y), F64(z)) * (cycle_seconds / 1e12)
+  in_si_units(along_axes(each_wheel(at => @wheels[at].speed)))
+}
+
+spec fn working_speed(wheel: Wheel) -> Int {
+  if wheel.has_failed { 0 } else { wheel.speed }
+}
+
+// The part of `held` that's in the wheels that haven't failed.
+pub spec fn held_by_working(cluster: Cluster, axis: Int) -> Int {
+  [w0, w1, w2, w3] = cluster.wheels
+  reaction([-working_speed(w0), -working_speed(w1), -working_speed(w2), -working_speed(w3)], axis)
+}
+
+// Whether `unloadable` is that in N·m·s, apart from rounding.
+pub spec fn is_unloadable(unloadable: [F64; 3], cluster: Cluster) -> Bool {
+  every axis in 0..3 {
+    (unloadable[axis] - F64(held_by_working(cluster, axis)) / 1e13).abs() <= 1e-14
+  }
+}
+
+// The torque on the craft, in pN·m, that would stop the wheels that haven't failed in one cycle.
+pub fn Cluster.stopping_torque(self) -> [Int; 3] {
+  claim every axis in 0..3 { result[axis] == held_by_working(self, axis) }
+
+  along_axes(each_wheel(at => if @wheels[at].has_failed { 0 } else { @wheels[at].speed }))
+}
+
+// The momentum of the wheels that haven't failed, in N·m·s about the craft's axes.
+pub fn Cluster.unloadable(self) -> Vector {
+  claim is_unloadable([result.x, result.y, result.z], self)
+  claim if every wheel in @wheels { not wheel.has_failed } { identical(result, @momentum()) }
+
+  in_si_units(@stopping_torque())
+}
+
+// The momentum, in N·m·s, that a torque in pN·m gives in one cycle.
+fn in_si_units(torque: [Int; 3]) -> Vector {
+  vec3(F64(torque[0]), F64(torque[1]), F64(torque[2])) * (cycle_seconds / 1e12)
 }
 
 // Sharing keeps the fastest wheel as slow as it can, so a fast wheel means that much is stored, or

@@ -52,3 +52,13 @@ test "unloading is needed from 4800 rpm, either way, on any wheel" {
   expect spinning_at([4800, 0, 0, 0]).needs_unloading()
   expect spinning_at([0, 0, 0, -4800]).needs_unloading()
 }
+
+test "a wheel's momentum is unloadable only while it hasn't failed" {
+  var cluster = spinning_at([1000, 1000, -1000, -1000])
+  expect cluster.unloadable() == cluster.momentum()
+  cluster.set_failed(0, true)
+  expect (cluster.unloadable() - vec3(0.75, -0.25, -0.25)).length() < 1e-14
+  expect (cluster.momentum() - vec3(1.0, 0, 0)).length() < 1e-14
+  cluster.set_failed(0, false)
+  expect cluster.unloadable() == cluster.momentum()
+}

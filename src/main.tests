@@ -396,7 +396,7 @@ test "each kind of reply is spelled as README.md says" {
         `{"type":"status","open_cycle":1,"missing":["a","b","c"],"sidelined":[],`,
         `"wheels":[{"rpm":0.000,"condition":"working"},{"rpm":0.000,"condition":"failed"},`,
         `{"rpm":0.000,"condition":"working"},{"rpm":0.000,"condition":"working"}],`,
-        `"momentum":{"stored":[0,0,0],"needs_unloading":false},`,
+        `"momentum":{"stored":[0,0,0],"unloadable":[0,0,0],"needs_unloading":false},`,
         `"craft":{"rate":[0,0,0],"attitude":[0,0,0,1]}}`,
         "\n",
       ].join("")

@@ -146,6 +146,11 @@ fn Wheels.delivery(self, command: Torque) -> (Int, List<Int>) {
   (step, torque_from(all_wheels.map(at => if @has_failed[at] { @friction(at) } else { 0 })))
 }
 
+// The momentum of the wheels that haven't failed, in units of 1 pN·m for 0.1 s.
+fn Wheels.unloadable(self) -> List<Int> {
+  vector_sum(all_wheels.map(at => if @has_failed[at] { 0 } else { @speeds[at] }))
+}
+
 fn Wheels.can_reach(self, speeds: [Int]) -> Bool {
   all_wheels.all(at => @span(at).low <= speeds[at] - @speeds[at] <= @span(at).high)
 }
@@ -184,6 +189,9 @@ pub fn Wheels.check_cycle(edit self, report: Report, speeds: [Int]) {
   }
 
   expect report.momentum.needs_unloading == (top_speed(speeds) >= 4800 * rpm)
+  for axis, part in @unloadable() {
+    expect (report.momentum.unloadable[axis] - F64(part) / 1e13).abs() <= 1e-14
+  }
 }
 
 type Vector = Vec3<F64>

@@ -35,8 +35,11 @@ pub data Report {
   craft: Rotation,
 }
 
-// What the wheels hold, in N·m·s about the craft's axes.
-pub data Momentum { stored: [F64; 3], needs_unloading: Bool }
+pub data Momentum {
+  stored: [F64; 3],      // what the wheels hold, in N·m·s about the craft's axes
+  unloadable: [F64; 3],  // the part of that in the wheels that haven't failed
+  needs_unloading: Bool,
+}
 
 // The command is held, and its report will follow.
 pub data Waiting { cycle: Int, missing: List<Computer> }
