@@ -9,7 +9,7 @@ import ./craft { Craft, sets_external_torque }
 import ./panel { Command, Panel, counts_faults, describes_vote, reinstates }
 import ./protocol { Momentum, Reason, Refusal, Reply, Report, Request, Status, Waiting }
 import ./torque { no_torque }
-import ./vote { has_ally, is_decision, respects_agreement }
+import ./vote { has_ally, is_decision, is_unload_decision, respects_agreement }
 import ./wheel { Reading, is_reading_of, ticks }
 
 // How long a cycle waits for its third command, once it has two. With less, a healthy computer that
@@ -200,6 +200,7 @@ pub fn Bench.run_cycle_if_due(edit self, now: MonotonicTime) -> Report? {
     respects_agreement(counted, report.vote.torque)
       and (report.vote.torque is not none) == (has_ally(counted, :a) or has_ally(counted, :b))
       and is_decision(counted, report.vote.torque)
+      and is_unload_decision(counted, report.vote.unload)
       and counts_faults(old @panel, @panel)
       and describes_vote(report.vote, old @panel, @panel)
   }

@@ -143,7 +143,10 @@ table Stray  | amount: Int {
   further    | 2000
 }
 
-data Opinion { axis: Axis, stray: Stray }
+// One choice in four is wrong about whether to unload, so that most commands can still agree.
+type Doubt = Int where 0 <= it <= 3
+
+data Opinion { axis: Axis, stray: Stray, doubt: Doubt }
 
 table Pause | length: Duration {
   short     | 1us
@@ -177,7 +180,7 @@ type Step =
   | all_send([Opinion; 3], Repeats)
   | wait(Pause)
   | reinstate(Computer)
-  | fly([Effort; 3], Repeats)
+  | fly([Effort; 3], Bool, Repeats)
   | fail_wheel(WheelIndex)
   | repair_wheel(WheelIndex)
   | push_craft([Effort; 3])
@@ -191,6 +194,7 @@ type Trial {
   external_torque: Torque = [0, 0, 0],
   now: MonotonicTime,
   aim: Torque = [5000, 0, -7],  // what the computers should ask for
+  should_unload: Bool = false,
 }
 
 fn Trial.compare(edit self) {
@@ -205,8 +209,9 @@ fn Trial.compare(edit self) {
 fn Trial.send(edit self, computer: Computer, cycle: Int, opinion: Opinion) {
   var torque = @aim
   torque[opinion.axis] += opinion.stray.amount
-  _ = @bench.answer(:computer(computer), :command(Command { cycle, torque }))
-  @voting.send(computer, Command { cycle, torque })
+  command = Command { cycle, torque, unload: @should_unload != (opinion.doubt == 3) }
+  _ = @bench.answer(:computer(computer), :command(command))
+  @voting.send(computer, command)
   @compare()
 }
 
@@ -216,9 +221,12 @@ fn Trial.all_send(edit self, opinions: [Opinion; 3]) {
 }
 
 // Has the computers agree on a new aim for some cycles.
-fn Trial.fly(edit self, efforts: [Effort; 3], cycles: Int) {
+fn Trial.fly(edit self, efforts: [Effort; 3], unload: Bool, cycles: Int) {
   @aim = torque_for(efforts)
-  for _ in 0..cycles { @all_send([Opinion { axis: 0, stray: :not_at_all }; 3]) }
+  @should_unload = unload
+  for _ in 0..cycles {
+    @all_send([Opinion { axis: 0, stray: :not_at_all, doubt: 0 }; 3])
+  }
 }
 
 fn Trial.take_step(edit self, step: Step) {
@@ -232,7 +240,7 @@ fn Trial.take_step(edit self, step: Step) {
       _ = @bench.answer(:operator, :reinstate(ComputerChoice { computer }))
       @voting.reinstate(computer)
     }
-    :fly(efforts, cycles) => @fly(efforts, cycles)
+    :fly(efforts, unload, cycles) => @fly(efforts, unload, cycles)
     :fail_wheel(wheel) => {
       @bench.fail_wheel(wheel)
       @wheels.has_failed[wheel] = true
@@ -262,8 +270,8 @@ test "the bench agrees with the model once its wheels are saturated" (
   steps: List<Step>,
 ) {
   var trial = Trial { now: Clock.monotonic() }
-  trial.fly(filling, 200)
+  trial.fly(filling, unload: false, cycles: 200)
   if failing is some(wheel) { trial.take_step(:fail_wheel(wheel)) }
-  trial.fly(filling, 130)
+  trial.fly(filling, unload: false, cycles: 130)
   for step in steps { trial.take_step(step) }
 }

@@ -330,6 +330,26 @@ test "a command that can't be counted is refused, with the cycle that's open" {
   })
 }
 
+// A command for cycle 1, with more members after its torque.
+fn command_with(members: Str) -> Text {
+  `{"type":"command","cycle":1,"torque":[0,0,500]` + "{members}}"
+}
+
+test "unload is true or false, is false if it's left out, and can't be changed" {
+  with_bench(() => {
+    for value in ["1", "0", "null", `"true"`, "[true]"] {
+      expect ask("a", command_with(`,"unload":` + value)).reason() == :malformed
+    }
+
+    expect ask("a", command_with("")) is :waiting(_)
+    expect ask("a", command_with(`,"unload":false`)) is :waiting(_)
+    expect ask("a", command_with(`,"unload":true`)).reason() == :changed_command
+
+    expect ask("b", command_with(`,"unload":true`)) is :waiting(_)
+    expect ask("b", command_with("")).reason() == :changed_command
+  })
+}
+
 test "the craft turns the way that the torque asks" {
   with_bench(() => {
     // Over 0.1 s, these give 1 mrad/s about each axis of a craft of 12, 10 and 8 kg·m².
@@ -410,7 +430,7 @@ test "each kind of reply is spelled as README.md says" {
     expect ask_raw("c", `{"type":"command","cycle":1,"torque":[500,0,0]}`).starts_with(
       [
         `{"type":"report","cycle":1,"vote":{"outcome":"majority","torque":[500,0,0],`,
-        `"agreed":["a","c"],"disagreed":["b"],"missing":[],"sidelined":[]},`,
+        `"unload":false,"agreed":["a","c"],"disagreed":["b"],"missing":[],"sidelined":[]},`,
         `"delivery":{"scale":1.000000,"torque":[500.000000,0.000000,0.000000],`,
         `"drag":[0.000000,0.000000,0.000000]},`,
         `"wheels":[{"rpm":0.000,"condition":"working"},{"rpm":0.000,"condition":"failed"},`,
@@ -423,7 +443,7 @@ test "each kind of reply is spelled as README.md says" {
     _ = command("c", 2, wrong)
     expect exchange("c", [], 2s).starts_with(
       [
-        `{"type":"report","cycle":2,"vote":{"outcome":"no_majority",`,
+        `{"type":"report","cycle":2,"vote":{"outcome":"no_majority","unload":false,`,
         `"agreed":[],"disagreed":["a","c"],"missing":["b"],"sidelined":[]},`,
       ].join("")
     )
@@ -777,7 +797,8 @@ fn setting_for(listed: [(Text, Text)], prefers_json: Bool) -> Text {
 
 // Each kind of request, at its longest.
 const longest_requests: List<Text> = [
-  `{"type":"command","cycle":-9223372036854775808,"torque":[-10000000,-10000000,-10000000]}`,
+  `{"type":"command","cycle":-9223372036854775808,"torque":[-10000000,-10000000,-10000000],`
+    + `"unload":false}`,
   `{"type":"status"}`,
   `{"type":"fail_wheel","wheel":0}`,
   `{"type":"repair_wheel","wheel":0}`,

@@ -8,13 +8,13 @@ import ./torque { Component, Torque }
 
 pub data Voting {
   cycle: Int = 1,
-  torques: Map<Computer, Torque> = Map(),
+  commands: Map<Computer, Command> = Map(),
   faults: Map<Computer, Int> = Map(),
   deadline: MonotonicTime? = none,
 }
 
 pub fn Voting.send(edit self, computer: Computer, command: Command) {
-  if command.cycle == @cycle and not @torques.has(computer) { @torques[computer] = command.torque }
+  if command.cycle == @cycle and not @commands.has(computer) { @commands[computer] = command }
 }
 
 fn Voting.is_out(self, computer: Computer) -> Bool { (@faults.get(computer) else 0) >= 3 }
@@ -23,12 +23,13 @@ pub fn Voting.reinstate(edit self, computer: Computer) {
   if @is_out(computer) { @faults[computer] = 0 }
 }
 
-fn Voting.torque_of(self, computer: Computer) -> Torque {
-  @torques.get(computer) else panic("that computer wasn't heard")
+fn Voting.command_of(self, computer: Computer) -> Command {
+  @commands.get(computer) else panic("that computer wasn't heard")
 }
 
-fn are_near(one: Torque, other: Torque) -> Bool {
-  [0, 1, 2].all(axis => (one[axis] - other[axis]).abs() <= 100)
+fn are_alike(one: Command, other: Command) -> Bool {
+  one.unload == other.unload
+    and [0, 1, 2].all(axis => (one.torque[axis] - other.torque[axis]).abs() <= 100)
 }
 
 fn middle_of(torques: [Torque], axis: Int) -> Component {
@@ -39,20 +40,20 @@ fn middle_of(torques: [Torque], axis: Int) -> Component {
 // The patience is one second.
 pub fn Voting.vote_if_due(edit self, now: MonotonicTime) -> Verdict? {
   voters = Computer.all.filter(computer => not @is_out(computer))
-  heard = voters.filter(computer => @torques.has(computer))
+  heard = voters.filter(computer => @commands.has(computer))
   if heard.size < 2 { return none }
   if @deadline is none { @deadline = now + 1s }
   if heard != voters and @deadline is some(deadline) and now < deadline { return none }
 
   agreed =
-    heard.filter(one => heard.count(other => are_near(@torque_of(one), @torque_of(other))) > 1)
+    heard.filter(one => heard.count(other => are_alike(@command_of(one), @command_of(other))) > 1)
   if not agreed.is_empty() {
     for computer in voters {
       if agreed.has(computer) { @faults[computer] = 0 } else { @faults.increment(computer) }
     }
   }
 
-  torques = agreed.map(computer => @torque_of(computer))
+  torques = agreed.map(computer => @command_of(computer).torque)
   verdict = Verdict {
     outcome: match agreed.size {
       0 => :no_majority
@@ -64,6 +65,7 @@ pub fn Voting.vote_if_due(edit self, now: MonotonicTime) -> Verdict? {
     } else {
       [middle_of(torques, 0), middle_of(torques, 1), middle_of(torques, 2)]
     },
+    unload: agreed.count(computer => @command_of(computer).unload) >= 2,
     agreed,
     disagreed: heard.filter(computer => not agreed.has(computer)),
     missing: voters.filter(computer => not heard.has(computer)),

@@ -3,20 +3,21 @@
 import json { Json }
 import ./computer { Computer }
 import ./torque { Torque }
-import ./vote { Commands, has_ally, is_decision, respects_agreement }
+import ./vote { Commands, Demand, has_ally, is_decision, is_unload_decision, respects_agreement }
 
 const faults_to_sideline = 3
 
 // How many votes a computer has lost or missed since it last agreed with another.
 type Faults = Int where 0 <= it <= faults_to_sideline
 
-pub data Command { cycle: Int, torque: Torque }
+pub data Command { cycle: Int, torque: Torque, unload: Bool = false }
 
 pub type Outcome = unanimous | majority | no_majority
 
 pub data Verdict {
   outcome: Outcome,
   torque: Torque?,
+  unload: Bool,
   agreed: List<Computer>,
   disagreed: List<Computer>,
   missing: List<Computer>,
@@ -93,8 +94,10 @@ pub fn Panel.accept(edit self, computer: Computer, command: Command) fails Rejec
   @ballots[Int(computer)] = command
 }
 
-fn Panel.counted_command(self, computer: Computer) -> Torque? {
-  if @is_sidelined(computer) { none } else { @ballots[Int(computer)]?.torque }
+fn Panel.counted_command(self, computer: Computer) -> Demand? {
+  if @is_sidelined(computer) { return none }
+  command = try @ballots[Int(computer)]
+  Demand { torque: command.torque, unload: command.unload }
 }
 
 // The commands that the open cycle's vote would be among, if it were held now.
@@ -103,7 +106,8 @@ pub fn Panel.counted_commands(self) -> Commands {
     if @is_sidelined(computer) {
       result[Int(computer)] is none
     } else {
-      result[Int(computer)] == @ballots[Int(computer)]?.torque
+      result[Int(computer)]?.torque == @ballots[Int(computer)]?.torque
+        and result[Int(computer)]?.unload == @ballots[Int(computer)]?.unload
     }
   }
 
@@ -166,6 +170,7 @@ pub fn Panel.close_cycle(edit self) -> Verdict {
   spec counted = (old self).counted_commands()
   claim is_decision(counted, result.torque) and respects_agreement(counted, result.torque)
   claim (result.torque is not none) == (has_ally(counted, :a) or has_ally(counted, :b))
+  claim is_unload_decision(counted, result.unload)
   claim @open_cycle == old @open_cycle + 1 and @ballots == [none, none, none]
   claim counts_faults(old self, self)
   claim describes_vote(result, old self, self)
@@ -190,6 +195,7 @@ pub fn Panel.close_cycle(edit self) -> Verdict {
   Verdict {
     outcome: outcome_for(agreed.size),
     torque,
+    unload: vote.decide_unload(commands),
     agreed,
     disagreed,
     missing,

@@ -2,9 +2,9 @@ const right: Torque = [5000, -2000, 0]
 const wrong: Torque = [0, 0, 9000]
 
 // Plays one whole cycle, in which a computer with no command is silent.
-fn Panel.play(edit self, commands: Commands) -> Verdict {
+fn Panel.play(edit self, torques: [Torque?; 3]) -> Verdict {
   for computer in Computer.all {
-    torque = commands[Int(computer)] else continue
+    torque = torques[Int(computer)] else continue
     @accept(computer, Command { cycle: @open_cycle, torque })
   }
 
@@ -17,6 +17,7 @@ test "a verdict says who agreed" {
   expect panel.play([right, wrong, right]) == Verdict {
     outcome: :majority,
     torque: right,
+    unload: false,
     agreed: [:a, :c],
     disagreed: [:b],
     missing: [],
@@ -26,6 +27,7 @@ test "a verdict says who agreed" {
   expect panel.play([right, wrong, [1, 1, 1]]) == Verdict {
     outcome: :no_majority,
     torque: none,
+    unload: false,
     agreed: [],
     disagreed: [:a, :b, :c],
     missing: [],
@@ -94,6 +96,16 @@ test "a sidelined computer isn't waited for, and doesn't count even to break a t
 
   expect panel.play([right, right, right]).agreed == [:a, :c]
   expect panel.sidelined() == [:b]
+}
+
+test "a sidelined computer can't second a request to unload" {
+  var panel = panel_without_b()
+  for computer in Computer.all {
+    panel.accept(computer, Command { cycle: 4, torque: right, unload: computer != :c })
+  }
+
+  verdict = panel.close_cycle()
+  expect verdict.outcome == :no_majority and not verdict.unload
 }
 
 test "a computer that's reinstated votes again, and a repeat doesn't clear its new faults" {

@@ -1,15 +1,19 @@
-// Turns the computers' commands for one cycle into one torque.
+// Turns the computers' commands for one cycle into one torque, and a decision whether to unload.
 import ./computer { Computer }
 import ./torque { Component, Torque }
 
-// Two commands agree if they differ by no more than this on every axis, in µN·m.
+// The torques of two commands that agree differ by no more than this on every axis, in µN·m.
 const tolerance = 100
 
-// Each computer's command, at the computer's position, or none if it has none that counts.
-pub type Commands = [Torque?; 3]
+// What a command asks for.
+pub data Demand { torque: Torque, unload: Bool }
 
-pub spec fn is_close(first: Torque, second: Torque) -> Bool {
-  every axis in 0..3 { -100 <= first[axis] - second[axis] <= 100 }
+// Each computer's command, at the computer's position, or none if it has none that counts.
+pub type Commands = [Demand?; 3]
+
+pub spec fn is_close(first: Demand, second: Demand) -> Bool {
+  first.unload == second.unload
+    and every axis in 0..3 { -100 <= first.torque[axis] - second.torque[axis] <= 100 }
 }
 
 pub spec fn two_agree(commands: Commands, first: Computer, second: Computer) -> Bool {
@@ -37,7 +41,7 @@ pub spec fn respects_agreement(commands: Commands, torque: Torque?) -> Bool {
   every first: Computer {
     every second: Computer {
       if two_agree(commands, first, second) {
-        is_between(torque, commands[Int(first)], commands[Int(second)])
+        is_between(torque, commands[Int(first)]?.torque, commands[Int(second)]?.torque)
       }
     }
   }
@@ -54,7 +58,7 @@ spec fn is_midpoint(torque: Torque?, one: Torque?, other: Torque?) -> Bool {
 // Whether `torque` is the median of three commands that have allies, or the midpoint of two, or
 // else none. The median is the only value that's between each pair.
 pub spec fn is_decision(commands: Commands, torque: Torque?) -> Bool {
-  [a, b, c] = commands
+  (a, b, c) = (commands[0]?.torque, commands[1]?.torque, commands[2]?.torque)
   match (has_ally(commands, :a), has_ally(commands, :b), has_ally(commands, :c)) {
     (true, true, true) =>
       is_between(torque, a, b) and is_between(torque, a, c) and is_between(torque, b, c)
@@ -65,14 +69,21 @@ pub spec fn is_decision(commands: Commands, torque: Torque?) -> Bool {
   }
 }
 
-fn agree(first: Torque, second: Torque) -> Bool {
+// Whether `unload` is what every two computers that agree asked for, and false if no two do.
+pub spec fn is_unload_decision(commands: Commands, unload: Bool) -> Bool {
+  (not unload or has_ally(commands, :a) or has_ally(commands, :b)) and every computer: Computer {
+    if has_ally(commands, computer) { commands[Int(computer)]?.unload == unload }
+  }
+}
+
+fn agree(first: Demand, second: Demand) -> Bool {
   claim result == is_close(first, second)
 
   for axis in 0..3 {
-    if (first[axis] - second[axis]).abs() > tolerance { return false }
+    if (first.torque[axis] - second.torque[axis]).abs() > tolerance { return false }
   }
 
-  true
+  first.unload == second.unload
 }
 
 // Whether the computer's command agrees with at least one other.
@@ -85,7 +96,7 @@ pub fn is_seconded(commands: Commands, computer: Computer) -> Bool {
   )
 }
 
-fn seconded_command(commands: Commands, computer: Computer) -> Torque? {
+fn seconded_command(commands: Commands, computer: Computer) -> Demand? {
   if is_seconded(commands, computer) { commands[Int(computer)] } else { none }
 }
 
@@ -106,9 +117,9 @@ pub fn decide(commands: Commands) -> Torque? {
   // No computer gets its way alone.
   claim (result is not none) == (has_ally(commands, :a) or has_ally(commands, :b))
 
-  a = seconded_command(commands, :a)
-  b = seconded_command(commands, :b)
-  c = seconded_command(commands, :c)
+  a = seconded_command(commands, :a)?.torque
+  b = seconded_command(commands, :b)?.torque
+  c = seconded_command(commands, :c)?.torque
   match (a, b, c) {
     (some(p), some(q), some(r)) => [
       median(p[0], q[0], r[0]),
@@ -122,4 +133,12 @@ pub fn decide(commands: Commands) -> Torque? {
     ]
     else => none
   }
+}
+
+// Returns whether the majority wants to unload. Any two pairs of three computers have one in
+// common, so all that are seconded have asked for the same.
+pub fn decide_unload(commands: Commands) -> Bool {
+  claim is_unload_decision(commands, result)
+
+  Computer.all.any(computer => seconded_command(commands, computer)?.unload == true)
 }
