@@ -8,6 +8,7 @@ import ./computer { Computer }
 import ./craft { Craft, sets_external_torque }
 import ./panel { Command, Panel, counts_faults, describes_vote, reinstates }
 import ./protocol { Momentum, Reason, Refusal, Reply, Report, Request, Status, Waiting }
+import ./thrusters { Fuel, starting_fuel }
 import ./torque { no_torque }
 import ./vote { has_ally, is_decision, is_unload_decision, respects_agreement }
 import ./wheel { Reading, is_reading_of, ticks }
@@ -22,6 +23,7 @@ pub type Bench {
   panel: Panel = Panel(),
   cluster: Cluster = Cluster(),
   craft: Craft = Craft(),
+  fuel: Fuel = starting_fuel,
   last_report: Report? = none,
 }
   claim if @last_report is some(report) { report.cycle == @panel.open_cycle - 1 }
@@ -47,6 +49,7 @@ spec fn is_status_of(status: Status, bench: Bench) -> Bool {
     and status.missing == bench.panel.missing()
     and status.sidelined == bench.panel.sidelined()
     and shows_wheels(status.wheels, status.momentum, bench.cluster)
+    and status.momentum.fuel == bench.fuel
     and identical(status.craft, bench.craft.rotation())
 }
 
@@ -109,6 +112,7 @@ pub fn Bench.answer(edit self, caller: Caller, request: Request) -> Reply {
         and sets_failed(old @cluster, @cluster, choice.wheel, false)
       :external_torque(external) => identical(self, Bench { ..old self, craft: @craft })
         and sets_external_torque(old @craft, @craft, external.torque)
+      :set_fuel(amount) => identical(self, Bench { ..old self, fuel: amount.fuel })
     }
   }
 
@@ -130,6 +134,7 @@ pub fn Bench.answer(edit self, caller: Caller, request: Request) -> Reply {
     (:operator, :fail_wheel(choice)) => @cluster.set_failed(choice.wheel, true)
     (:operator, :repair_wheel(choice)) => @cluster.set_failed(choice.wheel, false)
     (:operator, :external_torque(external)) => @craft.set_external_torque(external.torque)
+    (:operator, :set_fuel(amount)) => @fuel = amount.fuel
   }
 
   :status(@status())
@@ -233,6 +238,7 @@ pub fn Bench.run_cycle_if_due(edit self, now: MonotonicTime) -> Report? {
 
   // The report shows the wheels as they are now, and has warned before any is near its limit.
   claim if result is some(report) { shows_wheels(report.wheels, report.momentum, @cluster) }
+  claim if result is some(report) { report.momentum.fuel == @fuel }
   claim if not (old @cluster).needs_unloading() {
     every wheel in @cluster.wheels { wheel.speed.abs() < ticks(4821) }
   }
@@ -275,7 +281,7 @@ fn Bench.run_cycle(edit self) -> Report {
     vote: verdict,
     delivery,
     wheels: @cluster.readings(),
-    momentum: momentum_of(@cluster),
+    momentum: momentum_of(@cluster, @fuel),
     craft: @craft.rotation(),
   }
 
@@ -283,13 +289,14 @@ fn Bench.run_cycle(edit self) -> Report {
   report
 }
 
-fn momentum_of(cluster: Cluster) -> Momentum {
+fn momentum_of(cluster: Cluster, fuel: Fuel) -> Momentum {
   stored = cluster.momentum()
   unloadable = cluster.unloadable()
   Momentum {
     stored: [stored.x, stored.y, stored.z],
     unloadable: [unloadable.x, unloadable.y, unloadable.z],
     needs_unloading: cluster.needs_unloading(),
+    fuel,
   }
 }
 
@@ -299,7 +306,7 @@ fn Bench.status(self) -> Status {
     missing: @panel.missing(),
     sidelined: @panel.sidelined(),
     wheels: @cluster.readings(),
-    momentum: momentum_of(@cluster),
+    momentum: momentum_of(@cluster, @fuel),
     craft: @craft.rotation(),
   }
 }

@@ -373,6 +373,25 @@ test "only the operator can set an external torque, which acts in the cycles tha
   })
 }
 
+fn set_fuel(caller: Str, amount: Str) -> Reply {
+  ask(caller, `{"type":"set_fuel","fuel":` + "{amount}}")
+}
+
+test "only the operator can set the fuel, to a whole number from 0 to 1,000,000,000" {
+  with_bench(() => {
+    for amount in ["-1", "0.5", "1000000001", "null", `"5"`] {
+      expect set_fuel("operator", amount).reason() == :malformed
+    }
+
+    expect set_fuel("a", "5").reason() == :not_allowed
+    expect status().momentum.fuel == 100_000_000
+    for fuel in [1_000_000_000, 0] {
+      expect set_fuel("operator", "{fuel}") is :status(after) and after.momentum.fuel == fuel
+      expect run_cycle(right).momentum.fuel == fuel
+    }
+  })
+}
+
 test "a torque that's too large is scaled down in the same direction" {
   with_bench(() => {
     report = run_cycle([0, 600_000, 200_000])
@@ -416,7 +435,8 @@ test "each kind of reply is spelled as README.md says" {
         `{"type":"status","open_cycle":1,"missing":["a","b","c"],"sidelined":[],`,
         `"wheels":[{"rpm":0.000,"condition":"working"},{"rpm":0.000,"condition":"failed"},`,
         `{"rpm":0.000,"condition":"working"},{"rpm":0.000,"condition":"working"}],`,
-        `"momentum":{"stored":[0,0,0],"unloadable":[0,0,0],"needs_unloading":false},`,
+        `"momentum":{"stored":[0,0,0],"unloadable":[0,0,0],"needs_unloading":false,`,
+        `"fuel":100000000},`,
         `"craft":{"rate":[0,0,0],"attitude":[0,0,0,1]}}`,
         "\n",
       ].join("")
@@ -472,6 +492,7 @@ fn conversation_with(secret: Str) -> List<Text> {
       `{"type":"fail_wheel","wheel":0}`,
       `{"type":"repair_wheel","wheel":0}`,
       `{"type":"external_torque","torque":[0,0,1]}`,
+      `{"type":"set_fuel","fuel":1}`,
       `{"type":"command","cycle":7,"torque":[0,0,1]}`,
       `{"type":"command","cycle":1,"torque":[0,0,1]}`,
     ]
@@ -804,6 +825,7 @@ const longest_requests: List<Text> = [
   `{"type":"repair_wheel","wheel":0}`,
   `{"type":"reinstate","computer":"a"}`,
   `{"type":"external_torque","torque":[-10000000,-10000000,-10000000]}`,
+  `{"type":"set_fuel","fuel":1000000000}`,
 ]
 
 test "the bench answers every request under every token, or else says which it can't start with" (

@@ -5,6 +5,7 @@ import ./computer { Computer }
 import ./craft { Rotation }
 import ./panel { Command, Verdict }
 import ./sharing { WheelIndex }
+import ./thrusters { Fuel }
 import ./torque { Torque }
 import ./wheel { Reading }
 
@@ -15,12 +16,14 @@ pub type Request =
   | fail_wheel(WheelChoice)
   | repair_wheel(WheelChoice)
   | external_torque(ExternalTorque)
+  | set_fuel(FuelAmount)
 
 pub Request is Json { tag = :member("type") }
 
 pub data ComputerChoice { computer: Computer }
 pub data WheelChoice { wheel: WheelIndex }
 pub data ExternalTorque { torque: Torque }
+pub data FuelAmount { fuel: Fuel }
 
 pub type Reply = report(Report) | waiting(Waiting) | status(Status) | refused(Refusal)
 pub Reply is Json { tag = :member("type") }
@@ -39,6 +42,7 @@ pub data Momentum {
   stored: [F64; 3],      // what the wheels hold, in N·m·s about the craft's axes
   unloadable: [F64; 3],  // the part of that in the wheels that haven't failed
   needs_unloading: Bool,
+  fuel: Fuel,
 }
 
 // The command is held, and its report will follow.
