@@ -283,6 +283,48 @@ pub fn Cluster.drive(edit self, command: Torque) -> Delivery {
   }
 }
 
+// Whether `changes`, with so many steps of the thrust, give the craft just what `alone` would.
+pub spec fn cancels(changes: [Int; 4], thrust: Torque, steps: Int, alone: [Int; 4]) -> Bool {
+  every axis in 0..3 {
+    reaction(changes, axis) + 4 * steps * thrust[axis] == reaction(alone, axis)
+  }
+}
+
+// Has wheels that were just driven from `start` also put the opposite of a thrust on the craft, in
+// the same cycle. Returns how much of it they cancel, which is all that they can, up to the limit.
+pub fn Cluster.cancel(edit self, thrust: Torque, limit: Scale, start: Cluster) -> Scale {
+  proved require can_make(start, changes_between(start, self))
+  spec alone = changes_between(start, old self)
+  claim can_make(start, changes_between(start, self))
+  claim every at in 0..4 { @wheels[at].has_failed == old @wheels[at].has_failed }
+  claim result <= limit and cancels(changes_between(start, self), thrust, result, alone)
+
+  // No more of it could be cancelled, and no other way would leave the fastest wheel slower.
+  claim every changes: [Int; 4] {
+    every steps in 0..=limit {
+      if can_make(start, changes) and cancels(changes, thrust, steps, alone) { steps <= result }
+    }
+  }
+
+  claim every changes: [Int; 4] {
+    if can_make(start, changes) and cancels(changes, thrust, result, alone) {
+      top_speed(start, changes_between(start, self)) <= top_speed(start, changes)
+    }
+  }
+
+  // A failed wheel has already coasted, so it has no reach left.
+  reaches = each_wheel(at => {
+    whole = start.wheels[at].reach()
+    used = @wheels[at].speed - start.wheels[at].speed
+    Reach { low: whole.low - used, high: whole.high - used }
+  })
+
+  opposite: Torque = [-thrust[0], -thrust[1], -thrust[2]]
+  share = share_out(opposite, reaches, each_wheel(at => @wheels[at].speed), limit)
+  for at in 0..4 { @wheels[at].speed += share.changes[at] }
+  share.scale
+}
+
 // Adds up an amount for each wheel, as a vector along that wheel's axis.
 fn along_axes(amounts: [Speed; 4]) -> [Int; 3] {
   [w0, w1, w2, w3] = amounts

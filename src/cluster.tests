@@ -1,3 +1,4 @@
+import ./sharing { full_scale }
 import ./wheel { max_speed, ticks_per_rpm }
 
 const no_drag: [FineTorque; 3] = [0, 0, 0]
@@ -61,4 +62,29 @@ test "a wheel's momentum is unloadable only while it hasn't failed" {
   expect (cluster.momentum() - vec3(1.0, 0, 0)).length() < 1e-14
   cluster.set_failed(0, false)
   expect cluster.unloadable() == cluster.momentum()
+}
+
+test "the wheels cancel a thrust with what their motors have left after the command" {
+  // Each motor has 20 rpm, and friction helps it by 0.3. The command takes 18 of that.
+  start = spinning_at([1000, 1000, -1000, -1000])
+  var cluster = copy start
+  _ = cluster.drive([180_000, 0, 0])
+  expect cluster.cancel([-46_000, 0, 0], full_scale, start) == full_scale / 2
+  expect cluster.readings().map(reading => reading.rpm) == [979.7, 979.7, -979.7, -979.7]
+}
+
+test "a thrust can use the motors' room that a command the other way has made" {
+  start = spinning_at([1000, 1000, -1000, -1000])
+  var cluster = copy start
+  expect cluster.drive([-300_000, 0, 0]).scale < 1
+  expect cluster.cancel([-50_000, 0, 0], full_scale, start) == full_scale
+}
+
+test "a failed wheel coasts only once in a cycle with a thrust" {
+  var start = spinning_at([3000, 3000, -3000, -3000])
+  start.set_failed(0, true)
+  var cluster = copy start
+  _ = cluster.drive([0, 0, 0])
+  expect cluster.cancel([-50_000, 0, 0], full_scale / 5, start) == full_scale / 5
+  expect cluster.readings().map(reading => reading.rpm) == [2999.5, 2999.5, -2998.5, -2998.5]
 }

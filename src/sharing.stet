@@ -40,16 +40,19 @@ pub spec fn is_within(changes: [Int; 4], reaches: [Reach; 4]) -> Bool {
   every at in 0..4 { reaches[at].low <= changes[at] <= reaches[at].high }
 }
 
-// Whether the wheels can deliver the command at some scale. Zero needn't be one of them, since a
-// saturated wheel may only be able to follow a failed one while the command is slowing it down.
-pub fn can_deliver(command: Torque, reaches: [Reach; 4]) -> Bool {
+// Whether the wheels can deliver the command at some scale up to the limit. Zero needn't be one of
+// them, since a saturated wheel may only be able to follow a failed one while the command is
+// slowing it down.
+pub fn can_deliver(command: Torque, reaches: [Reach; 4], limit: Scale = full_scale) -> Bool {
   claim every changes: [Int; 4] {
     every scale: Scale {
-      if is_within(changes, reaches) and delivers(changes, command, scale) { result }
+      if scale <= limit and is_within(changes, reaches) and delivers(changes, command, scale) {
+        result
+      }
     }
   }
 
-  largest_scale(weights_for(command), reaches) is not none
+  largest_scale(weights_for(command), reaches, limit) is not none
 }
 
 fn weights_for(command: Torque) -> [Weight; 4] {
@@ -60,13 +63,18 @@ fn weights_for(command: Torque) -> [Weight; 4] {
 // A common amount that suits every wheel exists just when no two wheels are asked to move further
 // apart than their reaches allow. So each pair of wheels puts a limit on the scale, from above or
 // from below, and there may be no scale that meets them all.
-fn largest_scale(weights: [Weight; 4], reaches: [Reach; 4]) -> Scale? {
-  claim if result is some(largest) { all_pairs_fit(weights, reaches, largest) }
-  claim every scale: Scale {
-    if all_pairs_fit(weights, reaches, scale) { result is some(largest) and scale <= largest }
+fn largest_scale(weights: [Weight; 4], reaches: [Reach; 4], limit: Scale) -> Scale? {
+  claim if result is some(largest) {
+    largest <= limit and all_pairs_fit(weights, reaches, largest)
   }
 
-  var lowest = 0, highest = full_scale
+  claim every scale: Scale {
+    if scale <= limit and all_pairs_fit(weights, reaches, scale) {
+      result is some(largest) and scale <= largest
+    }
+  }
+
+  var lowest = 0, highest = Int(limit)
   for up in 0..4 {
     for down in 0..4 {
       spread = weights[up] - weights[down]
@@ -116,23 +124,31 @@ fn greatest(values: [Int; 4]) -> Int { max(max(values[0], values[1]), max(values
 
 pub inline fn each_wheel<T>(f: fn(WheelIndex) -> T) -> [T; 4] { [f(0), f(1), f(2), f(3)] }
 
-// Delivers as much of the command as the reaches allow. Of the ways to do that, it picks the one
-// that leaves the fastest wheel slowest, which puts saturation off for as long as possible.
-pub fn share_out(command: Torque, reaches: [Reach; 4], speeds: [Speed; 4]) -> Share {
-  proved require can_deliver(command, reaches)
+// Delivers as much of the command as the reaches and the limit allow. Of the ways to do that, it
+// picks the one that leaves the fastest wheel slowest, which puts saturation off for as long as
+// possible.
+pub fn share_out(
+  command: Torque,
+  reaches: [Reach; 4],
+  speeds: [Speed; 4],
+  limit: Scale = full_scale,
+) -> Share {
+  proved require can_deliver(command, reaches, limit)
   claim never panics
   claim is_within(result.changes, reaches)
-  claim delivers(result.changes, command, result.scale)
+  claim delivers(result.changes, command, result.scale) and result.scale <= limit
 
   // Nothing that the wheels could do would deliver more of it.
   claim every changes: [Int; 4] {
     every scale: Scale {
-      if is_within(changes, reaches) and delivers(changes, command, scale) { scale <= result.scale }
+      if scale <= limit and is_within(changes, reaches) and delivers(changes, command, scale) {
+        scale <= result.scale
+      }
     }
   }
 
   weights = weights_for(command)
-  scale = largest_scale(weights, reaches) else panic("can_deliver found a scale")
+  scale = largest_scale(weights, reaches, limit) else panic("can_deliver found a scale")
   parts = each_wheel(at => scale * weights[at])
 
   lowest_common = greatest(each_wheel(at => reaches[at].low - parts[at]))

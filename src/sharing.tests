@@ -16,6 +16,13 @@ test "a torque that's too large is scaled on every axis, and not clipped on one"
   expect share.changes == [-50 * milli, 50 * milli, -25 * milli, 25 * milli]
 }
 
+test "a limit on the scale counts only if it's below what the wheels can deliver" {
+  expect share_out([40_000, 0, 0], [free; 4], at_rest, limit: full_scale / 10)
+    == Share { scale: full_scale / 10, changes: [-milli, -milli, milli, milli] }
+  expect share_out([400_000, 0, 0], [free; 4], at_rest, limit: full_scale - 1).scale
+    == full_scale / 2
+}
+
 test "three wheels make up for a fourth that can't move" {
   expect share_out([40_000, 0, 0], [stuck, free, free, free], at_rest)
     == Share { scale: full_scale, changes: [0, 0, 20 * milli, 20 * milli] }
