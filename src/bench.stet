@@ -253,7 +253,7 @@ pub fn Bench.run_cycle_if_due(edit self, now: MonotonicTime) -> Report? {
 
   // The craft moves on by one cycle, as that momentum leaves the wheels, and the report shows it.
   claim if result is some(report) {
-    identical(@craft, (old @craft).advanced(@cluster.momentum()))
+    identical(@craft, (old @craft).advanced(@cluster.momentum(), [0, 0, 0]))
       and identical(@craft.external_torque, old @craft.external_torque)
       and identical(report.craft, @craft.rotation())
   }

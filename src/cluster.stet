@@ -3,16 +3,13 @@ import json { Json }
 import vectors { vec3 }
 import ./craft { Vector, cycle_seconds }
 import ./sharing { Scale, WheelIndex, can_deliver, each_wheel, reaction, share_out }
-import ./torque { Torque }
+import ./torque { FineTorque, Torque }
 import ./wheel {
   Change, Reach, Reading, Speed, Wheel, friction, is_possible, is_reading_of, ticks, ticks_per_rpm,
 }
 
 // Four fifths of the limit.
 const unloading_speed = 4800 * ticks_per_rpm
-
-// A torque in µN·m. Its units are pN·m, so it holds what the wheels deliver exactly.
-pub type FineTorque = Decimal(6)
 
 pub type Fraction = Decimal(6)
 

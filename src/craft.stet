@@ -6,7 +6,7 @@
 import json { Json }
 import vectors { Vec3 }
 import extra/space { Quat }
-import ./torque { Torque }
+import ./torque { FineTorque, Torque }
 
 pub type Vector = Vec3<F64>
 
@@ -31,7 +31,7 @@ pub spec fn sets_external_torque(before: Craft, after: Craft, torque: Torque) ->
     and after.external_torque.z == F64(torque[2]) / 1e6
 }
 
-// Sets a torque that acts in every cycle from now on, as a disturbance or a thruster would.
+// Sets a torque that acts in every cycle from now on, as a disturbance would.
 pub fn Craft.set_external_torque(edit self, torque: Torque) {
   claim sets_external_torque(old self, self, torque)
 
@@ -43,36 +43,45 @@ fn Craft.rate(self) -> Vector {
   (@attitude.inverse().rotate(@total_momentum) - @wheel_momentum) / inertia
 }
 
-// Moves on by one cycle, over which the wheels' momentum changes steadily to `wheel_momentum`.
-pub fn Craft.advance(edit self, wheel_momentum: Vector) {
+// Moves on by one cycle, over which the wheels' momentum changes steadily to `wheel_momentum`, and
+// the thrust acts on top of the external torque.
+pub fn Craft.advance(edit self, wheel_momentum: Vector, thrust: [FineTorque; 3] = [0, 0, 0]) {
   claim identical(@wheel_momentum, wheel_momentum)
   claim identical(@external_torque, old @external_torque)
 
   wheel_torque = (wheel_momentum - @wheel_momentum) / cycle_seconds
+  outside_torque = @external_torque
+    + vectors.vec3(F64(thrust[0].units), F64(thrust[1].units), F64(thrust[2].units)) / 1e12
   seconds = cycle_seconds / F64(steps_per_cycle)
   for _ in 0..steps_per_cycle {
     // This is the midpoint method: a whole step at the pace that's found halfway through it.
-    halfway = @moved(self, wheel_torque, seconds / 2)
-    self = @moved(halfway, wheel_torque, seconds)
+    halfway = @moved(self, wheel_torque, outside_torque, seconds / 2)
+    self = @moved(halfway, wheel_torque, outside_torque, seconds)
   }
 
   @wheel_momentum = wheel_momentum
 }
 
 // The craft one cycle later, for claims, which can't call a method that edits.
-pub fn Craft.advanced(self, wheel_momentum: Vector) -> Craft {
+pub fn Craft.advanced(self, wheel_momentum: Vector, thrust: [FineTorque; 3]) -> Craft {
   var later = self
-  later.advance(wheel_momentum)
+  later.advance(wheel_momentum, thrust)
   later
 }
 
 // The craft after `seconds` of changing as fast as `pace` does.
-fn Craft.moved(self, pace: Craft, wheel_torque: Vector, seconds: F64) -> Craft {
+fn Craft.moved(
+  self,
+  pace: Craft,
+  wheel_torque: Vector,
+  outside_torque: Vector,
+  seconds: F64,
+) -> Craft {
   turned = @attitude.times(Quat.from_rotation_vector(pace.rate() * seconds))
   Craft {
     ..self,
     attitude: turned.normalize() else panic("a product of rotations is a rotation"),
-    total_momentum: @total_momentum + pace.attitude.rotate(@external_torque) * seconds,
+    total_momentum: @total_momentum + pace.attitude.rotate(outside_torque) * seconds,
     wheel_momentum: @wheel_momentum + wheel_torque * seconds,
   }
 }

@@ -50,6 +50,15 @@ test "an external torque acts about the craft's own axes, wherever it points" {
   expect is_near(craft.rotation().rate, [0, 0, 0.1])
 }
 
+test "a thrust adds to the external torque, about the craft's own axes, for its cycle only" {
+  var craft = Craft { attitude: Quat.from_rotation_vector(vec3(1.0, 2, 0)) }
+  craft.set_external_torque([0, 0, 80_000])
+  craft.advance(Vec3.zero(), thrust: [0, 0, 40_000])
+  expect is_near(craft.rotation().rate, [0, 0, 0.0015])
+  craft.advance(Vec3.zero())
+  expect is_near(craft.rotation().rate, [0, 0, 0.0025])
+}
+
 test "a craft that tumbles too fast to follow still has a finite rotation" {
   var craft = Craft { total_momentum: vec3(1e12, -1e12, 1e12) }
   craft.set_external_torque([10_000_000, -10_000_000, 10_000_000])

@@ -7,3 +7,6 @@ pub type Component = Int where -max_component <= it <= max_component
 pub type Torque = [Component; 3]
 
 pub const no_torque: Torque = [0, 0, 0]
+
+// A torque in µN·m. Its units are pN·m, so it holds what the wheels deliver exactly.
+pub type FineTorque = Decimal(6)
