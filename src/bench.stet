@@ -1,14 +1,16 @@
 // The whole bench, as a plain value: it takes requests and returns replies, and uses no port.
 import ./callers { Caller }
 import ./cluster {
-  Cluster, can_avoid_drag, can_make, changes_between, exerts, held, is_balanced, is_friction,
-  is_largest, is_scaled, is_stored, is_unloadable, sets_failed,
+  Cluster, can_avoid_drag, can_make, changes_between, held, is_balanced, is_friction, is_largest,
+  is_scaled, is_stored, is_unaided, is_unloadable, makes, sets_failed,
 }
 import ./computer { Computer }
 import ./craft { Craft, sets_external_torque }
 import ./panel { Command, Panel, counts_faults, describes_vote, reinstates }
 import ./protocol { Momentum, Reason, Refusal, Reply, Report, Request, Status, Waiting }
-import ./thrusters { Fuel, starting_fuel }
+import ./thrusters {
+  Fuel, drive_and_unload, fuel_for, is_share_of_full, is_strongest, size_of, starting_fuel,
+}
 import ./torque { no_torque }
 import ./vote { has_ally, is_decision, is_unload_decision, respects_agreement }
 import ./wheel { Reading, is_reading_of, ticks }
@@ -220,13 +222,30 @@ pub fn Bench.run_cycle_if_due(edit self, now: MonotonicTime) -> Report? {
   }
 
   // They deliver as much of the vote's torque as they can, by one scale, or zero if there's none.
+  // The thrusters have no part in that.
   claim if result is some(report) {
     spec voted = report.vote.torque else [0, 0, 0]
-    spec changes = changes_between(old @cluster, @cluster)
     is_scaled(report.delivery, voted)
-      and exerts(changes, voted, report.delivery.scale.units, report.delivery.drag)
+      and is_unaided(old @cluster, voted, report.delivery)
       and is_largest(old @cluster, voted, report.delivery)
-      and is_balanced(old @cluster, @cluster, voted, report.delivery)
+  }
+
+  // With the thrust, they give the craft just that, and the fastest is as slow as it can be.
+  claim if result is some(report) {
+    makes(changes_between(old @cluster, @cluster), report.delivery)
+      and is_balanced(old @cluster, @cluster, report.delivery)
+  }
+
+  // A vote to unload fires as much of the full thrust as it can, and that's paid for.
+  claim if result is some(report) {
+    spec thrust = report.delivery.thrust
+    @fuel == old @fuel - fuel_for(size_of(thrust))
+      and if report.vote.unload {
+        is_share_of_full(thrust, old @cluster)
+          and is_strongest(old @cluster, old @fuel, report.delivery)
+      } else {
+        thrust == [0, 0, 0]
+      }
   }
 
   // Drag is the failed wheels' friction, and it's there just when no scale avoids it.
@@ -243,17 +262,19 @@ pub fn Bench.run_cycle_if_due(edit self, now: MonotonicTime) -> Report? {
     every wheel in @cluster.wheels { wheel.speed.abs() < ticks(4821) }
   }
 
-  // The wheels give up exactly the momentum that the report says the craft was given.
+  // The wheels give up exactly the momentum that the report says they gave the craft.
   claim if result is some(report) {
     every axis in 0..3 {
       held(old @cluster, axis) - held(@cluster, axis)
-        == report.delivery.torque[axis].units + report.delivery.drag[axis].units
+        == report.delivery.torque[axis].units
+          + report.delivery.drag[axis].units
+          - report.delivery.thrust[axis].units
     }
   }
 
   // The craft moves on by one cycle, as that momentum leaves the wheels, and the report shows it.
   claim if result is some(report) {
-    identical(@craft, (old @craft).advanced(@cluster.momentum(), [0, 0, 0]))
+    identical(@craft, (old @craft).advanced(@cluster.momentum(), report.delivery.thrust))
       and identical(@craft.external_torque, old @craft.external_torque)
       and identical(report.craft, @craft.rotation())
   }
@@ -274,8 +295,14 @@ fn Bench.run_cycle(edit self) -> Report {
 
   cycle = @panel.open_cycle
   verdict = @panel.close_cycle()
-  delivery = @cluster.drive(verdict.torque else no_torque)
-  @craft.advance(@cluster.momentum())
+  command = verdict.torque else no_torque
+  delivery = if verdict.unload {
+    drive_and_unload(edit @cluster, edit @fuel, command)
+  } else {
+    @cluster.drive(command)
+  }
+
+  @craft.advance(@cluster.momentum(), delivery.thrust)
   report = Report {
     cycle,
     vote: verdict,

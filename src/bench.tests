@@ -1,6 +1,6 @@
 import ./cluster { Delivery }
 import ./model { Body, Voting, Wheels }
-import ./protocol { ComputerChoice, ExternalTorque, WheelChoice }
+import ./protocol { ComputerChoice, ExternalTorque, FuelAmount, WheelChoice }
 import ./sharing { WheelIndex }
 import ./torque { Torque }
 import ./wheel { Rpm }
@@ -171,6 +171,16 @@ fn torque_for(efforts: [Effort; 3]) -> Torque {
   [efforts[0].amount, efforts[1].amount, efforts[2].amount]
 }
 
+// From none, through what a cycle or two of thrust uses, to the most that the tank holds.
+table Tank   | fuel: Int {
+  empty      | 0
+  last_drop  | 1
+  low        | 1999
+  one_axis   | 5000
+  two_cycles | 29_999
+  full       | 1_000_000_000
+}
+
 type Slip = Int where -2 <= it <= 1
 type Repeats = Int where 1 <= it <= 4
 
@@ -184,6 +194,7 @@ type Step =
   | fail_wheel(WheelIndex)
   | repair_wheel(WheelIndex)
   | push_craft([Effort; 3])
+  | set_fuel(Tank)
 
 // The bench and its model, which are given the same requests and compared after each.
 type Trial {
@@ -253,6 +264,10 @@ fn Trial.take_step(edit self, step: Step) {
       @external_torque = torque_for(efforts)
       @bench.push_craft(@external_torque)
     }
+    :set_fuel(tank) => {
+      _ = @bench.answer(:operator, :set_fuel(FuelAmount { fuel: tank.fuel }))
+      @wheels.fuel = tank.fuel
+    }
   }
 
   @compare()
@@ -274,4 +289,23 @@ test "the bench agrees with the model once its wheels are saturated" (
   if failing is some(wheel) { trial.take_step(:fail_wheel(wheel)) }
   trial.fly(filling, unload: false, cycles: 130)
   for step in steps { trial.take_step(step) }
+}
+
+// Drawn steps seldom ask to unload for long, or just when the wheels are full.
+test "the bench agrees with the model while it unloads" (
+  filling: [Effort; 3],
+  is_full: Bool,
+  failed: [WheelIndex?; 2],
+  tank: Tank?,
+  flights: [[Effort; 3]; 4],
+) {
+  var trial = Trial { now: Clock.monotonic() }
+  trial.fly(filling, unload: false, cycles: if is_full { 330 } else { 3 })
+  for wheel in failed {
+    if wheel is some(at) { trial.take_step(:fail_wheel(at)) }
+  }
+
+  if tank is some(level) { trial.take_step(:set_fuel(level)) }
+  for efforts in [filling, [:idle; 3]] { trial.fly(efforts, unload: true, cycles: 15) }
+  for efforts in flights { trial.fly(efforts, unload: true, cycles: 3) }
 }

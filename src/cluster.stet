@@ -13,11 +13,12 @@ const unloading_speed = 4800 * ticks_per_rpm
 
 pub type Fraction = Decimal(6)
 
-// What the wheels did to the craft in one cycle, which is `torque` plus `drag`.
+// What was done to the craft in one cycle, which is `torque` plus `drag`.
 pub data Delivery {
   scale: Fraction,
   torque: [FineTorque; 3],  // the command times `scale`
-  drag: [FineTorque; 3],    // the friction of failed wheels, when the others can't cancel it
+  drag: [FineTorque; 3],  // the friction of failed wheels, when the others can't cancel it
+  thrust: [FineTorque; 3] = [0, 0, 0],  // from the thrusters, which the wheels cancel
 }
 
 pub Delivery is Json
@@ -167,15 +168,25 @@ pub spec fn is_largest(cluster: Cluster, command: Torque, delivery: Delivery) ->
   }
 }
 
+// Whether the wheels could have given the delivery's scale and drag without the thrusters.
+pub spec fn is_unaided(cluster: Cluster, command: Torque, delivery: Delivery) -> Bool {
+  any changes: [Int; 4] {
+    can_make(cluster, changes) and exerts(changes, command, delivery.scale.units, delivery.drag)
+  }
+}
+
+// Whether the changes and the thrust together put exactly `torque` and `drag` on the craft.
+pub spec fn makes(changes: [Int; 4], delivery: Delivery) -> Bool {
+  every axis in 0..3 {
+    reaction(changes, axis) + delivery.thrust[axis].units
+      == delivery.torque[axis].units + delivery.drag[axis].units
+  }
+}
+
 // Whether no other way of making the delivery would have left the fastest wheel slower.
-pub spec fn is_balanced(
-  before: Cluster,
-  after: Cluster,
-  command: Torque,
-  delivery: Delivery,
-) -> Bool {
+pub spec fn is_balanced(before: Cluster, after: Cluster, delivery: Delivery) -> Bool {
   every changes: [Int; 4] {
-    if can_make(before, changes) and exerts(changes, command, delivery.scale.units, delivery.drag) {
+    if can_make(before, changes) and makes(changes, delivery) {
       top_speed(before, changes_between(before, after)) <= top_speed(before, changes)
     }
   }
@@ -216,7 +227,7 @@ pub fn Cluster.drive(edit self, command: Torque) -> Delivery {
   claim is_scaled(result, command)
   claim exerts(changes_between(before, self), command, result.scale.units, result.drag)
   claim is_largest(before, command, result)
-  claim is_balanced(before, self, command, result)
+  claim result.thrust == [0, 0, 0] and is_balanced(before, self, result)
 
   // Drag is only ever the friction of failed wheels, and it's there just when no scale avoids it.
   claim result.drag == [0, 0, 0] or is_friction(before, result.drag)

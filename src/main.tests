@@ -452,7 +452,7 @@ test "each kind of reply is spelled as README.md says" {
         `{"type":"report","cycle":1,"vote":{"outcome":"majority","torque":[500,0,0],`,
         `"unload":false,"agreed":["a","c"],"disagreed":["b"],"missing":[],"sidelined":[]},`,
         `"delivery":{"scale":1.000000,"torque":[500.000000,0.000000,0.000000],`,
-        `"drag":[0.000000,0.000000,0.000000]},`,
+        `"drag":[0.000000,0.000000,0.000000],"thrust":[0.000000,0.000000,0.000000]},`,
         `"wheels":[{"rpm":0.000,"condition":"working"},{"rpm":0.000,"condition":"failed"},`,
         `{"rpm":0.100,"condition":"working"},{"rpm":0.100,"condition":"working"}],`,
         `"momentum":{"stored":[`,

@@ -83,7 +83,11 @@ const all_wheels = [0, 1, 2, 3]
 const all_axes = [0, 1, 2]
 const last_step = 250_000
 
-pub data Wheels { speeds: List<Int> = [0, 0, 0, 0], has_failed: [Bool; 4] = [false; 4] }
+pub data Wheels {
+  speeds: List<Int> = [0, 0, 0, 0],
+  has_failed: [Bool; 4] = [false; 4],
+  fuel: Int = 100_000_000,
+}
 
 // The changes in speed that one wheel can make in a cycle.
 data Span { low: Int, high: Int }
@@ -153,6 +157,28 @@ fn Wheels.unloadable(self) -> List<Int> {
   vector_sum(all_wheels.map(at => if @has_failed[at] { 0 } else { @speeds[at] }))
 }
 
+// In µN·m·s, for a thrust in pN·m.
+fn fuel_used_by(thrust: [Int]) -> Int { (thrust.sum(part => part.abs()) + 9_999_999) / 10_000_000 }
+
+// The thrust in a cycle that unloads, and in which the craft is to feel `felt`. Both are in pN·m.
+fn Wheels.thrust(self, felt: [Int]) -> List<Int> {
+  full = @unloadable().map(part => -part.sign() * min(part.abs() / 1_000_000, 50_000))
+
+  // This is what's left of each wheel's span after its share of `felt`, in quarters of a tick.
+  spare = all_wheels.map(at => {
+    share = -all_axes.sum(axis => wheel_axes[at][axis] * felt[axis])
+    Span { low: 4 * @span(at).low - share, high: 4 * @span(at).high - share }
+  })
+
+  opposite: Torque = [-4 * full[0], -4 * full[1], -4 * full[2]]
+  largest = first_step(
+    0,
+    step => slack(spare, opposite, step + 1) < 0
+      or fuel_used_by(full.map(part => 4 * (step + 1) * part)) > @fuel,
+  )
+  full.map(part => 4 * largest * part)
+}
+
 fn Wheels.can_reach(self, speeds: [Int]) -> Bool {
   all_wheels.all(at => @span(at).low <= speeds[at] - @speeds[at] <= @span(at).high)
 }
@@ -169,9 +195,15 @@ pub fn Wheels.check_cycle(edit self, report: Report, speeds: [Int]) {
   expect report.delivery.torque.map(part => part.units) == torque
   expect report.delivery.drag.map(part => part.units) == drag
 
+  felt = all_axes.map(axis => torque[axis] + drag[axis])
+  thrust: List<Int> = if report.vote.unload { @thrust(felt) } else { [0, 0, 0] }
+  @fuel -= fuel_used_by(thrust)
+  expect report.delivery.thrust.map(part => part.units) == thrust
+  expect report.momentum.fuel == @fuel
+
   expect @can_reach(speeds)
   expect torque_from(all_wheels.map(at => speeds[at] - @speeds[at]))
-    == all_axes.map(axis => torque[axis] + drag[axis])
+    == all_axes.map(axis => felt[axis] - thrust[axis])
   for nudge in [-1, 1] {
     other = speeds.map(speed => speed + nudge)
     expect not @can_reach(other) or top_speed(other) >= top_speed(speeds)
@@ -200,8 +232,8 @@ type Vector = Vec3<F64>
 
 fn vector_of(parts: [F64]) -> Vector { vec3(parts[0], parts[1], parts[2]) }
 
-// The craft as Euler's equations move it, in its own axes. It knows the wheels only by the `torque`
-// and `drag` in each report, where the bench goes by their speeds and works in the stars' axes.
+// The craft as Euler's equations move it, in its own axes. It knows the wheels only by each
+// report's `delivery`, where the bench goes by their speeds and works in the stars' axes.
 pub data Body {
   rate: Vector = Vec3.zero(),
   stored: Vector = Vec3.zero(),
@@ -241,10 +273,14 @@ fn Body.after_cycle(self, felt: Vector, external: Vector) -> Body {
 // Checks a cycle's motion, and goes on from the reported one so that errors don't add up.
 pub fn Body.check_cycle(edit self, report: Report, external_torque: Torque) {
   delivery = report.delivery
-  felt = vector_of(
+  thrust = vector_of(delivery.thrust.map(part => F64(part.units) / 1e12))
+  net = vector_of(
     all_axes.map(axis => F64(delivery.torque[axis].units + delivery.drag[axis].units) / 1e12)
   )
-  external = vector_of(external_torque.map(part => F64(part) / 1e6))
+
+  // The thrust comes from outside, and the craft feels its opposite from the wheels.
+  felt = net - thrust
+  external = vector_of(external_torque.map(part => F64(part) / 1e6)) + thrust
   expected = @after_cycle(felt, external)
   self = Body {
     rate: vector_of(report.craft.rate),
