@@ -1,8 +1,8 @@
 // The whole bench, as a plain value: it takes requests and returns replies, and uses no port.
 import ./callers { Caller }
 import ./cluster {
-  Cluster, can_avoid_drag, can_make, changes_between, held, is_balanced, is_friction, is_largest,
-  is_scaled, is_stored, is_unaided, is_unloadable, makes, sets_failed,
+  Cluster, can_avoid_drag, can_make, changes_between, held, held_by_working, is_balanced,
+  is_friction, is_largest, is_scaled, is_stored, is_unaided, is_unloadable, makes, sets_failed,
 }
 import ./computer { Computer }
 import ./craft { Craft, sets_external_torque }
@@ -12,7 +12,7 @@ import ./thrusters {
   Fuel, drive_and_unload, fuel_for, is_share_of_full, is_strongest, size_of, starting_fuel,
 }
 import ./torque { no_torque }
-import ./vote { has_ally, is_decision, is_unload_decision, respects_agreement }
+import ./vote { has_ally, is_decision, is_unload_decision, respects_agreement, two_agree }
 import ./wheel { Reading, is_reading_of, ticks }
 
 // How long a cycle waits for its third command, once it has two. With less, a healthy computer that
@@ -163,6 +163,13 @@ pub fn Bench.is_overdue(self, now: MonotonicTime) -> Bool {
     and now >= (@deadline else (now + @patience))
 }
 
+spec fn asks_to_unload(panel: Panel, computer: Computer, cycle: Int) -> Bool {
+  panel.faults[Int(computer)] < 3
+    and panel.ballots[Int(computer)] is some(command)
+    and command.cycle == cycle
+    and command.unload
+}
+
 // Runs the open cycle if every command has come or its deadline has passed, and returns its report.
 // Call it after each request, and at the deadline.
 pub fn Bench.run_cycle_if_due(edit self, now: MonotonicTime) -> Report? {
@@ -246,6 +253,32 @@ pub fn Bench.run_cycle_if_due(edit self, now: MonotonicTime) -> Report? {
       } else {
         thrust == [0, 0, 0]
       }
+  }
+
+  // No thrust is fired unless two computers that count have both asked for it in this cycle.
+  claim if result is some(report) and report.delivery.thrust != [0, 0, 0] {
+    spec (a, b, c) = (
+      asks_to_unload(old @panel, :a, report.cycle),
+      asks_to_unload(old @panel, :b, report.cycle),
+      asks_to_unload(old @panel, :c, report.cycle),
+    )
+    (a and b and two_agree(counted, :a, :b))
+      or (a and c and two_agree(counted, :a, :c))
+      or (b and c and two_agree(counted, :b, :c))
+  }
+
+  // No thrust is free, and no fuel is lost without one.
+  claim if result is some(report) {
+    0 <= @fuel <= old @fuel and (@fuel == old @fuel) == (report.delivery.thrust == [0, 0, 0])
+  }
+
+  // A thrust never adds to what the working wheels held about an axis, or takes away more than
+  // that.
+  claim if result is some(report) {
+    every axis in 0..3 {
+      spec load = held_by_working(old @cluster, axis)
+      min(0, -load) <= report.delivery.thrust[axis].units <= max(0, -load)
+    }
   }
 
   // Drag is the failed wheels' friction, and it's there just when no scale avoids it.

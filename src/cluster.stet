@@ -329,6 +329,26 @@ pub fn Cluster.cancel(edit self, thrust: Torque, limit: Scale, start: Cluster) -
 
   opposite: Torque = [-thrust[0], -thrust[1], -thrust[2]]
   share = share_out(opposite, reaches, each_wheel(at => @wheels[at].speed), limit)
+
+  // Any other way of cancelling it, less what the wheels have already done, was open to share_out.
+  prove every changes: [Int; 4] {
+    every steps in 0..=limit {
+      if can_make(start, changes) and cancels(changes, thrust, steps, alone) {
+        steps <= share.scale
+      }
+    }
+  } by {
+    if can_make(start, changes) and cancels(changes, thrust, steps, alone) {
+      spec further: [Change; 4] = [
+        changes[0] - alone[0],
+        changes[1] - alone[1],
+        changes[2] - alone[2],
+        changes[3] - alone[3],
+      ]
+      prove sharing.is_within(further, reaches) and sharing.delivers(further, opposite, steps)
+    }
+  }
+
   for at in 0..4 { @wheels[at].speed += share.changes[at] }
   share.scale
 }

@@ -2,8 +2,8 @@
 // push, and so slow down.
 import arrays
 import ./cluster {
-  Cluster, Delivery, can_avoid_drag, can_make, changes_between, held_by_working, is_balanced,
-  is_friction, is_largest, is_scaled, is_unaided, makes,
+  Cluster, Delivery, can_avoid_drag, can_make, cancels, changes_between, held_by_working,
+  is_balanced, is_friction, is_largest, is_scaled, is_unaided, makes,
 }
 import ./sharing { Scale, full_scale, reaction }
 import ./torque { Component, FineTorque, Torque }
@@ -40,11 +40,13 @@ spec fn size_at(cluster: Cluster, steps: Int) -> Int {
 // The fuel for a thrust of this size: 0.1 s times its µN·m, rounded up.
 pub spec fn fuel_for(size: Int) -> Int { size.ceil_div(10 * 1_000_000) }
 
+spec fn is_steps_of_full(thrust: [FineTorque; 3], cluster: Cluster, steps: Int) -> Bool {
+  every axis in 0..3 { thrust[axis].units == 4 * steps * full_thrust(cluster, axis) }
+}
+
 // Whether the thrust is the full thrust times one fraction, in whole steps from 0 to 1.
 pub spec fn is_share_of_full(thrust: [FineTorque; 3], cluster: Cluster) -> Bool {
-  any steps in 0..=250_000 {
-    every axis in 0..3 { thrust[axis].units == 4 * steps * full_thrust(cluster, axis) }
-  }
+  any steps in 0..=250_000 { is_steps_of_full(thrust, cluster, steps) }
 }
 
 // Whether the changes cancel so many steps of the full thrust, on top of `torque` and `drag`.
@@ -89,10 +91,33 @@ pub fn drive_and_unload(edit cluster: Cluster, edit fuel: Fuel, command: Torque)
 
   start = copy cluster
   delivery = cluster.drive(command)
+  spec alone = changes_between(start, cluster)
   full = thrust_against(start)
   scale = cluster.cancel(full, affordable_scale(full, fuel), start)
   fuel -= (4 * scale * total(full)).ceil_div(thrust_per_fuel)
-  Delivery { ..delivery, thrust: arrays.map(full, part => FineTorque.units(4 * scale * part)) }
+  thrust = arrays.map(full, part => FineTorque.units(4 * scale * part))
+
+  prove is_steps_of_full(thrust, start, scale)
+  prove is_share_of_full(thrust, start)
+  prove size_of(thrust) == size_at(start, scale)
+  prove every changes: [Int; 4] {
+    every steps in 0..=250_000 {
+      if fuel_for(size_at(start, steps)) <= old fuel
+          and can_make(start, changes)
+          and makes_room(changes, start, steps, delivery) {
+        size_at(start, steps) <= size_of(thrust)
+      }
+    }
+  } by {
+    if fuel_for(size_at(start, steps)) <= old fuel
+        and can_make(start, changes)
+        and makes_room(changes, start, steps, delivery) {
+      prove cancels(changes, full, steps, alone)
+      prove steps <= scale
+    }
+  }
+
+  Delivery { ..delivery, thrust }
 }
 
 fn thrust_against(cluster: Cluster) -> Torque {
