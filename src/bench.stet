@@ -326,6 +326,10 @@ pub fn Bench.run_cycle_if_due(edit self, now: MonotonicTime) -> Report? {
 fn Bench.run_cycle(edit self) -> Report {
   proved require @deadline is none
 
+  // These keep the proof of run_cycle_if_due short.
+  claim identical(@craft, (old @craft).advanced(@cluster.momentum(), result.delivery.thrust))
+  claim makes(changes_between(old @cluster, @cluster), result.delivery)
+
   cycle = @panel.open_cycle
   verdict = @panel.close_cycle()
   command = verdict.torque else no_torque

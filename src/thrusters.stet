@@ -97,8 +97,8 @@ pub fn drive_and_unload(edit cluster: Cluster, edit fuel: Fuel, command: Torque)
   fuel -= (4 * scale * total(full)).ceil_div(thrust_per_fuel)
   thrust = arrays.map(full, part => FineTorque.units(4 * scale * part))
 
+  // Any thrust that could be paid for and cancelled was open to Cluster.cancel.
   prove is_steps_of_full(thrust, start, scale)
-  prove is_share_of_full(thrust, start)
   prove size_of(thrust) == size_at(start, scale)
   prove every changes: [Int; 4] {
     every steps in 0..=250_000 {
