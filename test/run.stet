@@ -1,6 +1,7 @@
 // Flies the built bench over real sockets. Three computers steer the craft a quarter turn with a
-// feedback law, while one of them lies, a wheel fails and a stranger sends rubbish. Then it checks
-// that a command which is waiting in a real socket isn't called missing.
+// feedback law, while one of them lies, a wheel fails and a stranger sends rubbish. Then they hold
+// it still against a disturbance by unloading. Last, it checks that a command which is waiting in a
+// real socket isn't called missing.
 import exec
 import json
 import net
@@ -37,10 +38,10 @@ fn Caller.send(self, request: Str) {
   if Udp.write(@socket, "{@token} {request}") is not :sent { panic("couldn't send") }
 }
 
-fn Caller.send_command(self, cycle: Int, torque: [Int]) {
-  @send(
-    "\{\"type\":\"command\",\"cycle\":{cycle},\"torque\":[{torque.map(part => "{part}").join(",")}]}"
-  )
+fn Caller.send_command(self, cycle: Int, torque: [Int], unload: Bool = false) {
+  parts = torque.map(part => "{part}").join(",")
+  rest = if unload { `,"unload":true}` } else { "}" }
+  @send("\{\"type\":\"command\",\"cycle\":{cycle},\"torque\":[{parts}]{rest}")
 }
 
 // Returns the next reply of this type, passing over any that only say to wait.
@@ -117,6 +118,43 @@ fn fly(port: net.Port) {
   }
 }
 
+// The computers unload from when they're warned until little is left, as README.md says to.
+fn hold_against_a_disturbance(port: net.Port) {
+  computers = ["a", "b", "c"].map(name => connect(name, port))
+  operator = connect("operator", port)
+  for request in [
+    `{"type":"set_fuel","fuel":1000000000}`,
+    `{"type":"external_torque","torque":[20000,-5000,8000]}`,
+    `{"type":"fail_wheel","wheel":0}`,
+  ] {
+    operator.send(request)
+    _ = operator.receive("status")
+  }
+
+  var is_unloading = false, unloadings = 0
+  for cycle in 1..=2 * cycles {
+    for computer in computers {
+      computer.send_command(cycle, [-20_000, 5000, -8000], is_unloading)
+    }
+
+    report = computers.map(computer => computer.receive("report")).remove(0)
+    if floats(report.at("craft").at("rate")).any(part => part.abs() > 1e-9) {
+      panic("the craft didn't hold still")
+    }
+
+    momentum = report.at("momentum")
+    if momentum.at("needs_unloading").bool() { is_unloading = true }
+    if is_unloading and floats(momentum.at("unloadable")).all(part => part.abs() < 0.01) {
+      is_unloading = false
+      unloadings += 1
+    }
+  }
+
+  if unloadings < 2 {
+    panic("the wheels weren't unloaded, filled and unloaded again")
+  }
+}
+
 // The bench is held up from the second command until after the deadline.
 fn vote_behind_a_backlog(server: exec.Child, port: net.Port, patience: Duration) {
   computers = ["a", "b", "c"].map(name => connect(name, port))
@@ -169,6 +207,7 @@ fn with_bench<E>(patience: Duration, scenario: fn(exec.Child, net.Port) fails E)
 
 fn main() {
   with_bench(20s, (_, port) => fly(port))
+  with_bench(20s, (_, port) => hold_against_a_disturbance(port))
   patience = 3s
   with_bench(patience, (server, port) => vote_behind_a_backlog(server, port, patience))
 }
