@@ -11,7 +11,8 @@
 7. The warning to unload is on before any wheel reaches its speed limit.
 8. The craft never feels drag in a cycle in which the wheels alone could have given it the voted
    torque, whole or scaled down by whole steps, without any.
-9. Commands agree if their torques are within 100 µN·m on every axis, and their `unload` is the same.
+9. Commands agree if their torques are within 100 µN·m on every axis, and their `unload` is the
+   same.
 10. Three faults with no agreement in between sideline a computer, and missing a cycle's deadline is
     a fault.
 11. A sidelined computer breaks no tie. If the other two disagree, the wheels are asked for zero.
@@ -48,7 +49,8 @@
 - Wheels may change speed under a zero command, as after a repair, to even out what they store. The
   craft doesn't feel that.
 - `"unload":null` is `malformed`. So is a `set_fuel` with a bad amount, even from a computer, since a
-  request is read before its sender's rights are checked.
+  request is read before its sender's rights are checked. Like any whole number here, an amount is
+  written with no point and no exponent.
 - A cycle is paid for from the fuel that's there when it runs, even if `set_fuel` came after some of
   its commands.
 - The operator's requests take effect in the order that they arrive, so wait for each one's reply.

@@ -3,7 +3,8 @@
 A UDP server that plays a spacecraft's four reaction wheels. Three flight computers, `a`, `b` and
 `c`, send it the torque they want for each control cycle. It votes, sidelines a computer that keeps
 disagreeing, shares the torque out around failed and saturated wheels, and reports what happened.
-An `operator` injects the faults. Nothing is saved, so restart it for a fresh craft.
+The computers can also vote to unload the wheels with thrusters. An `operator` injects the faults.
+Nothing is saved, so restart it for a fresh craft.
 
 ## Running it
 
@@ -33,12 +34,13 @@ In the same shell, this plays a cycle in which `b` is wrong and the others ask f
 The first two replies say `waiting`. The third is the report, here spread out and rounded:
 
     {"type":"report","cycle":1,
-     "vote":{"outcome":"majority","torque":[0,600000,200000],
+     "vote":{"outcome":"majority","torque":[0,600000,200000],"unload":false,
              "agreed":["a","c"],"disagreed":["b"],"missing":[],"sidelined":[]},
-     "delivery":{"scale":0.25,"torque":[0,150000,50000],"drag":[0,0,0]},
+     "delivery":{"scale":0.25,"torque":[0,150000,50000],"drag":[0,0,0],"thrust":[0,0,0]},
      "wheels":[{"rpm":-20,"condition":"working"},{"rpm":20,"condition":"working"},
                {"rpm":-10,"condition":"working"},{"rpm":10,"condition":"working"}],
-     "momentum":{"stored":[0,-0.015,-0.005],"needs_unloading":false},
+     "momentum":{"stored":[0,-0.015,-0.005],"unloadable":[0,-0.015,-0.005],
+                 "needs_unloading":false,"fuel":100000000},
      "craft":{"rate":[0,0.0015,0.000625],"attitude":[0,0.0000375,0.0000156,1]}}
 
 ## Protocol
@@ -49,11 +51,12 @@ axes, each within ±10,000,000.
 
 | From | Request | Reply |
 |-|-|-|
-| a computer | `{"type":"command","cycle":1,"torque":[0,0,500]}` | `waiting`, unless it completes the cycle, and then the `report` |
+| a computer | `{"type":"command","cycle":1,"torque":[0,0,500]}`, which may also have `"unload":true` or `false` | `waiting`, unless it completes the cycle, and then the `report` |
 | anyone | `{"type":"status"}` | `status`: `open_cycle`, `missing`, `sidelined`, `wheels`, `momentum`, `craft` |
 | operator | `{"type":"fail_wheel","wheel":0}`, or `repair_wheel` | `status` |
 | operator | `{"type":"reinstate","computer":"b"}` | `status` |
 | operator | `{"type":"external_torque","torque":[0,0,500]}`, which acts until it's changed | `status` |
+| operator | `{"type":"set_fuel","fuel":2000}`, with a whole number from 0 to 1,000,000,000 | `status` |
 
 Anything else is `refused`, with a `detail`, the `open_cycle`, and a `reason`: `malformed`,
 `not_allowed`, `wrong_cycle` or `changed_command`. If no reply comes, send the request again.
@@ -61,9 +64,11 @@ Anything else is `refused`, with a `detail`, the `open_cycle`, and a `reason`: `
 - **Cycles** count from 1, and one is open at a time. It runs once every computer that isn't
   sidelined has sent its command, or `--patience` (1s by default, and at least 10ms) after two have.
   Each is 0.1 s of simulated time.
-- **`vote`.** Commands agree if they're within 100 µN·m on every axis. One that agrees with no other
-  is left out, and the torque is the midpoint of two (`majority`) or the median of three
-  (`unanimous`). With `no_majority` there's no `torque`, and the wheels are asked for zero.
+- **`vote`.** Commands agree if their torques are within 100 µN·m on every axis, and their `unload`
+  is the same. Leaving that out means false. One that agrees with no other is left out, and the
+  torque is the midpoint of two (`majority`) or the median of three (`unanimous`). `unload` is what
+  those asked for. With `no_majority` there's no `torque`, the wheels are asked for zero, and
+  `unload` is false.
 - **Sidelining.** To disagree or be missing while the other two agree is a fault, and agreeing clears
   them. At its third fault, a computer's commands stop counting until it's reinstated.
 - **`delivery`.** `torque` is the voted torque times `scale`. A failed wheel coasts, and the others
@@ -74,12 +79,22 @@ Anything else is `refused`, with a `detail`, the `open_cycle`, and a `reason`: `
   and another is saturated, and is usual while two failed wheels coast. It's then all of the failed
   wheels' friction, which the craft feels on top of `torque`, and `scale` is the largest that the
   working wheels can deliver by themselves.
+- **`thrust`** is what the thrusters put on the craft, in µN·m. They fire only in a cycle whose
+  `vote.unload` is true, whether or not the warning is on. `scale`, `torque` and `drag` are still
+  what the wheels alone would have given. On top of that, the wheels put the thrust's opposite on
+  the craft, so they give up momentum and the craft doesn't feel it. The full thrust on each axis
+  would remove in 0.1 s what was `unloadable` before the cycle, but is cut toward zero to whole µN·m
+  and limited to ±50,000. `thrust` is that times the largest fraction, from 0 to 1 in steps of
+  0.000004, that the fuel can pay for and the wheels can cancel exactly. It may be zero.
 - **`wheels`** 0 to 3 point along (1,1,1), (1,-1,-1), (-1,1,-1) and (-1,-1,1). Each is `working`,
   `saturated` or `failed`. The limit is 6,000 rpm. A motor adds up to 20 rpm a cycle, and friction
   takes 0.2 rpm and a ten-thousandth of the speed, but never reverses a wheel. Together the wheels
   can give about 0.2 N·m, and store 6 N·m·s, about one axis.
-- **`momentum`** is in N·m·s. `needs_unloading` is true while any wheel is at 4,800 rpm or more. To
-  unload, set an external torque against `stored`, as thrusters would, and command its opposite.
+- **`momentum`.** `stored` is what all the wheels hold, and `unloadable` is what those that haven't
+  failed hold, in N·m·s about the craft's axes. `needs_unloading` is true while any wheel is at
+  4,800 rpm or more. To unload, send `"unload":true` in each cycle until `unloadable` is small.
+- **`fuel`**, in `momentum`, is a whole number of µN·m·s, and starts at 100,000,000. A cycle uses
+  0.1 s times the sum of the sizes of the thrust's three parts, rounded up.
 - **`craft`** has moments of inertia of 12, 10 and 8 kg·m². `rate` is in rad/s about its own axes,
   and `attitude` is the quaternion (x, y, z, w) of its turn since the start.
 
@@ -94,7 +109,10 @@ Anything else is `refused`, with a `detail`, the `open_cycle`, and a `reason`: `
   outside the plane of the two working wheels, so that nothing is delivered.
 - **The warning.** `needs_unloading` goes by the fastest wheel, because a wheel near its limit has
   little left to give, whatever is stored. After a wheel fails at speed, it can stay on with nothing
-  left to unload. So stop an unloading by `stored`.
+  left to unload. So stop an unloading by `unloadable`.
+- **The end of an unloading.** Stop when `unloadable` is small, such as under 0.01 N·m·s on each
+  axis, and don't wait for zero. Each cycle's torque adds to it afresh, and so does keeping pace
+  with a failed wheel that's coasting, so the thrusters would go on using fuel.
 - **A fast spin.** The craft's `rate` and `attitude` are meant to be right up to 10 rad/s. Above
   that the bench keeps running, but they aren't to be relied on.
 
@@ -107,6 +125,7 @@ server. They stop at those values: writing them as JSON is only tested.
 - If two computers that aren't sidelined agree, and their commands come in time, the voted torque
   lies between theirs on every axis, whatever the third sends. It's exactly the midpoint or the
   median given above. If no two agree, there's none, and the wheels are asked for zero.
+- `vote.unload` is what the computers that agree asked for, and is false if no two agree.
 - A vote only sees commands for its own cycle, one from each computer. Cycle numbers go up by one.
 - Faults are counted as above, a computer that agrees with another isn't sidelined by that vote, and
   at most one is ever sidelined.
@@ -121,23 +140,36 @@ server. They stop at those values: writing them as JSON is only tested.
 
 **The wheels**
 - A report's `torque` is exactly the voted torque times `scale`, which is a whole number of steps
-  from 0 to 1. With the same drag, no larger scale was possible.
-- The wheels' torque on the craft is exactly `torque` plus `drag`, and that's the momentum that they
-  give up.
-- There's drag exactly when the wheels couldn't have delivered the voted torque without it at any of
-  those scales, and it's then the failed wheels' friction.
-- No other way of delivering the same `torque` and `drag` would have left the fastest wheel slower.
+  from 0 to 1. With the same drag, the wheels alone could have delivered that, and no larger scale.
+- The wheels' torque on the craft is exactly `torque` plus `drag` less `thrust`, and that's the
+  momentum that they give up.
+- There's drag exactly when the wheels alone couldn't have delivered the voted torque without it at
+  any of those scales, and it's then the failed wheels' friction.
+- No other way of delivering the same `torque` and `drag`, with the same `thrust`, would have left
+  the fastest wheel slower.
 - No wheel passes its speed limit or its motor's limit, and a failed wheel only coasts, losing
   exactly the friction given above.
 - In a report or a status, `rpm`, `condition` and `needs_unloading` are those of the wheels, and
-  `stored` is their momentum to within 1e-14 N·m·s.
+  `stored` and `unloadable` are right to within 1e-14 N·m·s.
 - The warning is on in the cycle before any wheel reaches 4,821 rpm, well short of its limit.
-- Each cycle moves the craft on once, by the wheels' real momentum, and `craft` is read from the
-  result. That this motion obeys physics is only tested.
+- Each cycle moves the craft on once, by the wheels' real momentum and the reported `thrust`, and
+  `craft` is read from the result. That this motion obeys physics, and so that an unloading leaves
+  a craft at rest still, is only tested.
+
+**The thrusters**
+- There's thrust only in a cycle for which two computers that agree, and aren't sidelined, both
+  asked to unload.
+- It's then the full thrust times one fraction, in whole steps, and no larger one could have been
+  both paid for and cancelled.
+- About each axis, it's never the same way as what was `unloadable`, nor more than would remove it.
+- A cycle uses exactly the fuel given above, so it uses some just when there's thrust. Only
+  `set_fuel` changes the fuel otherwise, and it's never below zero. `fuel` in a new report or a
+  status is what's left.
 
 **Requests**
 - A computer's request changes nothing but its own command. An operator's changes just the one wheel,
-  computer or external torque that it names, and never a wheel's speed or a command that's held.
+  computer, external torque or fuel that it names, and never a wheel's speed or a command that's
+  held.
 - Each request that could be read gets the reply that the protocol gives it, so a valid one is never
   refused. A command for the last cycle gets that cycle's report again.
 - A request that's decoded is always put to the bench, as it was decoded, in the name that TOKENS
@@ -158,8 +190,8 @@ The bench would stop if either weren't so, and the proofs say nothing about a ca
 ## What's only tested
 
 - **The craft's motion,** which is in floating point. On generated flights, each cycle's `rate`,
-  `attitude` and `stored` are compared with Euler's equations, given the reported `torque` and `drag`
-  and the external torque. The error that's allowed grows with the spin.
+  `attitude` and `stored` are compared with Euler's equations, given the reported `torque`, `drag`
+  and `thrust` and the external torque. The error that's allowed grows with the spin.
 - **The server:** waking at the deadline, the size limit, the spelling of the JSON, and that each
   reply and report is sent, once and to the right address. That's tried on generated traffic,
   with callers that overlap and repeat themselves, and with the bench held up past a deadline.
@@ -170,12 +202,13 @@ The bench would stop if either weren't so, and the proofs say nothing about a ca
 - The order of the names in a list, the state that the bench starts in, the options, and stopping.
 
 The generated flights also compare the vote and the delivery with a plain model, src/model.tests.
-They draw commands at the edge of agreement, waits at the edge of the deadline, and failed and
-saturated wheels. test/run.stet flies the built program through a turn, with a lying computer and a
-failed wheel, and has it vote with a backlog in a real socket.
+They draw commands at the edge of agreement, waits at the edge of the deadline, failed and
+saturated wheels, and unloading on the last of the fuel. test/run.stet flies the built program
+through a turn, with a lying computer and a failed wheel. It also has it hold still against a
+disturbance by unloading, and vote with a backlog in a real socket.
 
 ## The code
 
 A datagram goes through src/server.stet to bench.stet, which holds all the state. panel.stet and
-vote.stet decide the torque. cluster.stet, sharing.stet and wheel.stet deliver it, and craft.stet
-turns. protocol.stet has the messages.
+vote.stet decide the torque. cluster.stet, sharing.stet and wheel.stet deliver it, thrusters.stet
+unloads, and craft.stet turns. protocol.stet has the messages.
