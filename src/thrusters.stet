@@ -1,6 +1,5 @@
 // The thrusters, which push the craft against the wheels' momentum while the wheels cancel that
 // push, and so slow down.
-import arrays
 import ./cluster {
   Cluster, Delivery, can_avoid_drag, can_make, cancels, changes_between, held_by_working,
   is_balanced, is_friction, is_largest, is_scaled, is_unaided, makes,
@@ -95,7 +94,7 @@ pub fn drive_and_unload(edit cluster: Cluster, edit fuel: Fuel, command: Torque)
   full = thrust_against(start)
   scale = cluster.cancel(full, affordable_scale(full, fuel), start)
   fuel -= (4 * scale * total(full)).ceil_div(thrust_per_fuel)
-  thrust = arrays.map(full, part => FineTorque.units(4 * scale * part))
+  thrust = each_axis(axis => FineTorque.units(4 * scale * full[axis]))
 
   // Any thrust that could be paid for and cancelled was open to Cluster.cancel.
   prove is_steps_of_full(thrust, start, scale)
@@ -123,11 +122,13 @@ pub fn drive_and_unload(edit cluster: Cluster, edit fuel: Fuel, command: Torque)
 fn thrust_against(cluster: Cluster) -> Torque {
   claim every axis in 0..3 { result[axis] == full_thrust(cluster, axis) }
 
-  arrays.map(
-    cluster.stopping_torque(),
-    part => Component((-part / 1_000_000).clamp(-max_thrust, max_thrust)),
-  )
+  stopping = cluster.stopping_torque()
+  each_axis(axis => Component((-stopping[axis] / 1_000_000).clamp(-max_thrust, max_thrust)))
 }
+
+type Axis = Int where 0 <= it <= 2
+
+inline fn each_axis<T>(f: fn(Axis) -> T) -> [T; 3] { [f(0), f(1), f(2)] }
 
 fn total(thrust: Torque) -> Int { thrust[0].abs() + thrust[1].abs() + thrust[2].abs() }
 

@@ -1,5 +1,3 @@
-import arrays
-
 const right: Torque = [5000, -2000, 0]
 const wrong: Torque = [-9_000_000, 0, 7]
 
@@ -7,7 +5,8 @@ fn asking(torque: Torque, unload: Bool) -> Demand { Demand { torque, unload } }
 
 // The vote's torque, when nobody asks to unload.
 fn torque_voted(torques: [Torque?; 3]) -> Torque? {
-  decide(arrays.map(torques, torque => asking(try torque, false)))
+  demands = torques.map(torque => torque.map(value => asking(value, false)))
+  decide([demands[0], demands[1], demands[2]])
 }
 
 test "two that agree win, wherever the wrong one sits" {
