@@ -1,5 +1,13 @@
 # Notes
 
+## Open questions about the spec
+- **May a level over 5,980 rpm let a wheel reach its limit with no warning first?** Here it can't,
+  since that would break rule 7. A wheel gains up to 19.2 rpm in a cycle there, so with the level at
+  6,000, the warning would come only at the limit, and never for a wheel that stops a hair short of
+  it. So the warning is also on while any wheel is one cycle from its limit, which is from about
+  5,980.8 rpm. Such a level is still accepted, and shown as `warning_rpm`. The alternatives are to
+  drop rule 7 for those levels, or to refuse them.
+
 ## Rules that must always hold
 1. One wrong computer can never outvote two that agree.
 2. Commands with different cycle numbers are never compared or combined.
@@ -8,7 +16,7 @@
 4. No wheel passes its speed limit or its motor's limit, and a failed wheel is never driven.
 5. A computer that keeps disagreeing is sidelined, and one that agrees with another never is.
 6. A computer by itself can't move the craft, use up a cycle, or speak for another.
-7. The warning to unload is on before any wheel reaches its speed limit.
+7. The warning to unload is on before any wheel reaches its speed limit, whatever its level.
 8. The craft never feels drag in a cycle in which the wheels alone could have given it the voted
    torque, whole or scaled down by whole steps, without any.
 9. Commands agree if their torques are within 100 µN·m on every axis, and their `unload` is the
@@ -26,14 +34,16 @@
     `torque` and `drag` that the wheels alone would have given it in that cycle.
 17. The thrusters fire only in a cycle for which two agreeing computers asked them to.
 18. Fuel never goes below zero. Only thrust or the operator changes it, and no thrust is free.
+19. The warning is never off while a wheel is at its level or faster.
+20. Only the operator changes that level, and doing so changes no vote, wheel, fuel or motion.
 
 ## Other rules that a user would notice
 - With two failed wheels, a command outside the others' plane is scaled to nothing, unless at some
   step of scale the failed wheels' friction is exactly the part that's outside it.
 - A computer's first command for a cycle stands. A repeat only changes where its report is sent.
 - Only the latest report is kept. A command for that cycle gets it again, whatever its torque and
-  `unload`, and with the `fuel` that it had then. A command for an earlier one is refused as
-  `wrong_cycle`.
+  `unload`, and with the `fuel`, `warning_rpm` and `needs_unloading` that it had then. A command for
+  an earlier one is refused as `wrong_cycle`.
 - A refused command isn't a vote, so a computer that only sends those is `missing`.
 - While fewer than two computers count and send, the open cycle waits and no simulated time passes.
 - If a wrong computer and a right one are heard, and the other right one misses the deadline, the
@@ -46,11 +56,12 @@
   it has already sent for the open cycle counts.
 - A midpoint is rounded toward zero, and a wheel's `rpm` is cut to three places.
 - A wheel is `saturated` within 1 rpm of its limit. A failed wheel's speed counts toward the warning.
+  For rule 7 it counts as if its motor worked, since it can be repaired before the next cycle.
 - Wheels may change speed under a zero command, as after a repair, to even out what they store. The
   craft doesn't feel that.
-- `"unload":null` is `malformed`. So is a `set_fuel` with a bad amount, even from a computer, since a
-  request is read before its sender's rights are checked. Like any whole number here, an amount is
-  written with no point and no exponent.
+- `"unload":null` is `malformed`. So is a `set_fuel` or a `set_warning` with a bad number, even from
+  a computer, since a request is read before its sender's rights are checked. Like any whole number
+  here, it's written with no point and no exponent.
 - A cycle is paid for from the fuel that's there when it runs, even if `set_fuel` came after some of
   its commands.
 - The operator's requests take effect in the order that they arrive, so wait for each one's reply.
