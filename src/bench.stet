@@ -1,8 +1,9 @@
 // The whole bench, as a plain value: it takes requests and returns replies, and uses no port.
 import ./callers { Caller }
 import ./cluster {
-  Cluster, can_avoid_drag, can_make, changes_between, held, held_by_working, is_balanced,
-  is_friction, is_largest, is_scaled, is_stored, is_unaided, is_unloadable, makes, sets_failed,
+  Cluster, WarningRpm, can_avoid_drag, can_make, changes_between, held, held_by_working,
+  is_balanced, is_friction, is_largest, is_scaled, is_stored, is_unaided, is_unloadable, makes,
+  sets_failed, starting_warning_rpm,
 }
 import ./computer { Computer }
 import ./craft { Craft, sets_external_torque }
@@ -26,6 +27,7 @@ pub type Bench {
   cluster: Cluster = Cluster(),
   craft: Craft = Craft(),
   fuel: Fuel = starting_fuel,
+  warning_rpm: WarningRpm = starting_warning_rpm,
   last_report: Report? = none,
 }
   claim if @last_report is some(report) { report.cycle == @panel.open_cycle - 1 }
@@ -42,7 +44,7 @@ pub fn Bench.new(patience: Patience) -> Bench { Bench { patience } }
 spec fn shows_wheels(wheels: [Reading; 4], momentum: Momentum, cluster: Cluster) -> Bool {
   is_stored(momentum.stored, cluster)
     and is_unloadable(momentum.unloadable, cluster)
-    and momentum.needs_unloading == cluster.needs_unloading()
+    and momentum.needs_unloading == cluster.needs_unloading(momentum.warning_rpm)
     and every at in 0..4 { is_reading_of(wheels[at], cluster.wheels[at]) }
 }
 
@@ -52,6 +54,7 @@ spec fn is_status_of(status: Status, bench: Bench) -> Bool {
     and status.sidelined == bench.panel.sidelined()
     and shows_wheels(status.wheels, status.momentum, bench.cluster)
     and status.momentum.fuel == bench.fuel
+    and status.momentum.warning_rpm == bench.warning_rpm
     and identical(status.craft, bench.craft.rotation())
 }
 
@@ -288,12 +291,16 @@ pub fn Bench.run_cycle_if_due(edit self, now: MonotonicTime) -> Report? {
       and (drag == [0, 0, 0] or is_friction(old @cluster, drag))
   }
 
-  // The report shows the wheels as they are now, and has warned before any is near its limit.
+  // The report shows the wheels as they are now, and has warned before any is much past the level.
   claim if result is some(report) { shows_wheels(report.wheels, report.momentum, @cluster) }
   claim if result is some(report) { report.momentum.fuel == @fuel }
-  claim if not (old @cluster).needs_unloading() {
-    every wheel in @cluster.wheels { wheel.speed.abs() < ticks(4821) }
+  claim if not (old @cluster).needs_unloading(@warning_rpm) {
+    every wheel in @cluster.wheels { wheel.speed.abs() < ticks(@warning_rpm + 21) }
   }
+
+  // No cycle changes the level, and its report has the one that's in force when it runs.
+  claim @warning_rpm == old @warning_rpm
+  claim if result is some(report) { report.momentum.warning_rpm == @warning_rpm }
 
   // The wheels give up exactly the momentum that the report says they gave the craft.
   claim if result is some(report) {
@@ -345,7 +352,7 @@ fn Bench.run_cycle(edit self) -> Report {
     vote: verdict,
     delivery,
     wheels: @cluster.readings(),
-    momentum: momentum_of(@cluster, @fuel),
+    momentum: momentum_of(@cluster, @fuel, @warning_rpm),
     craft: @craft.rotation(),
   }
 
@@ -353,13 +360,14 @@ fn Bench.run_cycle(edit self) -> Report {
   report
 }
 
-fn momentum_of(cluster: Cluster, fuel: Fuel) -> Momentum {
+fn momentum_of(cluster: Cluster, fuel: Fuel, warning_rpm: WarningRpm) -> Momentum {
   stored = cluster.momentum()
   unloadable = cluster.unloadable()
   Momentum {
     stored: [stored.x, stored.y, stored.z],
     unloadable: [unloadable.x, unloadable.y, unloadable.z],
-    needs_unloading: cluster.needs_unloading(),
+    needs_unloading: cluster.needs_unloading(warning_rpm),
+    warning_rpm,
     fuel,
   }
 }
@@ -370,7 +378,7 @@ fn Bench.status(self) -> Status {
     missing: @panel.missing(),
     sidelined: @panel.sidelined(),
     wheels: @cluster.readings(),
-    momentum: momentum_of(@cluster, @fuel),
+    momentum: momentum_of(@cluster, @fuel, @warning_rpm),
     craft: @craft.rotation(),
   }
 }

@@ -8,8 +8,11 @@ import ./wheel {
   Change, Reach, Reading, Speed, Wheel, friction, is_possible, is_reading_of, ticks, ticks_per_rpm,
 }
 
+// The speed at which the warning to unload comes on.
+pub type WarningRpm = Int where 1 <= it <= 6000
+
 // Four fifths of the limit.
-const unloading_speed = 4800 * ticks_per_rpm
+pub const starting_warning_rpm = 4800
 
 pub type Fraction = Decimal(6)
 
@@ -109,10 +112,10 @@ fn in_si_units(torque: [Int; 3]) -> Vector {
 
 // Sharing keeps the fastest wheel as slow as it can, so a fast wheel means that much is stored, or
 // that a wheel failed while it was fast and the others have to keep pace with it.
-pub fn Cluster.needs_unloading(self) -> Bool {
-  claim result == any wheel in @wheels { wheel.speed.abs() >= ticks(4800) }
+pub fn Cluster.needs_unloading(self, level: WarningRpm) -> Bool {
+  claim result == any wheel in @wheels { wheel.speed.abs() >= ticks(level) }
 
-  @wheels.any(wheel => wheel.speed.abs() >= unloading_speed)
+  @wheels.any(wheel => wheel.speed.abs() >= level * ticks_per_rpm)
 }
 
 pub spec fn changes_between(before: Cluster, after: Cluster) -> [Int; 4] {
@@ -218,9 +221,11 @@ pub fn Cluster.drive(edit self, command: Torque) -> Delivery {
   claim can_make(before, changes_between(before, self))
   claim every at in 0..4 { @wheels[at].has_failed == before.wheels[at].has_failed }
 
-  // The warning comes before a wheel is anywhere near its limit.
-  claim if not before.needs_unloading() {
-    every wheel in @wheels { wheel.speed.abs() < ticks(4821) }
+  // The warning comes before a wheel is much past its level.
+  claim every level: WarningRpm {
+    if not before.needs_unloading(level) {
+      every wheel in @wheels { wheel.speed.abs() < ticks(level + 21) }
+    }
   }
 
   // The command is scaled down by one factor, and that's what the craft feels.

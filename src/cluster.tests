@@ -48,10 +48,11 @@ test "with every wheel failed, they all coast to a stop" {
   expect cluster.wheels.all(wheel => wheel.speed == 0)
 }
 
-test "unloading is needed from 4800 rpm, either way, on any wheel" {
-  expect not spinning_at([4799, -4799, 4799, -4799]).needs_unloading()
-  expect spinning_at([4800, 0, 0, 0]).needs_unloading()
-  expect spinning_at([0, 0, 0, -4800]).needs_unloading()
+test "unloading is needed from the level on, either way, on any wheel" {
+  level: WarningRpm = each(1, 2000, 4800, 5980)
+  expect not spinning_at([level - 1, 1 - level, level - 1, 1 - level]).needs_unloading(level)
+  expect spinning_at([level, 0, 0, 0]).needs_unloading(level)
+  expect spinning_at([0, 0, 0, -level]).needs_unloading(level)
 }
 
 test "a wheel's momentum is unloadable only while it hasn't failed" {

@@ -560,6 +560,20 @@ test "asking to unload is for one cycle, and asking for its report again burns n
   })
 }
 
+// Each cycle makes every wheel 10 rpm faster.
+fn spin_up(cycles: Size) -> List<Report> {
+  List.filled_by(cycles, _ => run_cycle([-100_000, 0, 0]))
+}
+
+test "a fresh bench warns from 4,800 rpm" {
+  with_bench(() => {
+    expect status().momentum.warning_rpm == 4800
+    for report in spin_up(480) {
+      expect report.momentum.needs_unloading == (report.cycle == 480)
+    }
+  })
+}
+
 // The other tests decode replies with the bench's own types, so they wouldn't see a field renamed.
 test "each kind of reply is spelled as README.md says" {
   with_bench(() => {
@@ -569,7 +583,7 @@ test "each kind of reply is spelled as README.md says" {
         `"wheels":[{"rpm":0.000,"condition":"working"},{"rpm":0.000,"condition":"failed"},`,
         `{"rpm":0.000,"condition":"working"},{"rpm":0.000,"condition":"working"}],`,
         `"momentum":{"stored":[0,0,0],"unloadable":[0,0,0],"needs_unloading":false,`,
-        `"fuel":100000000},`,
+        `"warning_rpm":4800,"fuel":100000000},`,
         `"craft":{"rate":[0,0,0],"attitude":[0,0,0,1]}}`,
         "\n",
       ].join("")

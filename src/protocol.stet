@@ -1,6 +1,6 @@
 // The messages that callers and the bench exchange, each of which is one JSON object.
 import json { Json }
-import ./cluster { Delivery }
+import ./cluster { Delivery, WarningRpm }
 import ./computer { Computer }
 import ./craft { Rotation }
 import ./panel { Command, Verdict }
@@ -42,6 +42,7 @@ pub data Momentum {
   stored: [F64; 3],      // what the wheels hold, in N·m·s about the craft's axes
   unloadable: [F64; 3],  // the part of that in the wheels that haven't failed
   needs_unloading: Bool,
+  warning_rpm: WarningRpm,
   fuel: Fuel,
 }
 
