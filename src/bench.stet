@@ -298,6 +298,11 @@ pub fn Bench.run_cycle_if_due(edit self, now: MonotonicTime) -> Report? {
     every wheel in @cluster.wheels { wheel.speed.abs() < ticks(@warning_rpm + 21) }
   }
 
+  // Whatever the level, no wheel gets to its limit unless the warning was already on.
+  claim if any wheel in @cluster.wheels { wheel.speed.abs() >= ticks(6000) } {
+    (old @cluster).needs_unloading(@warning_rpm)
+  }
+
   // No cycle changes the level, and its report has the one that's in force when it runs.
   claim @warning_rpm == old @warning_rpm
   claim if result is some(report) { report.momentum.warning_rpm == @warning_rpm }

@@ -5,7 +5,8 @@ import ./craft { Vector, cycle_seconds }
 import ./sharing { Scale, WheelIndex, can_deliver, each_wheel, reaction, share_out }
 import ./torque { FineTorque, Torque }
 import ./wheel {
-  Change, Reach, Reading, Speed, Wheel, friction, is_possible, is_reading_of, ticks, ticks_per_rpm,
+  Change, Reach, Reading, Speed, Wheel, friction, is_cycle_from_limit, is_possible, is_reading_of,
+  ticks, ticks_per_rpm,
 }
 
 // The speed at which the warning to unload comes on.
@@ -111,11 +112,19 @@ fn in_si_units(torque: [Int; 3]) -> Vector {
 }
 
 // Sharing keeps the fastest wheel as slow as it can, so a fast wheel means that much is stored, or
-// that a wheel failed while it was fast and the others have to keep pace with it.
+// that a wheel failed while it was fast and the others have to keep pace with it. A level over
+// 5,980 rpm could come too late by itself, so a wheel that's one cycle from its limit also counts.
 pub fn Cluster.needs_unloading(self, level: WarningRpm) -> Bool {
-  claim result == any wheel in @wheels { wheel.speed.abs() >= ticks(level) }
+  claim result == any wheel in @wheels {
+    wheel.speed.abs() >= ticks(level) or is_cycle_from_limit(wheel.speed)
+  }
 
-  @wheels.any(wheel => wheel.speed.abs() >= level * ticks_per_rpm)
+  // Up to 5,980 rpm, the level alone decides.
+  claim if level <= 5980 {
+    result == any wheel in @wheels { wheel.speed.abs() >= ticks(level) }
+  }
+
+  @wheels.any(wheel => wheel.speed.abs() >= level * ticks_per_rpm or wheel.is_near_limit())
 }
 
 pub spec fn changes_between(before: Cluster, after: Cluster) -> [Int; 4] {
@@ -221,10 +230,10 @@ pub fn Cluster.drive(edit self, command: Torque) -> Delivery {
   claim can_make(before, changes_between(before, self))
   claim every at in 0..4 { @wheels[at].has_failed == before.wheels[at].has_failed }
 
-  // The warning comes before a wheel is much past its level.
+  // The warning comes before a wheel is much past its level, and before any is at its limit.
   claim every level: WarningRpm {
     if not before.needs_unloading(level) {
-      every wheel in @wheels { wheel.speed.abs() < ticks(level + 21) }
+      every wheel in @wheels { wheel.speed.abs() < ticks(min(level + 21, 6000)) }
     }
   }
 

@@ -55,6 +55,19 @@ test "unloading is needed from the level on, either way, on any wheel" {
   expect spinning_at([0, 0, 0, -level]).needs_unloading(level)
 }
 
+test "a level near the limit still warns before a wheel gets there" {
+  level: WarningRpm = each(5981, 5990, 6000)
+  expect not spinning_at([5980, -5980, 5980, -5980]).needs_unloading(level)
+  expect spinning_at([0, -5981, 0, 0]).needs_unloading(level)
+}
+
+test "the warning stays on for wheels that stop a hair short of the highest level" {
+  var cluster = Cluster {}
+  for _ in 0..400 { _ = cluster.drive([0, 0, 199_999]) }
+  expect cluster.wheels.all(wheel => wheel.is_saturated() and wheel.speed.abs() < max_speed)
+  expect cluster.needs_unloading(6000)
+}
+
 test "a wheel's momentum is unloadable only while it hasn't failed" {
   var cluster = spinning_at([1000, 1000, -1000, -1000])
   expect cluster.unloadable() == cluster.momentum()
