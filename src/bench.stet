@@ -118,6 +118,7 @@ pub fn Bench.answer(edit self, caller: Caller, request: Request) -> Reply {
       :external_torque(external) => identical(self, Bench { ..old self, craft: @craft })
         and sets_external_torque(old @craft, @craft, external.torque)
       :set_fuel(amount) => identical(self, Bench { ..old self, fuel: amount.fuel })
+      :set_warning(level) => identical(self, Bench { ..old self, warning_rpm: level.rpm })
     }
   }
 
@@ -140,6 +141,7 @@ pub fn Bench.answer(edit self, caller: Caller, request: Request) -> Reply {
     (:operator, :repair_wheel(choice)) => @cluster.set_failed(choice.wheel, false)
     (:operator, :external_torque(external)) => @craft.set_external_torque(external.torque)
     (:operator, :set_fuel(amount)) => @fuel = amount.fuel
+    (:operator, :set_warning(level)) => @warning_rpm = level.rpm
   }
 
   :status(@status())

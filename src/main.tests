@@ -574,6 +574,56 @@ test "a fresh bench warns from 4,800 rpm" {
   })
 }
 
+fn set_warning(caller: Str, rpm: Str) -> Reply {
+  ask(caller, `{"type":"set_warning","rpm":` + "{rpm}}")
+}
+
+// Has the operator set the level, and returns the status that answers.
+fn warn_from(rpm: Int) -> Status {
+  :status(after) = set_warning("operator", "{rpm}") else panic("that isn't a status")
+  expect after.momentum.warning_rpm == rpm
+  after
+}
+
+test "only the operator can set the warning's level, to a whole number from 1 to 6,000" {
+  with_bench(() => {
+    for caller in ["operator", "a"] {
+      for rpm in ["0", "-2000", "2000.5", "6001", "2000.0", "2e3", "null", `"2000"`] {
+        expect set_warning(caller, rpm).reason() == :malformed
+      }
+
+      expect ask(caller, `{"type":"set_warning"}`).reason() == :malformed
+    }
+
+    expect set_warning("a", "2000").reason() == :not_allowed
+    expect status().momentum.warning_rpm == 4800
+    for rpm in [1, 6000] { expect not warn_from(rpm).momentum.needs_unloading }
+  })
+}
+
+test "the warning comes on at the operator's level, and fires no thruster" {
+  with_bench(() => {
+    (rpm, first_warned) = each((2000, 200), (5500, 550))
+    _ = warn_from(rpm)
+    for report in spin_up(first_warned) {
+      expect report.momentum.needs_unloading == (report.cycle == first_warned)
+      expect report.momentum.warning_rpm == rpm and report.delivery.thrust == [0, 0, 0]
+    }
+  })
+}
+
+test "at the highest levels, the warning still comes a cycle before the limit" {
+  with_bench(() => {
+    _ = warn_from(each(5981, 5991, 6000))
+    reports = spin_up(600)
+    for report in reports {
+      expect report.momentum.needs_unloading == (report.cycle >= 599)
+    }
+
+    expect reports[599].rpms() == [6000, 6000, -6000, -6000]
+  })
+}
+
 // The other tests decode replies with the bench's own types, so they wouldn't see a field renamed.
 test "each kind of reply is spelled as README.md says" {
   with_bench(() => {
@@ -640,6 +690,7 @@ fn conversation_with(secret: Str) -> List<Text> {
       `{"type":"repair_wheel","wheel":0}`,
       `{"type":"external_torque","torque":[0,0,1]}`,
       `{"type":"set_fuel","fuel":1}`,
+      `{"type":"set_warning","rpm":1}`,
       `{"type":"command","cycle":7,"torque":[0,0,1]}`,
       `{"type":"command","cycle":1,"torque":[0,0,1]}`,
     ]
@@ -973,6 +1024,7 @@ const longest_requests: List<Text> = [
   `{"type":"reinstate","computer":"a"}`,
   `{"type":"external_torque","torque":[-10000000,-10000000,-10000000]}`,
   `{"type":"set_fuel","fuel":1000000000}`,
+  `{"type":"set_warning","rpm":6000}`,
 ]
 
 test "the bench answers every request under every token, or else says which it can't start with" (

@@ -17,6 +17,7 @@ pub type Request =
   | repair_wheel(WheelChoice)
   | external_torque(ExternalTorque)
   | set_fuel(FuelAmount)
+  | set_warning(WarningLevel)
 
 pub Request is Json { tag = :member("type") }
 
@@ -24,6 +25,7 @@ pub data ComputerChoice { computer: Computer }
 pub data WheelChoice { wheel: WheelIndex }
 pub data ExternalTorque { torque: Torque }
 pub data FuelAmount { fuel: Fuel }
+pub data WarningLevel { rpm: WarningRpm }
 
 pub type Reply = report(Report) | waiting(Waiting) | status(Status) | refused(Refusal)
 pub Reply is Json { tag = :member("type") }
