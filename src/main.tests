@@ -624,6 +624,81 @@ test "at the highest levels, the warning still comes a cycle before the limit" {
   })
 }
 
+test "a new level counts in the status that answers it, and changes nothing else" {
+  with_bench(() => {
+    last = spin_up(100)[99]
+    for rpm in [1000, 1001] {
+      Status { open_cycle, wheels, momentum, craft, .. } = warn_from(rpm)
+      expect momentum.needs_unloading == (rpm == 1000) and momentum.fuel == last.momentum.fuel
+      expect open_cycle == 101 and wheels == last.wheels and craft == last.craft
+    }
+  })
+}
+
+test "the warning goes off as unloading passes the level, and the thrusters go on" {
+  with_bench(() => {
+    _ = spin_up(100)
+    _ = warn_from(995)
+    for rpm in [Rpm(995), Rpm(990)] {
+      Report { wheels, momentum, delivery, .. } = run_cycle([0, 0, 0], unload: true)
+      expect wheels[0].rpm == rpm and momentum.needs_unloading == (rpm == 995)
+      expect delivery.thrust == [-50_000, 0, 0]
+    }
+  })
+}
+
+test "a failed wheel's speed counts against the level" {
+  with_bench(() => {
+    _ = spin_up(100)
+    _ = ask("operator", `{"type":"fail_wheel","wheel":0}`)
+    _ = warn_from(1000)
+    reports = List.filled_by(100, _ => run_cycle([0, 0, 0], unload: true))
+    expect reports[0].rpms() == [999.7, 979.7, -1000.3, -1000.3]
+    expect reports[0].momentum.needs_unloading
+    expect reports[99].rpms() == [970.148, -0.297, -516.249, -516.249]
+    expect not reports[99].momentum.needs_unloading
+    expect warn_from(970).momentum.needs_unloading
+  })
+}
+
+test "a new level counts in the open cycle's report, and not in the last one when it's sent again" {
+  with_bench(() => {
+    last = spin_up(100)[99]
+    _ = command("a", 101, [0, 0, 0])
+    _ = warn_from(500)
+    again = report_in(command("b", 100, [-100_000, 0, 0]))
+    expect again == last and again.momentum.warning_rpm == 4800
+    expect not again.momentum.needs_unloading
+
+    _ = command("b", 101, [0, 0, 0])
+    Report { vote, momentum, .. } = report_in(command("c", 101, [0, 0, 0]))
+    expect vote.outcome == :unanimous and momentum.warning_rpm == 500 and momentum.needs_unloading
+  })
+}
+
+test "computers that vote while the operator sets the level see it change once, in the same cycle" {
+  with_bench(() => {
+    seen = simulate(only: [], () => tasks.map_index(4, i => {
+      if i < 3 {
+        return List.filled_by(3, past => insist(everyone[i], past + 1, [-100_000, 0, 0]))
+      }
+
+      _ = warn_from(20)
+      []
+    }))
+
+    expect seen[0] == seen[1] and seen[1] == seen[2]
+    expect seen[0].map(report => report.momentum.warning_rpm).reversed().is_sorted()
+    for report in seen[0] {
+      expect report.wheels[0].rpm.units == 10_000 * report.cycle
+      expect report.momentum.needs_unloading
+        == (report.momentum.warning_rpm == 20 and report.cycle >= 2)
+    }
+
+    expect status().momentum.warning_rpm == 20
+  })
+}
+
 // The other tests decode replies with the bench's own types, so they wouldn't see a field renamed.
 test "each kind of reply is spelled as README.md says" {
   with_bench(() => {
