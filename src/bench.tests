@@ -1,6 +1,6 @@
 import ./cluster { Delivery }
 import ./model { Body, Voting, Wheels }
-import ./protocol { ComputerChoice, ExternalTorque, FuelAmount, WheelChoice }
+import ./protocol { ComputerChoice, ExternalTorque, FuelAmount, WarningLevel, WheelChoice }
 import ./sharing { WheelIndex }
 import ./torque { Torque }
 import ./wheel { Rpm }
@@ -181,6 +181,17 @@ table Tank   | fuel: Int {
   full       | 1_000_000_000
 }
 
+// From what one cycle passes, to those so near the limit that they'd come too late by themselves.
+table Level | rpm: Int {
+  lowest    | 1
+  one_cycle | 10
+  early     | 2000
+  usual     | 4800
+  in_time   | 5980
+  too_late  | 5981
+  at_limit  | 6000
+}
+
 type Slip = Int where -2 <= it <= 1
 type Repeats = Int where 1 <= it <= 4
 
@@ -195,6 +206,7 @@ type Step =
   | repair_wheel(WheelIndex)
   | push_craft([Effort; 3])
   | set_fuel(Tank)
+  | set_warning(Level)
 
 // The bench and its model, which are given the same requests and compared after each.
 type Trial {
@@ -268,9 +280,14 @@ fn Trial.take_step(edit self, step: Step) {
       _ = @bench.answer(:operator, :set_fuel(FuelAmount { fuel: tank.fuel }))
       @wheels.fuel = tank.fuel
     }
+    :set_warning(level) => {
+      _ = @bench.answer(:operator, :set_warning(WarningLevel { rpm: level.rpm }))
+      @wheels.warning_rpm = level.rpm
+    }
   }
 
   @compare()
+  @wheels.check_warning(@bench.status().momentum)
 }
 
 test "the bench votes, drives its wheels and turns as a plain model does" (steps: List<Step>) {
@@ -289,6 +306,22 @@ test "the bench agrees with the model once its wheels are saturated" (
   if failing is some(wheel) { trial.take_step(:fail_wheel(wheel)) }
   trial.fly(filling, unload: false, cycles: 130)
   for step in steps { trial.take_step(step) }
+}
+
+// Drawn steps seldom set a level just before the wheels pass it.
+test "at any level, the bench warns as the model does, and before a wheel is at its limit" (
+  level: Level,
+  filling: [Effort; 3],
+  failing: WheelIndex?,
+) {
+  var trial = Trial { now: Clock.monotonic() }
+  trial.take_step(:set_warning(level))
+  for cycle in 1..=330 {
+    if cycle == 305 and failing is some(wheel) { trial.take_step(:fail_wheel(wheel)) }
+    was_warned = trial.bench.status().momentum.needs_unloading
+    trial.fly(filling, unload: false, cycles: 1)
+    expect was_warned or trial.bench.rpms().all(rpm => -6000 < rpm < 6000)
+  }
 }
 
 // Drawn steps seldom ask to unload for long, or just when the wheels are full.

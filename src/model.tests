@@ -3,7 +3,7 @@
 import vectors { Vec3, vec3 }
 import ./computer { Computer }
 import ./panel { Command, Verdict }
-import ./protocol { Report }
+import ./protocol { Momentum, Report }
 import ./torque { Component, Torque }
 
 pub data Voting {
@@ -87,6 +87,7 @@ pub data Wheels {
   speeds: List<Int> = [0, 0, 0, 0],
   has_failed: [Bool; 4] = [false; 4],
   fuel: Int = 100_000_000,
+  warning_rpm: Int = 4800,
 }
 
 // The changes in speed that one wheel can make in a cycle.
@@ -185,6 +186,16 @@ fn Wheels.can_reach(self, speeds: [Int]) -> Bool {
 
 fn top_speed(speeds: [Int]) -> Int { speeds.map(speed => speed.abs()).max() else 0 }
 
+// The warning is on from the level, and also once a motor could take a wheel to its limit.
+pub fn Wheels.check_warning(self, momentum: Momentum) {
+  repaired = Wheels { speeds: @speeds }
+  furthest = all_wheels.map(at => @speeds[at] + repaired.span(at).low)
+    + all_wheels.map(at => @speeds[at] + repaired.span(at).high)
+  expect momentum.warning_rpm == @warning_rpm
+  expect momentum.needs_unloading
+    == (top_speed(@speeds) >= @warning_rpm * rpm or top_speed(furthest) == 6000 * rpm)
+}
+
 // Checks a cycle's report and the speeds that it left. Two sets of speeds may be equally good, so
 // the model judges the bench's and then goes on from them.
 pub fn Wheels.check_cycle(edit self, report: Report, speeds: [Int]) {
@@ -222,7 +233,7 @@ pub fn Wheels.check_cycle(edit self, report: Report, speeds: [Int]) {
       }
   }
 
-  expect report.momentum.needs_unloading == (top_speed(speeds) >= 4800 * rpm)
+  @check_warning(report.momentum)
   for axis, part in @unloadable() {
     expect (report.momentum.unloadable[axis] - F64(part) / 1e13).abs() <= 1e-14
   }
