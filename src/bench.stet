@@ -300,9 +300,10 @@ pub fn Bench.run_cycle_if_due(edit self, now: MonotonicTime) -> Report? {
     every wheel in @cluster.wheels { wheel.speed.abs() < ticks(@warning_rpm + 21) }
   }
 
-  // Whatever the level, no wheel gets to its limit unless the warning was already on.
+  // No wheel gets to its limit unless the warning was already on, even if the level has changed
+  // since the last report.
   claim if any wheel in @cluster.wheels { wheel.speed.abs() >= ticks(6000) } {
-    (old @cluster).needs_unloading(@warning_rpm)
+    every level: WarningRpm { (old @cluster).needs_unloading(level) }
   }
 
   // No cycle changes the level, and its report has the one that's in force when it runs.
