@@ -3,8 +3,8 @@
 A UDP server that plays a spacecraft's four reaction wheels. Three flight computers, `a`, `b` and
 `c`, send it the torque they want for each control cycle. It votes, sidelines a computer that keeps
 disagreeing, shares the torque out around failed and saturated wheels, and reports what happened.
-The computers can also vote to unload the wheels with thrusters. An `operator` injects the faults.
-Nothing is saved, so restart it for a fresh craft.
+The computers can also vote to unload the wheels with thrusters. An `operator` injects the faults,
+and chooses when the warning to unload comes on. Nothing is saved, so restart it for a fresh craft.
 
 ## Running it
 
@@ -40,7 +40,7 @@ The first two replies say `waiting`. The third is the report, here spread out an
      "wheels":[{"rpm":-20,"condition":"working"},{"rpm":20,"condition":"working"},
                {"rpm":-10,"condition":"working"},{"rpm":10,"condition":"working"}],
      "momentum":{"stored":[0,-0.015,-0.005],"unloadable":[0,-0.015,-0.005],
-                 "needs_unloading":false,"fuel":100000000},
+                 "needs_unloading":false,"warning_rpm":4800,"fuel":100000000},
      "craft":{"rate":[0,0.0015,0.000625],"attitude":[0,0.0000375,0.0000156,1]}}
 
 ## Protocol
@@ -57,6 +57,7 @@ axes, each within ±10,000,000.
 | operator | `{"type":"reinstate","computer":"b"}` | `status` |
 | operator | `{"type":"external_torque","torque":[0,0,500]}`, which acts until it's changed | `status` |
 | operator | `{"type":"set_fuel","fuel":2000}`, with a whole number from 0 to 1,000,000,000 | `status` |
+| operator | `{"type":"set_warning","rpm":2000}`, with a whole number from 1 to 6,000 | `status` |
 
 Anything else is `refused`, with a `detail`, the `open_cycle`, and a `reason`: `malformed`,
 `not_allowed`, `wrong_cycle` or `changed_command`. If no reply comes, send the request again.
@@ -91,8 +92,13 @@ Anything else is `refused`, with a `detail`, the `open_cycle`, and a `reason`: `
   takes 0.2 rpm and a ten-thousandth of the speed, but never reverses a wheel. Together the wheels
   can give about 0.2 N·m, and store 6 N·m·s, about one axis.
 - **`momentum`.** `stored` is what all the wheels hold, and `unloadable` is what those that haven't
-  failed hold, in N·m·s about the craft's axes. `needs_unloading` is true while any wheel is at
-  4,800 rpm or more. To unload, send `"unload":true` in each cycle until `unloadable` is small.
+  failed hold, in N·m·s about the craft's axes. To unload, send `"unload":true` in each cycle until
+  `unloadable` is small.
+- **The warning**, `needs_unloading` in `momentum`, is true while any wheel, failed or not, is
+  turning either way at `warning_rpm` or faster. That level starts at 4,800, and stays until it's
+  set again. A new one counts at once, even in the open cycle, but a report that's sent again is as
+  it was. So that it always comes before the limit, the warning is also on while any wheel is one
+  cycle from that, which is from about 5,980.8 rpm. That only matters with a level over 5,980.
 - **`fuel`**, in `momentum`, is a whole number of µN·m·s, and starts at 100,000,000. A cycle uses
   0.1 s times the sum of the sizes of the thrust's three parts, rounded up.
 - **`craft`** has moments of inertia of 12, 10 and 8 kg·m². `rate` is in rad/s about its own axes,
@@ -149,12 +155,19 @@ server. They stop at those values: writing them as JSON is only tested.
   the fastest wheel slower.
 - No wheel passes its speed limit or its motor's limit, and a failed wheel only coasts, losing
   exactly the friction given above.
-- In a report or a status, `rpm`, `condition` and `needs_unloading` are those of the wheels, and
-  `stored` and `unloadable` are right to within 1e-14 N·m·s.
-- The warning is on in the cycle before any wheel reaches 4,821 rpm, well short of its limit.
+- In a report or a status, `rpm` and `condition` are those of the wheels, and `stored` and
+  `unloadable` are right to within 1e-14 N·m·s.
 - Each cycle moves the craft on once, by the wheels' real momentum and the reported `thrust`, and
   `craft` is read from the result. That this motion obeys physics, and so that an unloading leaves
   a craft at rest still, is only tested.
+
+**The warning**
+- In a new report or a status, `warning_rpm` is the level in force, and `needs_unloading` is true
+  just when a wheel is at that level or faster, or one cycle from its limit. Up to 5,980 rpm, the
+  level alone decides.
+- A cycle leaves no wheel at its limit unless the warning was already on, whatever the level was.
+  Nor does it leave one 21 rpm past the level in force, unless the warning was on at that level.
+- Only the operator's `set_warning` changes the level, and it changes nothing else.
 
 **The thrusters**
 - There's thrust only in a cycle for which two computers that agree, and aren't sidelined, both
@@ -168,8 +181,8 @@ server. They stop at those values: writing them as JSON is only tested.
 
 **Requests**
 - A computer's request changes nothing but its own command. An operator's changes just the one wheel,
-  computer, external torque or fuel that it names, and never a wheel's speed or a command that's
-  held.
+  computer, external torque, fuel or level that it names, and never a wheel's speed or a command
+  that's held.
 - Each request that could be read gets the reply that the protocol gives it, so a valid one is never
   refused. A command for the last cycle gets that cycle's report again.
 - A request that's decoded is always put to the bench, as it was decoded, in the name that TOKENS
@@ -201,11 +214,11 @@ The bench would stop if either weren't so, and the proofs say nothing about a ca
   says whose is wrong, without showing it.
 - The order of the names in a list, the state that the bench starts in, the options, and stopping.
 
-The generated flights also compare the vote and the delivery with a plain model, src/model.tests.
-They draw commands at the edge of agreement, waits at the edge of the deadline, failed and
-saturated wheels, and unloading on the last of the fuel. test/run.stet flies the built program
-through a turn, with a lying computer and a failed wheel. It also has it hold still against a
-disturbance by unloading, and vote with a backlog in a real socket.
+The generated flights also compare the vote, the delivery and the warning with a plain model,
+src/model.tests. They draw commands at the edge of agreement, waits at the edge of the deadline,
+failed and saturated wheels, levels from 1 to 6,000 rpm, and unloading on the last of the fuel.
+test/run.stet flies the built program through a turn, with a lying computer and a failed wheel. It
+also has it hold still against a disturbance by unloading, and vote with a backlog in a real socket.
 
 ## The code
 
