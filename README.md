@@ -124,8 +124,9 @@ Anything else is `refused`, with a `detail`, the `open_cycle`, and a `reason`: `
 
 ## What's proved
 
-These hold for every request and every state, of the reports and replies that the bench hands to the
-server. They stop at those values: writing them as JSON is only tested.
+These hold for every request and every state. They start once a request has been read, and stop
+before its reply is written. Reading and writing the JSON are only tested, and that includes which
+numbers are in range and which requests are `malformed`.
 
 **The vote**
 - If two computers that aren't sidelined agree, and their commands come in time, the voted torque
@@ -136,9 +137,8 @@ server. They stop at those values: writing them as JSON is only tested.
 - Faults are counted as above, a computer that agrees with another isn't sidelined by that vote, and
   at most one is ever sidelined.
 - A report's `outcome` is right, and each of its lists names just the computers that it should.
-- One command never runs a cycle. With two, it runs just when nobody is missing or the deadline has
-  passed, by the time that the server gives the bench. Until then only the deadline is set, and it's
-  never put off or carried into the next cycle.
+- One command never runs a cycle. Once two count, it runs just when nobody is missing or the
+  deadline has passed. The deadline is never put off or carried into the next cycle.
 - That deadline is at least 10 ms away when it's set, whatever the options.
 - Before a computer is called missing, the server reads its socket until there's nothing more, or it
   has read 4,096 datagrams. That it handles each of those is only tested, and a command that the
@@ -157,16 +157,17 @@ server. They stop at those values: writing them as JSON is only tested.
   exactly the friction given above.
 - In a report or a status, `rpm` and `condition` are those of the wheels, and `stored` and
   `unloadable` are right to within 1e-14 N·m·s.
-- Each cycle moves the craft on once, by the wheels' real momentum and the reported `thrust`, and
-  `craft` is read from the result. That this motion obeys physics, and so that an unloading leaves
-  a craft at rest still, is only tested.
+- The craft's motion is worked out once in each cycle, from the wheels' real momentum and the
+  reported `thrust`. That `rate` and `attitude` come out right is only tested, and so is that
+  unloading leaves a still craft still.
 
 **The warning**
 - In a new report or a status, `warning_rpm` is the level in force, and `needs_unloading` is true
   just when a wheel is at that level or faster, or one cycle from its limit. Up to 5,980 rpm, the
   level alone decides.
-- A cycle leaves no wheel at its limit unless the warning was already on, whatever the level was.
-  Nor does it leave one 21 rpm past the level in force, unless the warning was on at that level.
+- Whatever the level, the warning is on at least one cycle before a wheel reaches 6,000 rpm. With a
+  level of 5,980 or more, it may not come before the wheel is shown as `saturated`.
+- If a cycle starts with the warning off, it leaves every wheel less than 21 rpm past the level.
 - Only the operator's `set_warning` changes the level, and it changes nothing else.
 
 **The thrusters**
@@ -183,15 +184,14 @@ server. They stop at those values: writing them as JSON is only tested.
 - A computer's request changes nothing but its own command. An operator's changes just the one wheel,
   computer, external torque, fuel or level that it names, and never a wheel's speed or a command
   that's held.
-- Each request that could be read gets the reply that the protocol gives it, so a valid one is never
-  refused. A command for the last cycle gets that cycle's report again.
-- A request that's decoded is always put to the bench, as it was decoded, in the name that TOKENS
-  lists for its token. A datagram with no known token gets no reply and changes nothing. Comparing
-  tokens and decoding JSON are left to Stet's libraries, and that each listed token is accepted is
-  only tested.
-- The check at the start passes a token just if it has no space and at most 512 bytes, so that it
-  fits in a datagram with any request of up to 511 bytes. Finding the tokens in TOKENS, and refusing
-  to start, are only tested.
+- Once a request has been read, it gets the reply that the protocol gives it, and is refused only
+  where the protocol says so. A command for the last cycle gets that cycle's report again.
+- A request that has been read always reaches the bench unchanged, in the name that TOKENS lists for
+  its token. A datagram with no known token gets no reply and changes nothing. Comparing tokens is
+  left to Stet's library, and that each listed token is accepted is only tested.
+- The bench's own check passes a token just if it has no space and at most 512 bytes, so that it
+  fits in a datagram with any request of up to 511 bytes. Stet's library refuses some others too,
+  such as one with a tab. Finding the tokens in TOKENS, and refusing to start, are only tested.
 
 The bench's own arithmetic and indexes can't overflow, short of 2^63 cycles.
 
@@ -204,7 +204,9 @@ The bench would stop if either weren't so, and the proofs say nothing about a ca
 
 - **The craft's motion,** which is in floating point. On generated flights, each cycle's `rate`,
   `attitude` and `stored` are compared with Euler's equations, given the reported `torque`, `drag`
-  and `thrust` and the external torque. The error that's allowed grows with the spin.
+  and `thrust` and the external torque. The error that's allowed grows with the spin. Each cycle is
+  judged from the report before it, so that test misses an error that builds up over a flight.
+  REVIEWS.md has one, in a tumble of under 10 rad/s.
 - **The server:** waking at the deadline, the size limit, the spelling of the JSON, and that each
   reply and report is sent, once and to the right address. That's tried on generated traffic,
   with callers that overlap and repeat themselves, and with the bench held up past a deadline.
