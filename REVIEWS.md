@@ -53,3 +53,43 @@ on wheels and thrusters alone by 0.02°, and a spin of 9.9 rad/s about z alone b
   `status` requests and voted wrongly in two cycles of three, while `a` and `b` repeated every 50 ms.
   With `--patience 200ms`, one of them was `missing` in 18 of 207 cycles, and 11 of those had no
   majority. With the default of 1s, neither was missing in any of 196.
+
+## 2027-01-07, a second look at the same code (be35c0b)
+
+All of this was tried on the built program, over real sockets. It found no new bug. The tumbling bug
+above is still there, with the same numbers in report 3,000.
+
+- 400,000 mutated requests, against a reader written apart from the bench's. Both took the same
+  18,641 as valid. No refusal showed a token that was put in the request, and no error at the start
+  showed one from about 40 odd TOKENS, such as repeated, swapped and escaped ones.
+- Unloading from saturation with each of the 16 sets of failed wheels, in 192 flights. `unloadable`
+  was always under 0.01 N·m·s within 1,200 cycles, and once repaired, every wheel could be stopped.
+- Flights of 54,000 cycles at under 0.5 rad/s, against Euler's equations: turning with loaded
+  wheels, unloading in a turn, and holding still in a closed loop while a wheel fails. The worst was
+  off by 0.13°. After 300,000 cycles at the largest external torque, the numbers were still finite.
+- The deadline, which ran within 2 ms of the patience, and within 40 ms under floods of empty and
+  oversized datagrams. A command behind a backlog counted unless the full socket had dropped it.
+- A kill and restart in mid-cycle, a computer that closes its socket before its report, all three on
+  one socket, IPv6, 120,000 sockets in turn (memory didn't grow), and README.md's example as it's
+  written.
+
+### For the owner to decide
+
+- **Should a stranger be able to make a healthy computer `missing`?** A flood needs no token, and
+  README.md's advice isn't enough against a hard one, even with the default patience. All three
+  computers agreed, and repeated every 50 ms, while other processes sent 1,024 bytes of `x` as fast
+  as they could. With one such process, nobody was missing in 30,191 cycles. With two, a computer
+  was missing in 5 of 2,077. With three, which sent about a million datagrams a second, only 21
+  cycles ran in 105 s, and a computer was missing in 13. Nobody ended up sidelined. The floods shared
+  four cores with the bench and the computers.
+- **Should rule 16 and README.md say that unloading can change the path of a turning craft?** They
+  say that it "never disturbs the craft", which "doesn't feel it". Send [100000,70000,40000] for 250
+  cycles, and then [0,0,0] for 350. Report 600 has a `rate` of [0.208, 0.175, 0.125]. With `unload`
+  in those 350, it has [0.197, 0.204, -0.094], and an `attitude` that's 46° away. Both agree with
+  Euler's equations, since the wheels' momentum steers a craft that turns. So the bench is right,
+  but someone who unloads during a turn and goes by those words would be surprised.
+- **Should a sidelined computer that agrees still break no tie?** That's rule 11. `c` missed three
+  deadlines, and from then on sent [0,0,500] in time, as `b` did, while `a` sent [9000,0,0]. After 20
+  such cycles, the vote was still `no_majority`, the wheels were asked for zero, and `a` still
+  counted. So once a healthy computer has been sidelined, one wrong computer can block two that
+  agree, until the operator reinstates it.
