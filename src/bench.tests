@@ -6,8 +6,8 @@ import ./torque { Torque }
 import ./wheel { Rpm }
 
 // Has all three computers ask for the same torque, and returns the report.
-fn Bench.play(edit self, torque: Torque) -> Report {
-  command = Command { cycle: @panel.open_cycle, torque }
+fn Bench.play(edit self, torque: Torque, unload: Bool = false) -> Report {
+  command = Command { cycle: @panel.open_cycle, torque, unload }
   for computer in Computer.all { _ = @answer(:computer(computer), :command(command)) }
   @run_cycle_if_due(Clock.monotonic()) else panic("a cycle with three commands is due")
 }
@@ -127,6 +127,65 @@ test "a command outside that plane is delivered if the friction is exactly what 
   )
   var bench = with_two_failed()
   expect bench.play([0, 50_000, z]).delivery == expected
+}
+
+// Has the computers ask for the same up to the `last` cycle, and returns that one's report.
+fn Bench.play_until(
+  edit self,
+  last: Int,
+  torque: Torque = no_torque,
+  unload: Bool = false,
+) -> Report {
+  while @panel.open_cycle < last { _ = @play(torque, unload) }
+  @play(torque, unload)
+}
+
+fn Bench.push_until(edit self, last: Int, torque: Torque) {
+  @push_craft(torque)
+  _ = @play_until(last)
+  @push_craft(no_torque)
+}
+
+// The true values are from Euler's equations, rounded to four places.
+fn expect_motion(report: Report, rate: [F64; 3], attitude: [F64; 4]) {
+  for axis in 0..3 { expect (report.craft.rate[axis] - rate[axis]).abs() <= 1e-4 }
+  for at in 0..4 {
+    expect (report.craft.attitude[at] - attitude[at]).abs() <= 1e-4
+  }
+}
+
+test "a tumble near the z axis stays on its true path" {
+  var bench = Bench(1s)
+  bench.push_until(65, [0, 10_000_000, 10_000_000])
+  expect_motion(
+    bench.play_until(600),
+    [-1.4572, 0.1988, 8.5928],
+    [-0.0677, -0.2704, -0.8307, 0.4819],
+  )
+  expect_motion(
+    bench.play_until(3000),
+    [-0.7775, -1.9197, 8.4591],
+    [0.4632, -0.0174, 0.2259, -0.8568],
+  )
+  expect_motion(
+    bench.play_until(6000),
+    [1.0437, -1.5879, 8.5020],
+    [-0.4550, -0.0564, 0.1140, 0.8814],
+  )
+}
+
+test "a tumble near the x axis stays on its true path" {
+  var bench = Bench(1s)
+  bench.push_until(90, [10_000_000, 3_000_000, 3_000_000])
+  expect_motion(bench.play_until(6000), [7.2938, 1.2026, 0.4612], [0.4633, -0.0258, 0.1560, 0.8720])
+}
+
+test "a tumble stays on its true path while the wheels are unloaded" {
+  var bench = Bench(1s)
+  _ = bench.play_until(300, [-100_000, 0, 0])
+  bench.push_until(360, [0, 10_000_000, 10_000_000])
+  report = bench.play_until(3000, unload: true)
+  expect_motion(report, [0.8227, 0.7778, 7.9636], [0.3081, -0.6865, 0.6274, 0.2005])
 }
 
 type Axis = Int where 0 <= it <= 2
