@@ -1,5 +1,5 @@
 import ./cluster { Delivery }
-import ./model { Body, Voting, Wheels }
+import ./model { Body, Course, Voting, Wheels }
 import ./protocol { ComputerChoice, ExternalTorque, FuelAmount, WarningLevel, WheelChoice }
 import ./sharing { WheelIndex }
 import ./torque { Torque }
@@ -400,4 +400,26 @@ test "the bench agrees with the model while it unloads" (
   if tank is some(level) { trial.take_step(:set_fuel(level)) }
   for efforts in [filling, [:idle; 3]] { trial.fly(efforts, unload: true, cycles: 15) }
   for efforts in flights { trial.fly(efforts, unload: true, cycles: 3) }
+}
+
+type NewtonMeters = Int where -10 <= it <= 10
+
+// A part of a flight. The operator pushes the craft for the first 100 cycles, but only while it's
+// well within 10 rad/s, and the computers ask for the same all the way through.
+data Leg { push: [NewtonMeters; 3], efforts: [Effort; 3], unload: Bool, failing: WheelIndex? }
+
+test "over 6,000 cycles, the craft stays within 0.1° and 0.005 rad/s of its true path" (
+  legs: [Leg; 3],
+) {
+  var bench = Bench(1s), course = Course {}
+  for leg in legs {
+    if leg.failing is some(wheel) { bench.fail_wheel(wheel) }
+    for cycle in 0..2000 {
+      size = if cycle < 100 and course.body.rate.length() < 9.3 { 1_000_000 } else { 0 }
+      push: Torque = [size * leg.push[0], size * leg.push[1], size * leg.push[2]]
+      bench.push_craft(push)
+      course.check_cycle(bench.play(torque_for(leg.efforts), leg.unload), push)
+      if course.is_excepted { return }
+    }
+  }
 }

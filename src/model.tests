@@ -252,37 +252,42 @@ pub data Body {
   turn_w: F64 = 1,
 }
 
-// The body after `seconds` of changing as fast as `pace` does.
-fn Body.moved(self, pace: Body, felt: Vector, external: Vector, seconds: F64) -> Body {
+// The body after a cycle, by Taylor's series. Euler's equations only add and multiply, so each term
+// follows from those before it. Within 10 rad/s, the terms that are left out are lost in rounding.
+fn Body.after_torques(self, felt: Vector, external: Vector) -> Body {
   moments: Vector = vec3(12, 10, 8)
-  gyroscopic = pace.rate.cross(pace.rate * moments + pace.stored)
-  Body {
-    rate: @rate + (felt + external - gyroscopic) / moments * seconds,
-    stored: @stored - felt * seconds,
-    turn: @turn + (pace.rate * pace.turn_w + pace.turn.cross(pace.rate)) * (seconds / 2),
-    turn_w: @turn_w - pace.turn.dot(pace.rate) * (seconds / 2),
-  }
-}
-
-// A cycle, in four steps of the classic Runge-Kutta method.
-fn Body.after_cycle(self, felt: Vector, external: Vector) -> Body {
-  seconds = 0.1 / 4
-  var body = self
-  for _ in 0..4 {
-    first = body
-    second = first.moved(first, felt, external, seconds / 2)
-    third = first.moved(second, felt, external, seconds / 2)
-    fourth = first.moved(third, felt, external, seconds)
-    for pace in [first, second, second, third, third, fourth] {
-      body = body.moved(pace, felt, external, seconds / 6)
+  var terms: List<Body> = [self], sum = self
+  for order in 1..=16 {
+    from_wheels: Vector = if order == 1 { felt } else { Vec3.zero() }
+    var torque: Vector = if order == 1 { felt + external } else { Vec3.zero() }
+    var turning: Vector = Vec3.zero(), turning_w = 0.0
+    for at, one in terms {
+      other = terms[order - 1 - at]
+      torque -= one.rate.cross(other.rate * moments + other.stored)
+      turning += one.rate * other.turn_w + other.turn.cross(one.rate)
+      turning_w -= other.turn.dot(one.rate)
     }
+
+    seconds = 0.1 / F64(order)
+    term = Body {
+      rate: torque / moments * seconds,
+      stored: -from_wheels * seconds,
+      turn: turning * (seconds / 2),
+      turn_w: turning_w * (seconds / 2),
+    }
+
+    terms.push(term)
+    sum.rate += term.rate
+    sum.stored += term.stored
+    sum.turn += term.turn
+    sum.turn_w += term.turn_w
   }
 
-  body
+  sum
 }
 
-// Checks a cycle's motion, and goes on from the reported one so that errors don't add up.
-pub fn Body.check_cycle(edit self, report: Report, external_torque: Torque) {
+// The torques in a cycle, in N·m: what the craft feels from its wheels, and from outside.
+fn torques_in(report: Report, external_torque: Torque) -> (Vector, Vector) {
   delivery = report.delivery
   thrust = vector_of(delivery.thrust.map(part => F64(part.units) / 1e12))
   net = vector_of(
@@ -290,21 +295,56 @@ pub fn Body.check_cycle(edit self, report: Report, external_torque: Torque) {
   )
 
   // The thrust comes from outside, and the craft feels its opposite from the wheels.
-  felt = net - thrust
-  external = vector_of(external_torque.map(part => F64(part) / 1e6)) + thrust
-  expected = @after_cycle(felt, external)
-  self = Body {
+  (net - thrust, vector_of(external_torque.map(part => F64(part) / 1e6)) + thrust)
+}
+
+fn body_in(report: Report) -> Body {
+  Body {
     rate: vector_of(report.craft.rate),
     stored: vector_of(report.momentum.stored),
     turn: vector_of(report.craft.attitude),
     turn_w: report.craft.attitude[3],
   }
+}
 
-  // The bench's steps of 10 ms leave an error in angle of up to 0.1 s * (10 ms)² * pace³ / 20,
-  // where `pace` is how fast things change, in rad/s. This allows twice that.
+// Checks a cycle's motion, and goes on from the reported one so that errors don't add up.
+pub fn Body.check_cycle(edit self, report: Report, external_torque: Torque) {
+  (felt, external) = torques_in(report, external_torque)
+  expected = @after_torques(felt, external)
+  self = body_in(report)
+
+  // The error in angle grows with `pace`, which is how fast things change, in rad/s. Above 10 rad/s
+  // the motion isn't to be relied on, so far more is allowed there.
   pace = @rate.length() + @stored.length() / 8 + ((felt.length() + external.length()) / 8).sqrt()
-  angle_error = 1e-6 * pace.powi(3)
+  angle_error = pace.powi(3) * if @rate.length() <= 10 { 1e-13 } else { 1e-6 }
   expect (@stored - expected.stored).length() <= 1e-13
   expect (@rate - expected.rate).length() <= 1e-13 + angle_error * pace
   expect (@turn - expected.turn).length() + (@turn_w - expected.turn_w).abs() <= 1e-13 + angle_error
+}
+
+// Whether the two are within 0.1° of each other, and within 0.005 rad/s on each axis. Quaternions
+// that are a small angle apart differ by half of that angle.
+fn Body.is_close_to(self, other: Body) -> Bool {
+  gap = (@turn - other.turn).length().hypot(@turn_w - other.turn_w)
+  (2 * gap).to_degrees() <= 0.1
+    and [@rate.x - other.rate.x, @rate.y - other.rate.y, @rate.z - other.rate.z].all(
+      part => part.abs() <= 0.005
+    )
+}
+
+// The craft's true path from the start of a flight, which takes no rate or attitude from the bench.
+pub data Course {
+  body: Body = Body {},
+  // The nudge is about what 1 µN·m on each axis gives in one cycle.
+  nudged: Body = Body { rate: vec3(1e-8, 1e-8, 1e-8) },
+  is_excepted: Bool = false,
+}
+
+// Checks a report against the true path, unless the flight has been too fast or too sensitive.
+pub fn Course.check_cycle(edit self, report: Report, external_torque: Torque) {
+  (felt, external) = torques_in(report, external_torque)
+  @body = @body.after_torques(felt, external)
+  @nudged = @nudged.after_torques(felt, external)
+  if @body.rate.length() > 10 or not @nudged.is_close_to(@body) { @is_excepted = true }
+  expect @is_excepted or body_in(report).is_close_to(@body)
 }
