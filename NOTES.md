@@ -36,6 +36,8 @@
 18. Fuel never goes below zero. Only thrust or the operator changes it, and no thrust is free.
 19. The warning is never off while a wheel is at its level or faster.
 20. Only the operator changes that level, and doing so changes no vote, wheel, fuel or motion.
+21. The craft's motion is right over a whole flight, and not only from one cycle to the next, within
+    the limits that README.md gives.
 
 ## Other rules that a user would notice
 - With two failed wheels, a command outside the others' plane is scaled to nothing, unless at some

@@ -119,8 +119,10 @@ Anything else is `refused`, with a `detail`, the `open_cycle`, and a `reason`: `
 - **The end of an unloading.** Stop when `unloadable` is small, such as under 0.01 N·m·s on each
   axis, and don't wait for zero. Each cycle's torque adds to it afresh, and so does keeping pace
   with a failed wheel that's coasting, so the thrusters would go on using fuel.
-- **A fast spin.** The craft's `rate` and `attitude` are meant to be right up to 10 rad/s. Above
-  that the bench keeps running, but they aren't to be relied on.
+- **The craft's motion.** In a flight that stays within 10 rad/s, each of the first 6,000 reports is
+  within 0.1° of the true `attitude`, and within 0.005 rad/s of the true `rate` on each axis. Flights
+  so sensitive that a tiny nudge changes their course, such as a spin close to the y axis, are
+  excepted. Outside those limits the bench keeps running, but the two aren't to be relied on.
 
 ## What's proved
 
@@ -204,9 +206,9 @@ The bench would stop if either weren't so, and the proofs say nothing about a ca
 
 - **The craft's motion,** which is in floating point. On generated flights, each cycle's `rate`,
   `attitude` and `stored` are compared with Euler's equations, given the reported `torque`, `drag`
-  and `thrust` and the external torque. The error that's allowed grows with the spin. Each cycle is
-  judged from the report before it, so that test misses an error that builds up over a flight.
-  REVIEWS.md has one, in a tumble of under 10 rad/s.
+  and `thrust` and the external torque. The error that's allowed grows with the spin. Generated
+  tumbles of 6,000 cycles are also followed from their start, and held to the limits above. There,
+  a flight counts as too sensitive once a nudge of 1e-8 rad/s at its start has grown past them.
 - **The server:** waking at the deadline, the size limit, the spelling of the JSON, and that each
   reply and report is sent, once and to the right address. That's tried on generated traffic,
   with callers that overlap and repeat themselves, and with the bench held up past a deadline.
