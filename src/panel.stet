@@ -133,19 +133,70 @@ pub fn Panel.has_quorum(self) -> Bool {
   @counted_commands().count(command => command is not none) >= 2
 }
 
-// A computer that agrees with another has a clean record. One that doesn't is a fault nearer to
-// being sidelined, unless there's no majority to say who was wrong.
+// How a vote went for one computer. With no majority, there's nobody to say who was wrong.
+table Mark    | weight: Int {
+  agreement   | -1
+  fault       | 1
+  no_majority | 0
+}
+
+spec fn mark_of(counted: Commands, computer: Computer) -> Mark {
+  if has_ally(counted, computer) { return :agreement }
+  if has_ally(counted, :a) or has_ally(counted, :b) { :fault } else { :no_majority }
+}
+
+// A computer's count of faults after one more vote. Once it's sidelined, no vote changes that.
+spec fn count_after(faults: Int, mark: Mark) -> Int {
+  if faults == 3 { return 3 }
+  match mark {
+    :agreement => 0
+    :fault => faults + 1
+    :no_majority => faults
+  }
+}
+
 pub spec fn counts_faults(before: Panel, after: Panel) -> Bool {
-  counted = before.counted_commands()
   every computer: Computer {
     after.faults[Int(computer)]
-      == if has_ally(counted, computer) {
-        0
-      } else if has_ally(counted, :a) or has_ally(counted, :b) {
-        min(before.faults[Int(computer)] + 1, 3)
-      } else {
-        before.faults[Int(computer)]
-      }
+      == count_after(before.faults[Int(computer)], mark_of(before.counted_commands(), computer))
+  }
+}
+
+// A computer's count after these votes, from the start or from when it was reinstated.
+spec fn count_from(marks: [Mark]) -> Int {
+  claim 0 <= result <= 3
+
+  last = marks.last() else return 0
+  count_after(count_from(marks[..marks.size - 1]), last)
+}
+
+// By how many the faults outnumber the agreements in a run of votes.
+spec fn excess(run: [Mark]) -> Int { run.sum(mark => mark.weight) }
+
+// However the votes go, a computer is sidelined as soon as its faults outnumber its agreements by
+// three over some run of them, and never otherwise.
+pub proof fn sidelines_for_any_bad_run(marks: [Mark]) {
+  claim (count_from(marks) == 3) == any end in 0..=marks.size {
+    any start in 0..=end { excess(marks[start..end]) >= 3 }
+  }
+
+  // Until then, its count is the excess of the worst run that ends with the latest vote.
+  claim if count_from(marks) < 3 {
+    every start in 0..=marks.size { excess(marks[start..]) <= count_from(marks) }
+      and any start in 0..=marks.size { excess(marks[start..]) == count_from(marks) }
+  }
+
+  if marks.last() is some(last) {
+    earlier = marks[..marks.size - 1]
+    sidelines_for_any_bad_run(earlier)
+    prove every start in 0..=earlier.size {
+      excess(marks[start..]) == excess(earlier[start..]) + last.weight
+    }
+
+    prove excess(marks[marks.size..]) == 0
+    prove every end in 0..=earlier.size {
+      every start in 0..=end { excess(marks[start..end]) == excess(earlier[start..end]) }
+    }
   }
 }
 

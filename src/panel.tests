@@ -116,3 +116,41 @@ test "a computer that's reinstated votes again, and a repeat doesn't clear its n
   panel.reinstate(:b)
   expect panel.faults == [0, 1, 0]
 }
+
+type Turn = agrees | is_wrong | is_silent | all_differ | is_reinstated
+
+// Each mark is 1 for a fault, or -1 for an agreement.
+fn has_bad_run(marks: [Int]) -> Bool {
+  for end in 0..=marks.size {
+    for start in 0..end {
+      if marks[start..end].sum() >= 3 { return true }
+    }
+  }
+
+  false
+}
+
+test "a computer is sidelined just when some run of cycles has three more faults than agreements" (
+  computer: Computer,
+  turns: List<Turn>,
+) {
+  var panel = Panel {}, marks = List<Int>()
+  for turn in turns {
+    var torques: [Torque?; 3] = [right, right, right]
+    match turn {
+      :agrees => marks.push(-1)
+      :is_wrong | :is_silent => {
+        torques[Int(computer)] = if turn == :is_wrong { wrong } else { none }
+        marks.push(1)
+      }
+      :all_differ => torques = [right, wrong, [1, 1, 1]]
+      :is_reinstated => {
+        if has_bad_run(marks) { marks.clear() }
+        panel.reinstate(computer)
+        continue
+      }
+    }
+
+    expect panel.play(torques).sidelined == if has_bad_run(marks) { [computer] } else { [] }
+  }
+}
