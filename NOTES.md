@@ -21,8 +21,9 @@
    torque, whole or scaled down by whole steps, without any.
 9. Commands agree if their torques are within 100 µN·m on every axis, and their `unload` is the
    same.
-10. Three faults with no agreement in between sideline a computer, and missing a cycle's deadline is
-    a fault.
+10. A computer is sidelined as soon as its faults outnumber its agreements by three over some run of
+    cycles, and never otherwise. Once reinstated, it starts afresh. Missing a cycle's deadline is a
+    fault.
 11. A sidelined computer breaks no tie. If the other two disagree, the wheels are asked for zero.
 12. A cycle is 0.1 s of simulated time, which passes when the cycle is decided. The computers can't
     skip a cycle number.
@@ -53,7 +54,7 @@
 - Before a computer is called missing, the bench handles the datagrams that have already arrived, up
   to 4,096 of them. So a command that came in time counts even if the bench was held up, and one
   that came late then counts too.
-- A vote with no majority neither adds nor clears a fault.
+- Reinstating a computer that isn't sidelined leaves its faults as they are.
 - A sidelined computer still gets the reports that it asks for. If it's reinstated, a command that
   it has already sent for the open cycle counts.
 - A midpoint is rounded toward zero, and a wheel's `rpm` is cut to three places.

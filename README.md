@@ -70,8 +70,11 @@ Anything else is `refused`, with a `detail`, the `open_cycle`, and a `reason`: `
   torque is the midpoint of two (`majority`) or the median of three (`unanimous`). `unload` is what
   those asked for. With `no_majority` there's no `torque`, the wheels are asked for zero, and
   `unload` is false.
-- **Sidelining.** To disagree or be missing while the other two agree is a fault, and agreeing clears
-  them. At its third fault, a computer's commands stop counting until it's reinstated.
+- **Sidelining.** To disagree or be missing while the other two agree is a fault. Agreeing takes
+  away one fault, if the computer has any, and a vote with no majority changes no count. When a
+  computer has three, its commands stop counting until it's reinstated, which clears all three. So
+  one that's wrong in two cycles of three is sidelined, and one that's wrong only every other cycle
+  stays in.
 - **`delivery`.** `torque` is the voted torque times `scale`. A failed wheel coasts, and the others
   cancel its friction. `scale` goes from 0 to 1 in steps of 0.000004. If at any of those the wheels
   can put exactly `torque` on the craft, and nothing else, then `drag` is zero and `scale` is the
@@ -138,6 +141,8 @@ numbers are in range and which requests are `malformed`.
 - A vote only sees commands for its own cycle, one from each computer. Cycle numbers go up by one.
 - Faults are counted as above, a computer that agrees with another isn't sidelined by that vote, and
   at most one is ever sidelined.
+- Counted that way from none, a computer is sidelined as soon as its faults outnumber its agreements
+  by three over some run of cycles, and never otherwise. Reinstating it puts it back to none.
 - A report's `outcome` is right, and each of its lists names just the computers that it should.
 - One command never runs a cycle. Once two count, it runs just when nobody is missing or the
   deadline has passed. The deadline is never put off or carried into the next cycle.

@@ -49,7 +49,11 @@ pub fn Voting.vote_if_due(edit self, now: MonotonicTime) -> Verdict? {
     heard.filter(one => heard.count(other => are_alike(@command_of(one), @command_of(other))) > 1)
   if not agreed.is_empty() {
     for computer in voters {
-      if agreed.has(computer) { @faults[computer] = 0 } else { @faults.increment(computer) }
+      if not agreed.has(computer) {
+        @faults.increment(computer)
+      } else if @faults.get(computer) is some(count) and count > 0 {
+        @faults[computer] = count - 1
+      }
     }
   }
 

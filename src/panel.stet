@@ -7,7 +7,7 @@ import ./vote { Commands, Demand, has_ally, is_decision, is_unload_decision, res
 
 const faults_to_sideline = 3
 
-// How many votes a computer has lost or missed since it last agreed with another.
+// Each vote that a computer loses or misses adds one, and each that it agrees in takes one away.
 type Faults = Int where 0 <= it <= faults_to_sideline
 
 pub data Command { cycle: Int, torque: Torque, unload: Bool = false }
@@ -149,7 +149,7 @@ spec fn mark_of(counted: Commands, computer: Computer) -> Mark {
 spec fn count_after(faults: Int, mark: Mark) -> Int {
   if faults == 3 { return 3 }
   match mark {
-    :agreement => 0
+    :agreement => max(faults - 1, 0)
     :fault => faults + 1
     :no_majority => faults
   }
@@ -256,7 +256,7 @@ pub fn Panel.close_cycle(edit self) -> Verdict {
 
 // The computer's count after a vote that had a majority.
 fn Panel.faults_after(self, commands: Commands, computer: Computer) -> Faults {
-  if vote.is_seconded(commands, computer) { return 0 }
+  if vote.is_seconded(commands, computer) { return max(@faults[Int(computer)] - 1, 0) }
   if @is_sidelined(computer) { faults_to_sideline } else { @faults[Int(computer)] + 1 }
 }
 

@@ -74,10 +74,12 @@ test "a computer is sidelined at its third fault in a row, whether it's wrong or
   expect panel.play([right, each(some(wrong), none), right]).sidelined == [:b]
 }
 
-test "agreeing clears a computer's faults" {
+test "agreeing takes away one fault, if the computer has any" {
   var panel = Panel {}
-  for torque in [wrong, wrong, right, wrong, wrong] { _ = panel.play([right, torque, right]) }
-  expect panel.sidelined().is_empty()
+  for (torque, faults) in [(wrong, 1), (wrong, 2), (right, 1), (right, 0), (right, 0), (wrong, 1)] {
+    _ = panel.play([right, torque, right])
+    expect panel.faults == [0, faults, 0]
+  }
 }
 
 test "a vote with no majority neither blames nor clears anyone" {
