@@ -10,7 +10,7 @@ import ./panel { Command }
 import ./protocol { ComputerChoice, Reason, Reply, Report, Request, Status, Waiting, WheelChoice }
 import ./sharing { WheelIndex }
 import ./torque { Torque }
-import ./wheel { Rpm }
+import ./wheel { Reading, Rpm }
 
 with scenarios
 
@@ -674,6 +674,28 @@ test "at the highest levels, the warning still comes a cycle before the limit" {
     }
 
     expect reports[599].rpms() == [6000, 6000, -6000, -6000]
+  })
+}
+
+test "at the highest level, the warning comes a cycle before the wheels are saturated" {
+  with_bench(() => {
+    _ = warn_from(6000)
+    reports = spin_up(598)
+    expect reports[596].wheels[0].rpm == 5970 and not reports[596].momentum.needs_unloading
+    expect reports[597].wheels[0] == Reading { rpm: 5980, condition: :working }
+    expect reports[597].momentum.needs_unloading and reports[597].momentum.warning_rpm == 6000
+    expect run_cycle([-200_000, 0, 0]).wheels[0] == Reading { rpm: 5999.202, condition: :saturated }
+  })
+}
+
+test "at the highest level, the warning is on from exactly 5,979 rpm" {
+  with_bench(() => {
+    _ = warn_from(6000)
+    _ = spin_up(597)
+    for (x, rpm) in [(-89_990, Rpm(5978.999)), (-10, Rpm(5979)), (10, Rpm(5978.999))] {
+      Report { wheels, momentum, .. } = run_cycle([x, 0, 0])
+      expect wheels[0].rpm == rpm and momentum.needs_unloading == (rpm == 5979)
+    }
   })
 }
 
