@@ -300,9 +300,9 @@ pub fn Bench.run_cycle_if_due(edit self, now: MonotonicTime) -> Report? {
     every wheel in @cluster.wheels { wheel.speed.abs() < ticks(@warning_rpm + 21) }
   }
 
-  // No wheel gets to its limit unless the warning was already on, even if the level has changed
-  // since the last report.
-  claim if any wheel in @cluster.wheels { wheel.speed.abs() >= ticks(6000) } {
+  // No wheel gets past 5,999 rpm, where it's saturated, unless the warning was already on, even if
+  // the level has changed since the last report.
+  claim if any wheel in @cluster.wheels { wheel.speed.abs() > ticks(5999) } {
     every level: WarningRpm { (old @cluster).needs_unloading(level) }
   }
 

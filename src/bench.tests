@@ -368,7 +368,7 @@ test "the bench agrees with the model once its wheels are saturated" (
 }
 
 // Drawn steps seldom set a level just before the wheels pass it.
-test "at any level, the bench warns as the model does, and before a wheel is at its limit" (
+test "at any level, the bench warns as the model does, and before a wheel is saturated" (
   level: Level,
   filling: [Effort; 3],
   failing: WheelIndex?,
@@ -379,7 +379,7 @@ test "at any level, the bench warns as the model does, and before a wheel is at 
     if cycle == 305 and failing is some(wheel) { trial.take_step(:fail_wheel(wheel)) }
     was_warned = trial.bench.status().momentum.needs_unloading
     trial.fly(filling, unload: false, cycles: 1)
-    expect was_warned or trial.bench.rpms().all(rpm => -6000 < rpm < 6000)
+    expect was_warned or trial.bench.rpms().all(rpm => -5999 <= rpm <= 5999)
   }
 }
 

@@ -230,10 +230,12 @@ pub fn Cluster.drive(edit self, command: Torque) -> Delivery {
   claim can_make(before, changes_between(before, self))
   claim every at in 0..4 { @wheels[at].has_failed == before.wheels[at].has_failed }
 
-  // The warning comes before a wheel is much past its level, and before any is at its limit.
+  // The warning comes before a wheel is much past its level, and before any is saturated.
   claim every level: WarningRpm {
     if not before.needs_unloading(level) {
-      every wheel in @wheels { wheel.speed.abs() < ticks(min(level + 21, 6000)) }
+      every wheel in @wheels {
+        wheel.speed.abs() < ticks(level + 21) and wheel.speed.abs() <= ticks(5999)
+      }
     }
   }
 
