@@ -1,12 +1,7 @@
 # Notes
 
 ## Open questions about the spec
-- **May a level over 5,980 rpm let a wheel reach its limit with no warning first?** Here it can't,
-  since that would break rule 7. A wheel gains up to 19.2 rpm in a cycle there, so with the level at
-  6,000, the warning would come only at the limit, and never for a wheel that stops a hair short of
-  it. So the warning is also on while any wheel is one cycle from its limit, which is from about
-  5,980.8 rpm. Such a level is still accepted, and shown as `warning_rpm`. The alternatives are to
-  drop rule 7 for those levels, or to refuse them.
+None.
 
 ## Rules that must always hold
 1. One wrong computer can never outvote two that agree.
@@ -16,7 +11,8 @@
 4. No wheel passes its speed limit or its motor's limit, and a failed wheel is never driven.
 5. A computer that keeps disagreeing is sidelined, and one that agrees with another never is.
 6. A computer by itself can't move the craft, use up a cycle, or speak for another.
-7. The warning to unload is on before any wheel reaches its speed limit, whatever its level.
+7. Whatever the level, no cycle takes a wheel that's within 5,999 rpm past that speed unless the
+   warning to unload was already on.
 8. The craft never feels drag in a cycle in which the wheels alone could have given it the voted
    torque, whole or scaled down by whole steps, without any.
 9. Commands agree if their torques are within 100 µN·m on every axis, and their `unload` is the
@@ -35,7 +31,7 @@
     `torque` and `drag` that the wheels alone would have given it in that cycle.
 17. The thrusters fire only in a cycle for which two agreeing computers asked them to.
 18. Fuel never goes below zero. Only thrust or the operator changes it, and no thrust is free.
-19. The warning is never off while a wheel is at its level or faster.
+19. The warning is never off while a wheel, failed or not, has reached its level or 5,979 rpm.
 20. Only the operator changes that level, and doing so changes no vote, wheel, fuel or motion.
 21. The craft's motion is right over a whole flight, and not only from one cycle to the next, within
     the limits that README.md gives.
@@ -58,8 +54,7 @@
 - A sidelined computer still gets the reports that it asks for. If it's reinstated, a command that
   it has already sent for the open cycle counts.
 - A midpoint is rounded toward zero, and a wheel's `rpm` is cut to three places.
-- A wheel is `saturated` within 1 rpm of its limit. A failed wheel's speed counts toward the warning.
-  For rule 7 it counts as if its motor worked, since it can be repaired before the next cycle.
+- A wheel is `saturated` within 1 rpm of its limit.
 - Wheels may change speed under a zero command, as after a repair, to even out what they store. The
   craft doesn't feel that.
 - `"unload":null` is `malformed`. So is a `set_fuel` or a `set_warning` with a bad number, even from

@@ -100,8 +100,8 @@ Anything else is `refused`, with a `detail`, the `open_cycle`, and a `reason`: `
 - **The warning**, `needs_unloading` in `momentum`, is true while any wheel, failed or not, is
   turning either way at `warning_rpm` or faster. That level starts at 4,800, and stays until it's
   set again. A new one counts at once, even in the open cycle, but a report that's sent again is as
-  it was. So that it always comes before the limit, the warning is also on while any wheel is one
-  cycle from that, which is from about 5,980.8 rpm. That only matters with a level over 5,980.
+  it was. Whatever the level, the warning is also on while any wheel, failed or not, is turning
+  either way at 5,979 rpm or faster, so that it always comes before a wheel is `saturated`.
 - **`fuel`**, in `momentum`, is a whole number of µN·m·s, and starts at 100,000,000. A cycle uses
   0.1 s times the sum of the sizes of the thrust's three parts, rounded up.
 - **`craft`** has moments of inertia of 12, 10 and 8 kg·m². `rate` is in rad/s about its own axes,
@@ -170,10 +170,9 @@ numbers are in range and which requests are `malformed`.
 
 **The warning**
 - In a new report or a status, `warning_rpm` is the level in force, and `needs_unloading` is true
-  just when a wheel is at that level or faster, or one cycle from its limit. Up to 5,980 rpm, the
-  level alone decides.
-- Whatever the level, the warning is on at least one cycle before a wheel reaches 6,000 rpm. With a
-  level of 5,980 or more, it may not come before the wheel is shown as `saturated`.
+  just when a wheel has reached that level or 5,979 rpm.
+- Whatever the level, no cycle takes a wheel past 5,999 rpm, where it's `saturated`, unless the
+  warning was already on.
 - If a cycle starts with the warning off, it leaves every wheel less than 21 rpm past the level.
 - Only the operator's `set_warning` changes the level, and it changes nothing else.
 

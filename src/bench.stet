@@ -344,6 +344,9 @@ fn Bench.run_cycle(edit self) -> Report {
   // These keep the proof of run_cycle_if_due short.
   claim identical(@craft, (old @craft).advanced(@cluster.momentum(), result.delivery.thrust))
   claim makes(changes_between(old @cluster, @cluster), result.delivery)
+  claim can_make(old @cluster, changes_between(old @cluster, @cluster))
+  claim result.delivery.thrust == [0, 0, 0]
+    or is_share_of_full(result.delivery.thrust, old @cluster)
 
   cycle = @panel.open_cycle
   verdict = @panel.close_cycle()

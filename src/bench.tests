@@ -246,8 +246,9 @@ table Level | rpm: Int {
   one_cycle | 10
   early     | 2000
   usual     | 4800
-  in_time   | 5980
-  too_late  | 5981
+  in_time   | 5979
+  too_late  | 5980
+  later     | 5981
   at_limit  | 6000
 }
 

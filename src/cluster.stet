@@ -5,8 +5,7 @@ import ./craft { Vector, cycle_seconds }
 import ./sharing { Scale, WheelIndex, can_deliver, each_wheel, reaction, share_out }
 import ./torque { FineTorque, Torque }
 import ./wheel {
-  Change, Reach, Reading, Speed, Wheel, friction, is_cycle_from_limit, is_possible, is_reading_of,
-  ticks, ticks_per_rpm,
+  Change, Reach, Reading, Speed, Wheel, friction, is_possible, is_reading_of, ticks, ticks_per_rpm,
 }
 
 // The speed at which the warning to unload comes on.
@@ -14,6 +13,10 @@ pub type WarningRpm = Int where 1 <= it <= 6000
 
 // Four fifths of the limit.
 pub const starting_warning_rpm = 4800
+
+// The warning is on from here whatever its level, so that it comes before a wheel is saturated.
+// That takes over 5,999 rpm, and a cycle adds at most 20.
+const latest_warning_rpm = 5979
 
 pub type Fraction = Decimal(6)
 
@@ -112,19 +115,13 @@ fn in_si_units(torque: [Int; 3]) -> Vector {
 }
 
 // Sharing keeps the fastest wheel as slow as it can, so a fast wheel means that much is stored, or
-// that a wheel failed while it was fast and the others have to keep pace with it. A level over
-// 5,980 rpm could come too late by itself, so a wheel that's one cycle from its limit also counts.
+// that a wheel failed while it was fast and the others have to keep pace with it.
 pub fn Cluster.needs_unloading(self, level: WarningRpm) -> Bool {
   claim result == any wheel in @wheels {
-    wheel.speed.abs() >= ticks(level) or is_cycle_from_limit(wheel.speed)
+    wheel.speed.abs() >= ticks(level) or wheel.speed.abs() >= ticks(5979)
   }
 
-  // Up to 5,980 rpm, the level alone decides.
-  claim if level <= 5980 {
-    result == any wheel in @wheels { wheel.speed.abs() >= ticks(level) }
-  }
-
-  @wheels.any(wheel => wheel.speed.abs() >= level * ticks_per_rpm or wheel.is_near_limit())
+  @wheels.any(wheel => wheel.speed.abs() >= min(level, latest_warning_rpm) * ticks_per_rpm)
 }
 
 pub spec fn changes_between(before: Cluster, after: Cluster) -> [Int; 4] {

@@ -49,16 +49,20 @@ test "with every wheel failed, they all coast to a stop" {
 }
 
 test "unloading is needed from the level on, either way, on any wheel" {
-  level: WarningRpm = each(1, 2000, 4800, 5980)
+  level: WarningRpm = each(1, 2000, 4800, 5978, 5979)
   expect not spinning_at([level - 1, 1 - level, level - 1, 1 - level]).needs_unloading(level)
   expect spinning_at([level, 0, 0, 0]).needs_unloading(level)
   expect spinning_at([0, 0, 0, -level]).needs_unloading(level)
 }
 
-test "a level near the limit still warns before a wheel gets there" {
-  level: WarningRpm = each(5981, 5990, 6000)
-  expect not spinning_at([5980, -5980, 5980, -5980]).needs_unloading(level)
-  expect spinning_at([0, -5981, 0, 0]).needs_unloading(level)
+test "at any higher level, unloading is needed from 5,979 rpm, either way, failed or not" {
+  level: WarningRpm = each(5980, 5981, 5990, 6000)
+  (at, way, has_failed) = (each(0..4), each(1, -1), each(false, true))
+  var cluster = Cluster {}
+  cluster.wheels[at] = Wheel { speed: way * 5979 * ticks_per_rpm, has_failed }
+  expect cluster.needs_unloading(level)
+  cluster.wheels[at].speed -= way
+  expect not cluster.needs_unloading(level)
 }
 
 test "the warning stays on for wheels that stop a hair short of the highest level" {

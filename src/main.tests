@@ -665,12 +665,12 @@ test "the warning comes on at the operator's level, and fires no thruster" {
   })
 }
 
-test "at the highest levels, the warning still comes a cycle before the limit" {
+test "at the highest levels, the warning still comes before the limit" {
   with_bench(() => {
-    _ = warn_from(each(5981, 5991, 6000))
+    _ = warn_from(each(5980, 5981, 5991, 6000))
     reports = spin_up(600)
     for report in reports {
-      expect report.momentum.needs_unloading == (report.cycle >= 599)
+      expect report.momentum.needs_unloading == (report.cycle >= 598)
     }
 
     expect reports[599].rpms() == [6000, 6000, -6000, -6000]

@@ -190,14 +190,11 @@ fn Wheels.can_reach(self, speeds: [Int]) -> Bool {
 
 fn top_speed(speeds: [Int]) -> Int { speeds.map(speed => speed.abs()).max() else 0 }
 
-// The warning is on from the level, and also once a motor could take a wheel to its limit.
+// The warning is on from the level, and from 5,979 rpm whatever the level.
 pub fn Wheels.check_warning(self, momentum: Momentum) {
-  repaired = Wheels { speeds: @speeds }
-  furthest = all_wheels.map(at => @speeds[at] + repaired.span(at).low)
-    + all_wheels.map(at => @speeds[at] + repaired.span(at).high)
   expect momentum.warning_rpm == @warning_rpm
   expect momentum.needs_unloading
-    == (top_speed(@speeds) >= @warning_rpm * rpm or top_speed(furthest) == 6000 * rpm)
+    == (top_speed(@speeds) >= @warning_rpm * rpm or top_speed(@speeds) >= 5979 * rpm)
 }
 
 // Checks a cycle's report and the speeds that it left. Two sets of speeds may be equally good, so

@@ -68,20 +68,6 @@ pub fn Wheel.reach(self) -> Reach {
   }
 }
 
-// Whether one cycle could leave a wheel of this speed at its limit, either way, if its motor works.
-pub spec fn is_cycle_from_limit(speed: Speed) -> Bool {
-  working = Wheel { speed }
-  is_possible(working, ticks(6000) - speed) or is_possible(working, ticks(-6000) - speed)
-}
-
-// A failed wheel counts too, since it may be repaired before the next cycle.
-pub fn Wheel.is_near_limit(self) -> Bool {
-  claim result == is_cycle_from_limit(@speed)
-  claim if result { @speed.abs() > ticks(5980) }
-
-  (@speed + @coasting()).abs() + max_motor_change >= max_speed
-}
-
 pub type Rpm = Decimal(3)
 pub type Condition = working | saturated | failed
 pub data Reading { rpm: Rpm, condition: Condition }

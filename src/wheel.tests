@@ -15,13 +15,6 @@ test "a wheel at its limit can hold its speed or slow down" {
   expect Wheel { speed: 6000 * rpm }.reach() == Reach { low: -rpm * 104 / 5, high: 0 }
 }
 
-test "a wheel is near its limit from the speed at which its motor could take it there" {
-  (way, has_failed) = (each(1, -1), each(false, true))
-  expect not Wheel { speed: way * rpm * 5_980_798 / 1000, has_failed }.is_near_limit()
-  expect Wheel { speed: way * rpm * 5_980_799 / 1000, has_failed }.is_near_limit()
-  expect Wheel { speed: way * rpm * 6000, has_failed }.is_near_limit()
-}
-
 test "a reading has the speed in rpm, and the wheel's condition" {
   expect Wheel { speed: -rpm * 3 / 2 }.reading() == Reading { rpm: -1.5, condition: :working }
   expect Wheel { speed: 5999 * rpm }.reading().condition == :working
