@@ -27,8 +27,9 @@ None.
 14. If the bench starts, each of the four callers can send any request of the protocol with its
     token, and be answered.
 15. No message, reply or log gives a token away.
-16. Unloading never disturbs the craft. The thrusters and wheels together give it exactly the
-    `torque` and `drag` that the wheels alone would have given it in that cycle.
+16. Unloading adds no net torque: the thrusters and wheels together give the craft exactly the
+    `torque` and `drag` that the wheels alone would have given it in that cycle. So it leaves a
+    still craft still, but can change the path of a turning one, which the wheels' momentum steers.
 17. The thrusters fire only in a cycle for which two agreeing computers asked them to.
 18. Fuel never goes below zero. Only thrust or the operator changes it, and no thrust is free.
 19. The warning is never off while a wheel, failed or not, has reached its level or 5,979 rpm.

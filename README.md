@@ -86,9 +86,9 @@ Anything else is `refused`, with a `detail`, the `open_cycle`, and a `reason`: `
 - **`thrust`** is what the thrusters put on the craft, in µN·m. They fire only in a cycle whose
   `vote.unload` is true, whether or not the warning is on. `scale`, `torque` and `drag` are still
   what the wheels alone would have given. On top of that, the wheels put the thrust's opposite on
-  the craft, so they give up momentum and the craft doesn't feel it. The full thrust on each axis
-  would remove in 0.1 s what was `unloadable` before the cycle, but is cut toward zero to whole µN·m
-  and limited to ±50,000. `thrust` is that times the largest fraction, from 0 to 1 in steps of
+  the craft, so they give up momentum, and unloading adds no net torque. The full thrust on each
+  axis would remove in 0.1 s what was `unloadable` before the cycle, but is cut toward zero to whole
+  µN·m and limited to ±50,000. `thrust` is that times the largest fraction, from 0 to 1 in steps of
   0.000004, that the fuel can pay for and the wheels can cancel exactly. It may be zero.
 - **`wheels`** 0 to 3 point along (1,1,1), (1,-1,-1), (-1,1,-1) and (-1,-1,1). Each is `working`,
   `saturated` or `failed`. The limit is 6,000 rpm. A motor adds up to 20 rpm a cycle, and friction
@@ -119,13 +119,17 @@ Anything else is `refused`, with a `detail`, the `open_cycle`, and a `reason`: `
 - **The warning.** `needs_unloading` goes by the fastest wheel, because a wheel near its limit has
   little left to give, whatever is stored. After a wheel fails at speed, it can stay on with nothing
   left to unload. So stop an unloading by `unloadable`.
+- **Unloading in a turn.** Unloading adds no net torque, and leaves a still craft still. But it can
+  change the path of a turning one, which the wheels' momentum steers. Send [100000,70000,40000] for
+  250 cycles and [0,0,0] for 350. With `unload` in those 350, the craft ends 46° from where it does
+  without.
 - **The end of an unloading.** Stop when `unloadable` is small, such as under 0.01 N·m·s on each
   axis, and don't wait for zero. Each cycle's torque adds to it afresh, and so does keeping pace
   with a failed wheel that's coasting, so the thrusters would go on using fuel.
 - **The craft's motion.** In a flight that stays within 10 rad/s, each of the first 6,000 reports is
-  within 0.1° of the true `attitude`, and within 0.005 rad/s of the true `rate` on each axis. Flights
-  so sensitive that a tiny nudge changes their course, such as a spin close to the y axis, are
-  excepted. Outside those limits the bench keeps running, but the two aren't to be relied on.
+  within 0.1° of the true `attitude`, and within 0.005 rad/s of the true `rate` on each axis.
+  Flights so sensitive that a tiny nudge changes their course, such as a spin close to the y axis,
+  are excepted. Outside those limits the bench keeps running, but the two aren't to be relied on.
 
 ## What's proved
 

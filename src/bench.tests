@@ -188,6 +188,20 @@ test "a tumble stays on its true path while the wheels are unloaded" {
   expect_motion(report, [0.8227, 0.7778, 7.9636], [0.3081, -0.6865, 0.6274, 0.2005])
 }
 
+test "unloading adds no net torque, but changes the path of a turning craft" {
+  (unload, rate) = each((false, [0.2083, 0.1750, 0.1250]), (true, [0.1965, 0.2043, -0.0943]))
+  var bench = Bench(1s)
+  _ = bench.play_until(250, [100_000, 70_000, 40_000])
+  reports = List.filled_by(350, _ => bench.play(no_torque, unload))
+  for report in reports {
+    expect report.delivery.torque == [0, 0, 0] and report.delivery.drag == [0, 0, 0]
+  }
+
+  for axis in 0..3 {
+    expect (reports[349].craft.rate[axis] - rate[axis]).abs() <= 1e-4
+  }
+}
+
 type Axis = Int where 0 <= it <= 2
 
 // How far a computer strays from what it should ask. With so few choices, commands are often equal,
