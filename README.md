@@ -109,10 +109,12 @@ Anything else is `refused`, with a `detail`, the `open_cycle`, and a `reason`: `
 
 ## Limits
 
-- **A flood.** All callers share one port. A command that a full socket drops is a lost datagram,
-  like any other. So a computer should repeat its command, well within the patience, until its
-  report comes. With `c` sending over 300,000 commands a second and the others repeating every
-  50 ms, neither was missing in any of 1,854 cycles.
+- **A flood.** All callers share one port, and flooding it needs no token. A command that a full
+  socket drops is a lost datagram, like any other. So a computer should repeat its command, well
+  within the patience, until its report comes. But repeating may not be enough against a hard flood,
+  or with a short patience. With three strangers sending junk as fast as they could, and the
+  computers repeating every 50 ms, five cycles ran in 40 s, and a healthy computer was `missing` in
+  one.
 - **Two failed wheels.** The bench is meant to ride out one failed wheel, and the vote takes no
   account of the wheels. It stays between any two commands that agree, even when that puts it
   outside the plane of the two working wheels, so that nothing is delivered.
