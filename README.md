@@ -232,7 +232,8 @@ The generated flights also compare the vote, the delivery and the warning with a
 src/model.tests. They draw commands at the edge of agreement, waits at the edge of the deadline,
 failed and saturated wheels, levels from 1 to 6,000 rpm, and unloading on the last of the fuel.
 test/run.stet flies the built program through a turn, with a lying computer and a failed wheel. It
-also has it hold still against a disturbance by unloading, and vote with a backlog in a real socket.
+also has it hold still against a disturbance by unloading, tumble for 6,000 cycles, and vote with a
+backlog in a real socket.
 
 ## The code
 

@@ -1,7 +1,7 @@
 // Flies the built bench over real sockets. Three computers steer the craft a quarter turn with a
 // feedback law, while one of them lies, a wheel fails and a stranger sends rubbish. Then they hold
-// it still against a disturbance by unloading. Last, it checks that a command which is waiting in a
-// real socket isn't called missing.
+// it still against a disturbance by unloading, and let it tumble. Last, it checks that a command
+// which is waiting in a real socket isn't called missing.
 import exec
 import json
 import net
@@ -155,6 +155,38 @@ fn hold_against_a_disturbance(port: net.Port) {
   }
 }
 
+// Where Euler's equations have the craft after 6,000 cycles, to four places.
+const rate_after_tumble: [F64; 3] = [1.0437, -1.5879, 8.5020]
+const attitude_after_tumble: [F64; 4] = [-0.4550, -0.0564, 0.1140, 0.8814]
+
+fn is_near(actual: json.Node, expected: [F64]) -> Bool {
+  for at, value in expected {
+    if not ((actual.item(at).float() - value).abs() <= 1e-4) { return false }
+  }
+
+  true
+}
+
+fn tumble(port: net.Port) {
+  computers = ["a", "b", "c"].map(name => connect(name, port))
+  operator = connect("operator", port)
+  for (torque, first, last) in [("[0,10000000,10000000]", 1, 65), ("[0,0,0]", 66, 6000)] {
+    operator.send(`{"type":"external_torque","torque":` + "{torque}}")
+    _ = operator.receive("status")
+    for cycle in first..=last {
+      for computer in computers { computer.send_command(cycle, [0, 0, 0]) }
+      for computer in computers { _ = computer.receive("report") }
+    }
+  }
+
+  operator.send(`{"type":"status"}`)
+  status = operator.receive("status")
+  if not is_near(status.at("craft").at("rate"), rate_after_tumble)
+      or not is_near(status.at("craft").at("attitude"), attitude_after_tumble) {
+    panic("the craft left its true path")
+  }
+}
+
 // The bench is held up from the second command until after the deadline.
 fn vote_behind_a_backlog(server: exec.Child, port: net.Port, patience: Duration) {
   computers = ["a", "b", "c"].map(name => connect(name, port))
@@ -208,6 +240,7 @@ fn with_bench<E>(patience: Duration, scenario: fn(exec.Child, net.Port) fails E)
 fn main() {
   with_bench(20s, (_, port) => fly(port))
   with_bench(20s, (_, port) => hold_against_a_disturbance(port))
+  with_bench(20s, (_, port) => tumble(port))
   patience = 3s
   with_bench(patience, (server, port) => vote_behind_a_backlog(server, port, patience))
 }
