@@ -192,11 +192,6 @@ pub proof fn sidelines_for_any_bad_run(marks: [Mark]) {
     prove every start in 0..=earlier.size {
       excess(marks[start..]) == excess(earlier[start..]) + last.weight
     }
-
-    prove excess(marks[marks.size..]) == 0
-    prove every end in 0..=earlier.size {
-      every start in 0..=end { excess(marks[start..end]) == excess(earlier[start..end]) }
-    }
   }
 }
 
