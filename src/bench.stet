@@ -345,8 +345,10 @@ fn Bench.run_cycle(edit self) -> Report {
   claim identical(@craft, (old @craft).advanced(@cluster.momentum(), result.delivery.thrust))
   claim makes(changes_between(old @cluster, @cluster), result.delivery)
   claim can_make(old @cluster, changes_between(old @cluster, @cluster))
-  claim result.delivery.thrust == [0, 0, 0]
-    or is_share_of_full(result.delivery.thrust, old @cluster)
+  claim every axis in 0..3 {
+    spec load = held_by_working(old @cluster, axis)
+    min(0, -load) <= result.delivery.thrust[axis].units <= max(0, -load)
+  }
 
   cycle = @panel.open_cycle
   verdict = @panel.close_cycle()
