@@ -64,7 +64,7 @@ Anything else is `refused`, with a `detail`, the `open_cycle`, and a `reason`: `
 
 - **Cycles** count from 1, and one is open at a time. It runs once every computer that isn't
   sidelined has sent its command, or `--patience` (1s by default, and at least 10ms) after two have.
-  Each is 0.1 s of simulated time.
+  With fewer than two, it waits. Each is 0.1 s of simulated time, which passes only when it runs.
 - **`vote`.** Commands agree if their torques are within 100 µN·m on every axis, and their `unload`
   is the same. Leaving that out means false. One that agrees with no other is left out, and the
   torque is the midpoint of two (`majority`) or the median of three (`unanimous`). `unload` is what
@@ -74,7 +74,7 @@ Anything else is `refused`, with a `detail`, the `open_cycle`, and a `reason`: `
   away one fault, if the computer has any, and a vote with no majority changes no count. When a
   computer has three, its commands stop counting until it's reinstated, which clears all three. So
   one that's wrong in two cycles of three is sidelined, and one that's wrong only every other cycle
-  stays in.
+  stays in. Reinstating a computer that isn't sidelined does nothing.
 - **`delivery`.** `torque` is the voted torque times `scale`. A failed wheel coasts, and the others
   cancel its friction. `scale` goes from 0 to 1 in steps of 0.000004. If at any of those the wheels
   can put exactly `torque` on the craft, and nothing else, then `drag` is zero and `scale` is the
@@ -91,9 +91,9 @@ Anything else is `refused`, with a `detail`, the `open_cycle`, and a `reason`: `
   µN·m and limited to ±50,000. `thrust` is that times the largest fraction, from 0 to 1 in steps of
   0.000004, that the fuel can pay for and the wheels can cancel exactly. It may be zero.
 - **`wheels`** 0 to 3 point along (1,1,1), (1,-1,-1), (-1,1,-1) and (-1,-1,1). Each is `working`,
-  `saturated` or `failed`. The limit is 6,000 rpm. A motor adds up to 20 rpm a cycle, and friction
-  takes 0.2 rpm and a ten-thousandth of the speed, but never reverses a wheel. Together the wheels
-  can give about 0.2 N·m, and store 6 N·m·s, about one axis.
+  `saturated` or `failed`. The limit is 6,000 rpm, and a wheel is `saturated` above 5,999. A motor
+  adds up to 20 rpm a cycle, and friction takes 0.2 rpm and a ten-thousandth of the speed, but never
+  reverses a wheel. Together the wheels can give about 0.2 N·m, and store 6 N·m·s, about one axis.
 - **`momentum`.** `stored` is what all the wheels hold, and `unloadable` is what those that haven't
   failed hold, in N·m·s about the craft's axes. To unload, send `"unload":true` in each cycle until
   `unloadable` is small.
