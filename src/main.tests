@@ -29,18 +29,12 @@ fn tokens_with(owner: Str, token: Str) -> Text {
   tokens_setting(everyone).replace(token_of(owner), token)
 }
 
-// Each caller has a socket of its own, which has the caller's name.
-fn with_bench(scenario: fn()) { with_options([], scenario) }
-
-fn with_options(options: List<Text>, scenario: fn()) {
-  scenarios.run(
-    main,
-    settings: options + ["--listen", "127.0.0.1:8090", tokens_setting(everyone)],
-    () => {
-      for name in everyone { udp_connect_to(name, 8090) }
-      scenario()
-    },
-  )
+// Starts the bench, and gives each caller a socket of its own, which has the caller's name.
+fn with_bench(options: List<Text> = [], tokens: Text = tokens_setting(everyone), scenario: fn()) {
+  scenarios.run(main, settings: options + ["--listen", "127.0.0.1:8090", tokens], () => {
+    for name in everyone { udp_connect_to(name, 8090) }
+    scenario()
+  })
 }
 
 // What the bench writes to standard error, as it exits with 2 and before it listens.
@@ -197,18 +191,10 @@ test "two commands are enough once the third is a second late" {
 }
 
 test "--patience sets how long the third command is waited for" {
-  scenarios.run(
-    main,
-    settings: ["--listen", "127.0.0.1:8090", "--patience", "5s", tokens_setting(everyone)],
-    () => {
-      for computer in ["a", "b"] {
-        udp_connect_to(computer, 8090)
-        _ = command(computer, 1, right)
-      }
-
-      expect next_reply("a", 4800ms) is none and next_reply("a", 300ms) is some(:report(_))
-    },
-  )
+  with_bench(options: ["--patience", "5s"], () => {
+    for computer in ["a", "b"] { _ = command(computer, 1, right) }
+    expect next_reply("a", 4800ms) is none and next_reply("a", 300ms) is some(:report(_))
+  })
 }
 
 test "the bench doesn't start with a patience under 10 ms" {
@@ -218,7 +204,7 @@ test "the bench doesn't start with a patience under 10 ms" {
 }
 
 test "a patience of exactly 10 ms is allowed" {
-  with_options(["--patience", "10ms"], () => {
+  with_bench(options: ["--patience", "10ms"], () => {
     for computer in ["a", "b"] { _ = command(computer, 1, [0, 0, 500]) }
     for computer in ["a", "b"] {
       vote = report_in(next_reply(computer)).vote
@@ -829,9 +815,8 @@ test "a datagram of 1,024 bytes is read, and a longer one is dropped whole" {
 fn conversation_with(secret: Str) -> List<Text> {
   var replies = List<Text>()
   tokens = everyone.map(name => "{name}:{secret}-{name}").join(",")
-  scenarios.run(main, settings: ["--listen", "127.0.0.1:8090", "TOKENS={tokens}"], () => {
+  with_bench(tokens: "TOKENS={tokens}", () => {
     since = checkpoint()
-    for name in everyone { udp_connect_to(name, 8090) }
     requests = [
       `{"type":"status"}`,
       `{"type":"launch"}`,
@@ -902,11 +887,7 @@ test "a request that can't be read is refused" {
 
 test "the bench doesn't start unless the tokens are for exactly the four callers" {
   names: List<Text> = each(["a", "b", "operator"], everyone + ["d"])
-  scenarios.run(main, autostart: false, () => {
-    since = checkpoint()
-    _ = start(["--listen", "127.0.0.1:8090", tokens_setting(names)])
-    expect since.exit_codes() == [2]
-  })
+  expect refusal_to_start([tokens_setting(names)]).contains("must name a, b, c and operator")
 }
 
 test "the bench doesn't start if a token has a space, and says whose without showing it" {
@@ -934,8 +915,7 @@ test "a token that's put where its name should be isn't shown" {
 
 test "a token of 512 bytes leaves room for the largest torque" {
   token = each("x".repeat(512), "é".repeat(256))
-  scenarios.run(main, settings: ["--listen", "127.0.0.1:8090", tokens_with("a", token)], () => {
-    udp_connect_to("a", 8090)
+  with_bench(tokens: tokens_with("a", token), () => {
     request = `{"type":"command","cycle":1,"torque":[-10000000,-10000000,-10000000]}`
     expect json.decode<Reply>(exchange("a", "{token} {request}"))
       == :waiting(Waiting { cycle: 1, missing: [:b, :c] })
@@ -1030,7 +1010,7 @@ fn Mirror.act(edit self, action: Action) {
 test "each caller is sent its own replies, and each report once, and nothing else" (
   actions: Actions,
 ) {
-  with_options(["--patience", "{patience}"], () => {
+  with_bench(options: ["--patience", "{patience}"], () => {
     var mirror = Mirror { now: Clock.monotonic() }
     for action in actions {
       mirror.act(action)
@@ -1086,7 +1066,7 @@ fn Datagram.contents(self) -> Text {
 // All that each caller receives, if the traffic comes well before a cycle's deadline.
 fn replies_to(traffic: [Datagram], is_held_up: Bool) -> Map<Text, Text> {
   var replies = Map.of(everyone, name => (name, Text("")))
-  with_options(["--patience", "{patience}"], () => {
+  with_bench(options: ["--patience", "{patience}"], () => {
     _ = command("a", 1, wrong)
     _ = command("b", 1, right)
     if is_held_up { main_host().pause(patience * 2) }
@@ -1201,7 +1181,7 @@ test "the bench answers every request under every token, or else says which it c
     return
   }
 
-  scenarios.run(main, settings: ["--listen", "127.0.0.1:8090", setting], () => {
+  with_bench(tokens: setting, () => {
     since = checkpoint()
     udp_connect_to("anyone", 8090)
     for (_, token) in listed {
