@@ -1,9 +1,10 @@
+import /test/near { is_near }
 import ./cluster { Delivery }
+import ./helpers { Slip, rpms }
 import ./model { Body, Course, Voting, Wheels }
 import ./protocol { ComputerChoice, ExternalTorque, FuelAmount, WarningLevel, WheelChoice }
 import ./sharing { WheelIndex }
 import ./torque { Torque }
-import ./wheel { Rpm }
 
 // Has all three computers ask for the same torque, and returns the report.
 fn Bench.play(edit self, torque: Torque, unload: Bool = false) -> Report {
@@ -51,28 +52,26 @@ fn saturated_by(torque: Torque, failing: WheelIndex) -> Bench {
   bench
 }
 
-fn Bench.rpms(self) -> List<Rpm> { @status().wheels.map(wheel => wheel.rpm) }
-
 test "backing out of saturation with a failed wheel has no drag" {
   var bench = saturated_by([100_000, 0, 0], failing: 0)
-  expect bench.rpms() == [-2852.220, -2922.601, 5999.999, 5999.999]
+  expect rpms(bench.status().wheels) == [-2852.220, -2922.601, 5999.999, 5999.999]
   expect bench.play([-5000, 0, 0]).delivery
     == Delivery { scale: 1, torque: [-5000, 0, 0], drag: [0, 0, 0] }
-  expect bench.rpms() == [-2851.735, -2922.116, 5999.485, 5999.485]
+  expect rpms(bench.status().wheels) == [-2851.735, -2922.116, 5999.485, 5999.485]
 }
 
 test "backing out has no drag with another wheel failed, and a torque on every axis" {
   var bench = saturated_by([0, -100_000, 0], failing: 2)
   expect bench.play([1000, 20_000, -3000]).delivery
     == Delivery { scale: 1, torque: [1000, 20_000, -3000], drag: [0, 0, 0] }
-  expect bench.rpms() == [2922.516, -5996.685, 2851.735, -5995.885]
+  expect rpms(bench.status().wheels) == [2922.516, -5996.685, 2851.735, -5995.885]
 }
 
 test "backing out too hard is scaled down, and has no drag" {
   var bench = saturated_by([100_000, 0, 0], failing: 0)
   expect bench.play([-600_000, 0, 0]).delivery
     == Delivery { scale: 0.177376, torque: [-106_425.6, 0, 0], drag: [0, 0, 0] }
-  expect bench.rpms() == [-2851.735, -2922.116, 5979.200, 5979.200]
+  expect rpms(bench.status().wheels) == [-2851.735, -2922.116, 5979.200, 5979.200]
 }
 
 test "a smaller scale with no drag is chosen over a larger one with drag" {
@@ -86,10 +85,10 @@ test "backing out gently has drag only until the wheels have room to cancel it" 
   var bench = saturated_by([100_000, 0, 0], failing: 0)
   expect bench.play([-2000, 0, 0]).delivery
     == Delivery { scale: 1, torque: [-2000, 0, 0], drag: [-1213.055097; 3] }
-  expect bench.rpms() == [-2851.735, -2922.601, 5999.599, 5999.599]
+  expect rpms(bench.status().wheels) == [-2851.735, -2922.601, 5999.599, 5999.599]
   expect bench.play([-2000, 0, 0]).delivery
     == Delivery { scale: 1, torque: [-2000, 0, 0], drag: [0, 0, 0] }
-  expect bench.rpms() == [-2851.249, -2922.116, 5999.685, 5999.685]
+  expect rpms(bench.status().wheels) == [-2851.249, -2922.116, 5999.685, 5999.685]
 }
 
 test "saturated wheels that hold still or push on can't cancel a failed wheel's friction" {
@@ -148,10 +147,8 @@ fn Bench.push_until(edit self, last: Int, torque: Torque) {
 
 // The true values are from Euler's equations, rounded to four places.
 fn expect_motion(report: Report, rate: [F64; 3], attitude: [F64; 4]) {
-  for axis in 0..3 { expect (report.craft.rate[axis] - rate[axis]).abs() <= 1e-4 }
-  for at in 0..4 {
-    expect (report.craft.attitude[at] - attitude[at]).abs() <= 1e-4
-  }
+  expect is_near(report.craft.rate, rate, 1e-4)
+  expect is_near(report.craft.attitude, attitude, 1e-4)
 }
 
 test "a tumble near the z axis stays on its true path" {
@@ -197,9 +194,7 @@ test "unloading adds no net torque, but changes the path of a turning craft" {
     expect report.delivery.torque == [0, 0, 0] and report.delivery.drag == [0, 0, 0]
   }
 
-  for axis in 0..3 {
-    expect (reports[349].craft.rate[axis] - rate[axis]).abs() <= 1e-4
-  }
+  expect is_near(reports[349].craft.rate, rate, 1e-4)
 }
 
 type Axis = Int where 0 <= it <= 2
@@ -266,7 +261,6 @@ table Level | rpm: Int {
   at_limit  | 6000
 }
 
-type Slip = Int where -2 <= it <= 1
 type Repeats = Int where 1 <= it <= 4
 
 type Step =
@@ -394,7 +388,7 @@ test "at any level, the bench warns as the model does, and before a wheel is sat
     if cycle == 305 and failing is some(wheel) { trial.take_step(:fail_wheel(wheel)) }
     was_warned = trial.bench.status().momentum.needs_unloading
     trial.fly(filling, unload: false, cycles: 1)
-    expect was_warned or trial.bench.rpms().all(rpm => -5999 <= rpm <= 5999)
+    expect was_warned or rpms(trial.bench.status().wheels).all(rpm => -5999 <= rpm <= 5999)
   }
 }
 

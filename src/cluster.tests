@@ -1,12 +1,11 @@
+import ./helpers { rpms }
 import ./sharing { full_scale }
 import ./wheel { max_speed, ticks_per_rpm }
 
 const no_drag: [FineTorque; 3] = [0, 0, 0]
 
-fn Cluster.rpms(self) -> List<Int> { @wheels.map(wheel => wheel.speed / ticks_per_rpm) }
-
-fn spinning_at(rpms: [Int; 4]) -> Cluster {
-  Cluster { wheels: each_wheel(at => Wheel { speed: rpms[at] * ticks_per_rpm }) }
+fn spinning_at(speeds: [Int; 4]) -> Cluster {
+  Cluster { wheels: each_wheel(at => Wheel { speed: speeds[at] * ticks_per_rpm }) }
 }
 
 test "the wheels turn against the craft, and their motors make up for friction" {
@@ -17,7 +16,7 @@ test "the wheels turn against the craft, and their motors make up for friction" 
   }
 
   _ = cluster.drive([0, 0, 0])
-  expect cluster.rpms() == [-400, -400, 400, 400]
+  expect rpms(cluster.readings()) == [-400, -400, 400, 400]
 }
 
 test "saturated wheels deliver nothing more that way, but can still go back" {
@@ -88,7 +87,7 @@ test "the wheels cancel a thrust with what their motors have left after the comm
   var cluster = copy start
   _ = cluster.drive([180_000, 0, 0])
   expect cluster.cancel([-46_000, 0, 0], full_scale, start) == full_scale / 2
-  expect cluster.readings().map(reading => reading.rpm) == [979.7, 979.7, -979.7, -979.7]
+  expect rpms(cluster.readings()) == [979.7, 979.7, -979.7, -979.7]
 }
 
 test "a thrust can use the motors' room that a command the other way has made" {
@@ -104,5 +103,5 @@ test "a failed wheel coasts only once in a cycle with a thrust" {
   var cluster = copy start
   _ = cluster.drive([0, 0, 0])
   expect cluster.cancel([-50_000, 0, 0], full_scale / 5, start) == full_scale / 5
-  expect cluster.readings().map(reading => reading.rpm) == [2999.5, 2999.5, -2998.5, -2998.5]
+  expect rpms(cluster.readings()) == [2999.5, 2999.5, -2998.5, -2998.5]
 }

@@ -1,12 +1,5 @@
 import vectors { vec3 }
-
-fn is_near(actual: [F64], expected: [F64], tolerance: F64 = 1e-9) -> Bool {
-  for at, value in actual {
-    if not ((value - expected[at]).abs() <= tolerance) { return false }
-  }
-
-  true
-}
+import /test/near { is_near }
 
 test "a steady torque turns the craft by half its acceleration times the time squared" {
   // The wheels take up -0.08 N·m about z for 10 s, so the craft gains 0.01 rad/s each second.

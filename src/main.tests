@@ -4,8 +4,10 @@ import tasks
 import server/scenarios {
   checkpoint, main_host, send_sigterm, start, udp_connect_to, wait, write_bytes,
 }
+import /test/near { is_near }
 import ./callers { Caller }
 import ./computer { Computer }
+import ./helpers { Slip, rpms }
 import ./panel { Command }
 import ./protocol { ComputerChoice, Reason, Reply, Report, Request, Status, Waiting, WheelChoice }
 import ./sharing { WheelIndex }
@@ -456,7 +458,7 @@ test "a torque that's too large is scaled down in the same direction" {
   with_bench(() => {
     report = run_cycle([0, 600_000, 200_000])
     expect report.delivery.scale == 0.25 and report.delivery.torque == [0, 150_000, 50_000]
-    expect report.wheels.map(wheel => wheel.rpm) == [-20, 20, -10, 10]
+    expect rpms(report.wheels) == [-20, 20, -10, 10]
   })
 }
 
@@ -466,10 +468,10 @@ test "the operator can fail a wheel, which the others make up for, and repair it
     expect ask("a", fail_wheel).reason() == :not_allowed
     expect ask("operator", fail_wheel) is :status(after) and after.wheels[1].condition == :failed
     report = run_cycle([40_000, 0, 0])
-    expect report.delivery.scale == 1 and report.wheels.map(wheel => wheel.rpm) == [0, 0, 8, 8]
+    expect report.delivery.scale == 1 and rpms(report.wheels) == [0, 0, 8, 8]
 
     _ = ask("operator", `{"type":"repair_wheel","wheel":1}`)
-    expect run_cycle([0, 0, 0]).wheels.map(wheel => wheel.rpm) == [-4, -4, 4, 4]
+    expect rpms(run_cycle([0, 0, 0]).wheels) == [-4, -4, 4, 4]
   })
 }
 
@@ -487,12 +489,6 @@ test "the vote takes no account of two failed wheels, even if nothing can then b
   })
 }
 
-fn Report.rpms(self) -> List<Rpm> { @wheels.map(wheel => wheel.rpm) }
-
-fn is_near(actual: [F64; 3], expected: [F64; 3]) -> Bool {
-  [0, 1, 2].all(axis => (actual[axis] - expected[axis]).abs() <= 1e-9)
-}
-
 // The craft has been held still against a disturbance, which has left 1 N·m·s in the wheels.
 fn with_loaded_bench(scenario: fn()) {
   with_bench(() => {
@@ -500,7 +496,7 @@ fn with_loaded_bench(scenario: fn()) {
     for _ in 0..100 { _ = run_cycle([-100_000, 0, 0]) }
     _ = ask("operator", `{"type":"external_torque","torque":[0,0,0]}`)
     Status { wheels, momentum, craft, .. } = status()
-    expect wheels.map(wheel => wheel.rpm) == [1000, 1000, -1000, -1000]
+    expect rpms(wheels) == [1000, 1000, -1000, -1000]
     expect is_near(momentum.stored, [1, 0, 0]) and momentum.unloadable == momentum.stored
     expect is_near(craft.rate, [0, 0, 0])
     scenario()
@@ -512,8 +508,9 @@ test "unloading stops the wheels without moving the craft, and then uses no more
     reports = List.filled_by(201, _ => run_cycle([0, 0, 0], unload: true))
     expect reports.all(report => report.vote.unload and is_near(report.craft.rate, [0, 0, 0]))
     expect reports[0].delivery.thrust == [-50_000, 0, 0]
-    expect reports[0].rpms() == [995, 995, -995, -995] and reports[0].momentum.fuel == 99_995_000
-    expect reports[199].rpms() == [0, 0, 0, 0] and reports[199].momentum.fuel == 99_000_000
+    expect rpms(reports[0].wheels) == [995, 995, -995, -995]
+      and reports[0].momentum.fuel == 99_995_000
+    expect rpms(reports[199].wheels) == [0, 0, 0, 0] and reports[199].momentum.fuel == 99_000_000
     expect reports[200].delivery.thrust == [0, 0, 0] and reports[200].momentum.fuel == 99_000_000
   })
 }
@@ -539,7 +536,7 @@ test "the voted torque comes first, and the thrust is what the motors can still 
     report = run_cycle([180_000, 0, 0], unload: true)
     expect report.delivery.scale == 1 and report.delivery.torque == [180_000, 0, 0]
     expect report.delivery.thrust == [-23_000, 0, 0] and report.momentum.fuel == 99_997_700
-    expect report.rpms() == [979.7, 979.7, -979.7, -979.7]
+    expect rpms(report.wheels) == [979.7, 979.7, -979.7, -979.7]
   })
 }
 
@@ -556,7 +553,7 @@ test "the thrust is what the fuel can pay for, and zero once the tank is empty" 
     _ = set_fuel("operator", "2000")
     last = run_cycle([0, 0, 0], unload: true)
     expect last.delivery.thrust == [-20_000, 0, 0] and last.momentum.fuel == 0
-    expect last.rpms() == [998, 998, -998, -998]
+    expect rpms(last.wheels) == [998, 998, -998, -998]
     dry = run_cycle([0, 0, 0], unload: true)
     expect dry.vote.unload and dry.delivery.thrust == [0, 0, 0] and dry.momentum.fuel == 0
   })
@@ -570,7 +567,8 @@ test "with a failed wheel, the thrusters remove what the others hold" {
     report = run_cycle([0, 0, 0], unload: true)
     expect report.delivery.thrust == [-50_000, 50_000, 50_000]
     expect report.delivery.torque == [0, 0, 0] and report.delivery.drag == [0, 0, 0]
-    expect report.rpms() == [999.7, 979.7, -1000.3, -1000.3] and report.momentum.fuel == 99_985_000
+    expect rpms(report.wheels) == [999.7, 979.7, -1000.3, -1000.3]
+      and report.momentum.fuel == 99_985_000
     expect is_near(report.craft.rate, [0, 0, 0])
   })
 }
@@ -582,7 +580,7 @@ test "the room that the thrusters make in saturated wheels is used from the next
     for millionths in [0, 500_000] {
       report = run_cycle([-100_000, 0, 0], unload: true)
       expect report.delivery.scale.units == millionths and report.delivery.thrust == [-50_000, 0, 0]
-      expect report.rpms() == [5995, 5995, -5995, -5995]
+      expect rpms(report.wheels) == [5995, 5995, -5995, -5995]
     }
   })
 }
@@ -659,7 +657,7 @@ test "at the highest levels, the warning still comes before the limit" {
       expect report.momentum.needs_unloading == (report.cycle >= 598)
     }
 
-    expect reports[599].rpms() == [6000, 6000, -6000, -6000]
+    expect rpms(reports[599].wheels) == [6000, 6000, -6000, -6000]
   })
 }
 
@@ -714,9 +712,9 @@ test "a failed wheel's speed counts against the level" {
     _ = ask("operator", `{"type":"fail_wheel","wheel":0}`)
     _ = warn_from(1000)
     reports = List.filled_by(100, _ => run_cycle([0, 0, 0], unload: true))
-    expect reports[0].rpms() == [999.7, 979.7, -1000.3, -1000.3]
+    expect rpms(reports[0].wheels) == [999.7, 979.7, -1000.3, -1000.3]
     expect reports[0].momentum.needs_unloading
-    expect reports[99].rpms() == [970.148, -0.297, -516.249, -516.249]
+    expect rpms(reports[99].wheels) == [970.148, -0.297, -516.249, -516.249]
     expect not reports[99].momentum.needs_unloading
     expect warn_from(970).momentum.needs_unloading
   })
@@ -930,8 +928,6 @@ test "the bench stops cleanly when it's told to, even while a deadline runs" {
     expect since.exit_codes() == [0] and checkpoint().at - since.at < 1000
   })
 }
-
-type Slip = Int where -2 <= it <= 1
 
 type Action =
   | command(Computer, Bool)

@@ -6,6 +6,7 @@ import exec
 import json
 import net
 import tasks
+import ./near { is_near }
 
 const cycles = 3000
 const max_datagram_size = 1024
@@ -159,14 +160,6 @@ fn hold_against_a_disturbance(port: net.Port) {
 const rate_after_tumble: [F64; 3] = [1.0437, -1.5879, 8.5020]
 const attitude_after_tumble: [F64; 4] = [-0.4550, -0.0564, 0.1140, 0.8814]
 
-fn is_near(actual: json.Node, expected: [F64]) -> Bool {
-  for at, value in expected {
-    if not ((actual.item(at).float() - value).abs() <= 1e-4) { return false }
-  }
-
-  true
-}
-
 fn tumble(port: net.Port) {
   computers = ["a", "b", "c"].map(name => connect(name, port))
   operator = connect("operator", port)
@@ -181,8 +174,8 @@ fn tumble(port: net.Port) {
 
   operator.send(`{"type":"status"}`)
   status = operator.receive("status")
-  if not is_near(status.at("craft").at("rate"), rate_after_tumble)
-      or not is_near(status.at("craft").at("attitude"), attitude_after_tumble) {
+  if not is_near(floats(status.at("craft").at("rate")), rate_after_tumble, 1e-4)
+      or not is_near(floats(status.at("craft").at("attitude")), attitude_after_tumble, 1e-4) {
     panic("the craft left its true path")
   }
 }
