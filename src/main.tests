@@ -1,4 +1,5 @@
-// These tests run the real main on a simulated network and clock.
+// How a scene starts the real main on a simulated network and clock, and talks to it. The scenes
+// are in src/scenes, in a file for each subject.
 import json
 import tasks
 import server/scenarios {
@@ -16,23 +17,22 @@ import ./wheel { Reading, Rpm }
 
 with scenarios
 
-const everyone: List<Text> = ["a", "b", "c", "operator"]
-const right: Torque = [5000, -2000, 0]
-const wrong: Torque = [0, 0, 9000]
+pub const everyone: List<Text> = ["a", "b", "c", "operator"]
+pub const right: Torque = [5000, -2000, 0]
+pub const wrong: Torque = [0, 0, 9000]
 
-fn token_of(caller: Str) -> Text { "the-secret-token-of-{caller}" }
+pub fn token_of(caller: Str) -> Text { "the-secret-token-of-{caller}" }
 
-fn tokens_setting(names: [Text]) -> Text {
+pub fn tokens_setting(names: [Text]) -> Text {
   "TOKENS={names.map(name => "{name}:{token_of(name)}").join(",")}"
 }
 
-// Everyone else has their usual token.
-fn tokens_with(owner: Str, token: Str) -> Text {
-  tokens_setting(everyone).replace(token_of(owner), token)
-}
-
 // Starts the bench, and gives each caller a socket of its own, which has the caller's name.
-fn with_bench(options: List<Text> = [], tokens: Text = tokens_setting(everyone), scenario: fn()) {
+pub fn with_bench(
+  options: List<Text> = [],
+  tokens: Text = tokens_setting(everyone),
+  scenario: fn(),
+) {
   scenarios.run(main, settings: options + ["--listen", "127.0.0.1:8090", tokens], () => {
     for name in everyone { udp_connect_to(name, 8090) }
     scenario()
@@ -40,7 +40,7 @@ fn with_bench(options: List<Text> = [], tokens: Text = tokens_setting(everyone),
 }
 
 // What the bench writes to standard error, as it exits with 2 and before it listens.
-fn refusal_to_start(settings: List<Text>) -> Text {
+pub fn refusal_to_start(settings: List<Text>) -> Text {
   var message = ""
   scenarios.run(main, autostart: false, () => {
     since = checkpoint()
@@ -53,35 +53,37 @@ fn refusal_to_start(settings: List<Text>) -> Text {
 }
 
 // Sends a datagram, unless it's empty, and returns the next one that arrives in time.
-fn exchange(socket: Str, datagram: [u8], limit: Duration = 100ms) -> Text {
+pub fn exchange(socket: Str, datagram: [u8], limit: Duration = 100ms) -> Text {
   write_bytes(socket, datagram, limit).bytes().utf8_lossy()
 }
 
-fn ask_raw(caller: Str, request: Str) -> Text { exchange(caller, "{token_of(caller)} {request}") }
+pub fn ask_raw(caller: Str, request: Str) -> Text {
+  exchange(caller, "{token_of(caller)} {request}")
+}
 
-fn ask(caller: Str, request: Str) -> Reply { json.decode<Reply>(ask_raw(caller, request)) }
+pub fn ask(caller: Str, request: Str) -> Reply { json.decode<Reply>(ask_raw(caller, request)) }
 
-fn status(caller: Str = "operator") -> Status {
+pub fn status(caller: Str = "operator") -> Status {
   :status(current) = ask(caller, `{"type":"status"}`) else panic("that isn't a status")
   current
 }
 
-fn command(computer: Str, cycle: Int, torque: Torque, unload: Bool = false) -> Reply {
+pub fn command(computer: Str, cycle: Int, torque: Torque, unload: Bool = false) -> Reply {
   rest = if unload { `,"unload":true}` } else { "}" }
   ask(computer, `{"type":"command","cycle":` + "{cycle},\"torque\":{json.encode(torque)}{rest}")
 }
 
-fn next_reply(caller: Str, limit: Duration = 100ms) -> Reply? {
+pub fn next_reply(caller: Str, limit: Duration = 100ms) -> Reply? {
   json.try_decode<Reply>(exchange(caller, [], limit))
 }
 
-fn report_in(reply: Reply?) -> Report {
+pub fn report_in(reply: Reply?) -> Report {
   some(:report(report)) = reply else panic("that isn't a report")
   report
 }
 
 // Has all three computers ask for the same in the open cycle.
-fn run_cycle(torque: Torque, unload: Bool = false) -> Report {
+pub fn run_cycle(torque: Torque, unload: Bool = false) -> Report {
   cycle = status().open_cycle
   for computer in ["a", "b"] { _ = command(computer, cycle, torque, unload) }
   report = report_in(command("c", cycle, torque, unload))
@@ -90,7 +92,7 @@ fn run_cycle(torque: Torque, unload: Bool = false) -> Report {
 }
 
 // Sends a command again and again until its report comes, passing over replies to earlier ones.
-fn insist(computer: Str, cycle: Int, torque: Torque, unload: Bool = false) -> Report {
+pub fn insist(computer: Str, cycle: Int, torque: Torque, unload: Bool = false) -> Report {
   for _ in 0..20 {
     if command(computer, cycle, torque, unload) is :report(report) and report.cycle == cycle {
       return report
@@ -102,8 +104,12 @@ fn insist(computer: Str, cycle: Int, torque: Torque, unload: Bool = false) -> Re
   panic("no report came")
 }
 
-fn Reply.reason(self) -> Reason? {
-  if self is :refused(refusal) { refusal.reason } else { none }
+pub fn reason_in(reply: Reply) -> Reason? {
+  if reply is :refused(refusal) { refusal.reason } else { none }
+}
+
+pub fn socket_of(caller: Caller) -> Text {
+  if caller is :computer(computer) { computer.name } else { "operator" }
 }
 
 test "any caller can ask for the status" {
@@ -274,7 +280,7 @@ test "a computer that sends early can't hurry the others" {
 test "equal commands with different cycle numbers make no majority" {
   with_bench(() => {
     _ = command("a", 1, right)
-    expect command("b", 2, right).reason() == :wrong_cycle
+    expect reason_in(command("b", 2, right)) == :wrong_cycle
     _ = command("c", 1, wrong)
     Report { vote, wheels, .. } = report_in(next_reply("a", 2s))
     expect wheels.all(wheel => wheel.rpm == 0)
@@ -298,7 +304,7 @@ test "a dead computer is sidelined, and isn't waited for until the operator rein
     expect report_in(next_reply("c")).vote == vote
 
     reinstate = `{"type":"reinstate","computer":"c"}`
-    expect ask("c", reinstate).reason() == :not_allowed and status().sidelined == [:c]
+    expect reason_in(ask("c", reinstate)) == :not_allowed and status().sidelined == [:c]
     expect ask("operator", reinstate) is :status(after) and after.missing == [:a, :b, :c]
   })
 }
@@ -385,9 +391,9 @@ test "a command that can't be counted is refused, with the cycle that's open" {
     expect command("a", 2, right) is :refused(refusal)
       and refusal.reason == :wrong_cycle
       and refusal.open_cycle == 1
-    expect command("operator", 1, right).reason() == :not_allowed
+    expect reason_in(command("operator", 1, right)) == :not_allowed
     _ = command("b", 1, right)
-    expect command("b", 1, wrong).reason() == :changed_command
+    expect reason_in(command("b", 1, wrong)) == :changed_command
     expect status().missing == [:a, :c]
   })
 }
@@ -400,15 +406,15 @@ fn command_with(members: Str) -> Text {
 test "unload is true or false, is false if it's left out, and can't be changed" {
   with_bench(() => {
     for value in ["1", "0", "null", `"true"`, "[true]"] {
-      expect ask("a", command_with(`,"unload":` + value)).reason() == :malformed
+      expect reason_in(ask("a", command_with(`,"unload":` + value))) == :malformed
     }
 
     expect ask("a", command_with("")) is :waiting(_)
     expect ask("a", command_with(`,"unload":false`)) is :waiting(_)
-    expect ask("a", command_with(`,"unload":true`)).reason() == :changed_command
+    expect reason_in(ask("a", command_with(`,"unload":true`))) == :changed_command
 
     expect ask("b", command_with(`,"unload":true`)) is :waiting(_)
-    expect ask("b", command_with("")).reason() == :changed_command
+    expect reason_in(ask("b", command_with(""))) == :changed_command
   })
 }
 
@@ -429,7 +435,7 @@ test "the craft turns the way that the torque asks" {
 test "only the operator can set an external torque, which acts in the cycles that follow" {
   with_bench(() => {
     request = `{"type":"external_torque","torque":[0,0,80000]}`
-    expect ask("a", request).reason() == :not_allowed
+    expect reason_in(ask("a", request)) == :not_allowed
     expect ask("operator", request) is :status(after) and after.craft.rate == [0, 0, 0]
     expect (run_cycle([0, 0, 0]).craft.rate[2] - 0.001).abs() < 1e-12
   })
@@ -442,10 +448,10 @@ fn set_fuel(caller: Str, amount: Str) -> Reply {
 test "only the operator can set the fuel, to a whole number from 0 to 1,000,000,000" {
   with_bench(() => {
     for amount in ["-1", "0.5", "1000000001", "null", `"5"`] {
-      expect set_fuel("operator", amount).reason() == :malformed
+      expect reason_in(set_fuel("operator", amount)) == :malformed
     }
 
-    expect set_fuel("a", "5").reason() == :not_allowed
+    expect reason_in(set_fuel("a", "5")) == :not_allowed
     expect status().momentum.fuel == 100_000_000
     for fuel in [1_000_000_000, 0] {
       expect set_fuel("operator", "{fuel}") is :status(after) and after.momentum.fuel == fuel
@@ -465,7 +471,7 @@ test "a torque that's too large is scaled down in the same direction" {
 test "the operator can fail a wheel, which the others make up for, and repair it" {
   with_bench(() => {
     fail_wheel = `{"type":"fail_wheel","wheel":1}`
-    expect ask("a", fail_wheel).reason() == :not_allowed
+    expect reason_in(ask("a", fail_wheel)) == :not_allowed
     expect ask("operator", fail_wheel) is :status(after) and after.wheels[1].condition == :failed
     report = run_cycle([40_000, 0, 0])
     expect report.delivery.scale == 1 and rpms(report.wheels) == [0, 0, 8, 8]
@@ -626,13 +632,13 @@ test "only the operator can set the warning's level, to a whole number from 1 to
   with_bench(() => {
     for caller in ["operator", "a"] {
       for rpm in ["0", "-2000", "2000.5", "6001", "2000.0", "2e3", "null", `"2000"`] {
-        expect set_warning(caller, rpm).reason() == :malformed
+        expect reason_in(set_warning(caller, rpm)) == :malformed
       }
 
-      expect ask(caller, `{"type":"set_warning"}`).reason() == :malformed
+      expect reason_in(ask(caller, `{"type":"set_warning"}`)) == :malformed
     }
 
-    expect set_warning("a", "2000").reason() == :not_allowed
+    expect reason_in(set_warning("a", "2000")) == :not_allowed
     expect status().momentum.warning_rpm == 4800
     for rpm in [1, 6000] { expect not warn_from(rpm).momentum.needs_unloading }
   })
@@ -809,62 +815,6 @@ test "a datagram of 1,024 bytes is read, and a longer one is dropped whole" {
   })
 }
 
-// Every reply to a conversation that has each kind of request and refusal, under these tokens.
-fn conversation_with(secret: Str) -> List<Text> {
-  var replies = List<Text>()
-  tokens = everyone.map(name => "{name}:{secret}-{name}").join(",")
-  with_bench(tokens: "TOKENS={tokens}", () => {
-    since = checkpoint()
-    requests = [
-      `{"type":"status"}`,
-      `{"type":"launch"}`,
-      `{"type":"reinstate","computer":"a"}`,
-      `{"type":"fail_wheel","wheel":0}`,
-      `{"type":"repair_wheel","wheel":0}`,
-      `{"type":"external_torque","torque":[0,0,1]}`,
-      `{"type":"set_fuel","fuel":1}`,
-      `{"type":"set_warning","rpm":1}`,
-      `{"type":"command","cycle":7,"torque":[0,0,1]}`,
-      `{"type":"command","cycle":1,"torque":[0,0,1]}`,
-    ]
-    replies.push(exchange("a", "{secret}-a"))
-    for request in requests {
-      for name in everyone { replies.push(exchange(name, "{secret}-{name} {request}")) }
-    }
-
-    for name in ["a", "b"] { replies.push(exchange(name, [])) }
-    for z in [1, 2] {
-      replies.push(
-        exchange("a", "{secret}-a " + `{"type":"command","cycle":2,"torque":[0,0,` + "{z}]}")
-      )
-    }
-
-    expect not since.was_logged(secret) and not since.output().contains(secret)
-  })
-
-  replies
-}
-
-test "no reply depends on what the tokens are, and none is logged" {
-  replies = conversation_with("the-first-secret")
-  expect replies.all(reply => not reply.is_empty())
-  expect replies == conversation_with("quite-another-and-longer-one")
-}
-
-test "a datagram without a known token gets no reply" {
-  with_bench(() => {
-    expect exchange("a", `{"type":"status"}`) == ""
-    expect exchange("a", `the-secret-token-of-d {"type":"status"}`) == ""
-    expect exchange("a", ` {"type":"status"}`) == ""
-    for near_miss in ["the-secret-token-of-", "the-secret-token-of-aa", "THE-SECRET-TOKEN-OF-A"] {
-      expect exchange("a", "{near_miss} " + `{"type":"status"}`) == ""
-    }
-
-    expect exchange("a", [0xff, ' ', 0]) == ""
-    expect status("a").open_cycle == 1
-  })
-}
-
 test "a request that can't be read is refused" {
   with_bench(() => {
     requests = [
@@ -878,45 +828,8 @@ test "a request that can't be read is refused" {
       `{"type":"command","cycle":1,"torque":[10000001,0,0]}`,
       `{"type":"command","cycle":1,"torque":[0,0,0],"computer":"b"}`,
     ]
-    for request in requests { expect ask("a", request).reason() == :malformed }
+    for request in requests { expect reason_in(ask("a", request)) == :malformed }
     expect status().missing == [:a, :b, :c]
-  })
-}
-
-test "the bench doesn't start unless the tokens are for exactly the four callers" {
-  names: List<Text> = each(["a", "b", "operator"], everyone + ["d"])
-  expect refusal_to_start([tokens_setting(names)]).contains("must name a, b, c and operator")
-}
-
-test "the bench doesn't start if a token has a space, and says whose without showing it" {
-  message = refusal_to_start([tokens_with("b", "correct horse battery")])
-  expect message.contains("b's token has a space")
-  expect not ["correct", "horse", "battery"].any(word => message.contains(word))
-}
-
-test "the bench doesn't start if a token is over 512 bytes, and says whose without showing it" {
-  (letter, count) = each(("x", 513), ("é", 257), ("x", 1000), ("x", 20_000))
-  message = refusal_to_start([tokens_with("operator", letter.repeat(count))])
-  expect message.contains("the operator's token is too long") and not message.contains(letter)
-}
-
-test "a token is checked as the JSON form spells it out, whatever the others hold" {
-  others = `"half-a-surrogate-\ud800":"a","secret,\"of\"-b":"b","the-operators-secret":"operator"`
-  message = refusal_to_start(["TOKENS=\{{others}," + `"correct\u0020horse":"c"}`])
-  expect message.contains("c's token has a space")
-}
-
-test "a token that's put where its name should be isn't shown" {
-  message = refusal_to_start(["{tokens_setting(everyone)},the-secret-token-of-d:flight computer"])
-  expect message.contains("must name a, b, c and operator") and not message.contains("secret")
-}
-
-test "a token of 512 bytes leaves room for the largest torque" {
-  token = each("x".repeat(512), "é".repeat(256))
-  with_bench(tokens: tokens_with("a", token), () => {
-    request = `{"type":"command","cycle":1,"torque":[-10000000,-10000000,-10000000]}`
-    expect json.decode<Reply>(exchange("a", "{token} {request}"))
-      == :waiting(Waiting { cycle: 1, missing: [:b, :c] })
   })
 }
 
@@ -949,10 +862,6 @@ type Mirror {
   now: MonotonicTime,
   open_cycle: Int = 1,
   awaiting_report: Set<Computer> = Set(),
-}
-
-fn socket_of(caller: Caller) -> Text {
-  if caller is :computer(computer) { computer.name } else { "operator" }
 }
 
 fn Mirror.expect_reports(edit self) {
@@ -1092,101 +1001,4 @@ test "holding the bench up past a deadline changes no reply to what came in time
   third: List<Datagram> = if does_third_vote { [:command(:c, 0, true, :bare)] } else { [] }
   traffic = earlier + third + later
   expect replies_to(traffic, is_held_up: true) == replies_to(traffic, is_held_up: false)
-}
-
-// A character that means something in a datagram or in TOKENS, or that looks as if it might.
-table Mark       | spelling: Str {
-  space          | " "
-  no_break_space | "\u{a0}"
-  accent         | "é"
-  colon          | ":"
-  comma          | ","
-  quote          | `"`
-  backslash      | `\`
-  open_brace     | "\{"
-  close_brace    | "}"
-}
-
-table TokenSize | bytes: Int {
-  usual         | 32
-  near_limit    | 511
-  at_limit      | 512
-  past_limit    | 513
-  past_datagram | 1024
-}
-
-type Position = first | middle | last
-type DrawnToken { owner: Caller, size: TokenSize, mark: Mark?, position: Position }
-type DrawnTokens = List<DrawnToken> where it.size <= 3
-
-// The number keeps two tokens from being the same. No message has a Z in it.
-fn DrawnToken.spelled(self, number: Int) -> Text {
-  mark = @mark?.spelling else ""
-  rest = "Z{number}".pad_end(@size.bytes - mark.size, 'Z')
-  match @position {
-    :first => "{mark}{rest}"
-    :middle => "Z{mark}{rest.trim_prefix("Z")}"
-    :last => "{rest}{mark}"
-  }
-}
-
-// Only the JSON form can hold a quote or a comma.
-fn setting_for(listed: [(Text, Text)], prefers_json: Bool) -> Text {
-  if prefers_json or listed.any(((_, token)) => token.contains(`"`) or token.contains(",")) {
-    members = listed.map(((name, token)) => "{json.quote(token)}: {json.quote(name)}")
-    "TOKENS= \{ {members.join(", ").replace("}", `\u007d`)} }"
-  } else {
-    "TOKENS={listed.map(((name, token)) => "{name}:{token}").join(",")}"
-  }
-}
-
-// Each kind of request, at its longest.
-const longest_requests: List<Text> = [
-  `{"type":"command","cycle":-9223372036854775808,"torque":[-10000000,-10000000,-10000000],`
-    + `"unload":false}`,
-  `{"type":"status"}`,
-  `{"type":"fail_wheel","wheel":0}`,
-  `{"type":"repair_wheel","wheel":0}`,
-  `{"type":"reinstate","computer":"a"}`,
-  `{"type":"external_torque","torque":[-10000000,-10000000,-10000000]}`,
-  `{"type":"set_fuel","fuel":1000000000}`,
-  `{"type":"set_warning","rpm":6000}`,
-]
-
-test "the bench answers every request under every token, or else says which it can't start with" (
-  drawn: DrawnTokens,
-  prefers_json: Bool,
-) {
-  var listed = List<(Text, Text)>(), complaints = List<Text>()
-  for name in everyone {
-    if not drawn.any(one => socket_of(one.owner) == name) { listed.push((name, token_of(name))) }
-  }
-
-  for number, one in drawn {
-    listed.push((socket_of(one.owner), one.spelled(number)))
-    whose = if one.owner is :computer(computer) { "{computer.name}'s" } else { "the operator's" }
-    if one.mark == :space { complaints.push("{whose} token has a space") }
-    if one.size.bytes > 512 { complaints.push("{whose} token is too long") }
-  }
-
-  setting = setting_for(listed, prefers_json)
-  if not complaints.is_empty() {
-    message = refusal_to_start([setting])
-    expect complaints.any(complaint => message.contains(complaint))
-    expect not message.contains("Z") and not message.contains("secret")
-    return
-  }
-
-  with_bench(tokens: setting, () => {
-    since = checkpoint()
-    udp_connect_to("anyone", 8090)
-    for (_, token) in listed {
-      for request in longest_requests {
-        reply = exchange("anyone", "{token} {request}")
-        expect json.decode<Reply>(reply).reason() != :malformed and not reply.contains("Z")
-      }
-    }
-
-    expect not since.was_logged("Z")
-  })
 }
