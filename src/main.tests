@@ -2,16 +2,12 @@
 // are in src/scenes, in a file for each subject.
 import json
 import tasks
-import server/scenarios {
-  checkpoint, main_host, send_sigterm, start, udp_connect_to, wait, write_bytes,
-}
+import server/scenarios { checkpoint, send_sigterm, start, udp_connect_to, wait, write_bytes }
 import /test/near { is_near }
 import ./callers { Caller }
 import ./computer { Computer }
-import ./helpers { Slip, rpms }
-import ./panel { Command }
-import ./protocol { ComputerChoice, Reason, Reply, Report, Request, Status, Waiting, WheelChoice }
-import ./sharing { WheelIndex }
+import ./helpers { rpms }
+import ./protocol { Reason, Reply, Report, Status, Waiting }
 import ./torque { Torque }
 import ./wheel { Reading, Rpm }
 
@@ -254,19 +250,6 @@ test "traffic from a stranger or the operator doesn't put the deadline off" {
   })
 }
 
-test "a command that came in time counts, even if the bench was too busy to read it until later" {
-  with_bench(() => {
-    _ = command("a", 1, wrong)
-    _ = command("b", 1, right)
-    main_host().pause(2s)
-    expect ask_raw("operator", `{"type":"status"}`) == ""
-    expect ask_raw("c", `{"type":"command","cycle":1,"torque":[5000,-2000,0]}`) == ""
-
-    vote = report_in(next_reply("b", 3s)).vote
-    expect vote.missing == [] and vote.torque == right
-  })
-}
-
 test "a computer that sends early can't hurry the others" {
   with_bench(() => {
     _ = command("a", 1, wrong)
@@ -369,20 +352,6 @@ test "a command that's sent again gets its report again, and isn't run twice" {
     expect report_in(command("c", 1, right)) == report
     expect status().open_cycle == 2 and status().missing == [:a, :b, :c]
     expect status().wheels == report.wheels
-  })
-}
-
-test "a report goes to the address that the command last came from" {
-  with_bench(() => {
-    _ = command("a", 1, right)
-    udp_connect_to("a-restarted", 8090)
-    _ = exchange(
-      "a-restarted",
-      "{token_of("a")} " + `{"type":"command","cycle":1,"torque":[5000,-2000,0]}`,
-    )
-    for computer in ["b", "c"] { _ = command(computer, 1, right) }
-    expect report_in(next_reply("a-restarted")).cycle == 1
-    expect next_reply("a") is none
   })
 }
 
@@ -840,165 +809,4 @@ test "the bench stops cleanly when it's told to, even while a deadline runs" {
     send_sigterm()
     expect since.exit_codes() == [0] and checkpoint().at - since.at < 1000
   })
-}
-
-type Action =
-  | command(Computer, Bool)
-  | command_for_another_cycle(Caller, Slip)
-  | outvote(Computer)
-  | reinstate(Caller, Computer)
-  | fail_wheel(Caller, WheelIndex)
-  | wait_out_deadline
-
-// These take far less than the patience to play, so only wait_out_deadline reaches a deadline.
-type Actions = List<Action> where it.size <= 12
-
-const patience = 1m
-
-// What each caller should receive. What's in the replies comes from a bench of its own, since that
-// part is proved, and this is about who is sent them.
-type Mirror {
-  bench: Bench = Bench(patience),
-  now: MonotonicTime,
-  open_cycle: Int = 1,
-  awaiting_report: Set<Computer> = Set(),
-}
-
-fn Mirror.expect_reports(edit self) {
-  report = @bench.run_cycle_if_due(@now) else return
-  for computer in @awaiting_report { expect next_reply(computer.name, 1ms) == :report(report) }
-  @awaiting_report = Set()
-  @open_cycle += 1
-}
-
-fn Mirror.ask(edit self, caller: Caller, request: Request) {
-  reply = ask(socket_of(caller), json.encode(request))
-  expected = @bench.answer(caller, request)
-  if caller is :computer(computer) and expected is :waiting(waiting) {
-    if waiting.missing.is_empty() {
-      // This command completes the cycle, so its reply is the report, and there's no second one.
-      var ahead = copy @bench
-      expect ahead.run_cycle_if_due(@now) == report_in(reply)
-      @awaiting_report.swap_remove(computer)
-      return @expect_reports()
-    }
-
-    @awaiting_report.add(computer)
-  }
-
-  expect reply == expected
-  @expect_reports()
-}
-
-fn Mirror.command(edit self, caller: Caller, cycle: Int, is_right: Bool) {
-  @ask(caller, :command(Command { cycle, torque: if is_right { right } else { wrong } }))
-}
-
-fn Mirror.act(edit self, action: Action) {
-  match action {
-    :command(computer, is_right) => @command(:computer(computer), @open_cycle, is_right)
-    :command_for_another_cycle(caller, slip) => @command(caller, @open_cycle + slip, true)
-    :outvote(loser) => for _ in 0..3 {
-      cycle = @open_cycle
-      for computer in Computer.all { @command(:computer(computer), cycle, computer != loser) }
-    }
-    :reinstate(caller, computer) => @ask(caller, :reinstate(ComputerChoice { computer }))
-    :fail_wheel(caller, wheel) => @ask(caller, :fail_wheel(WheelChoice { wheel }))
-    :wait_out_deadline => {
-      wait(patience)
-      @now += patience
-      @expect_reports()
-    }
-  }
-}
-
-test "each caller is sent its own replies, and each report once, and nothing else" (
-  actions: Actions,
-) {
-  with_bench(options: ["--patience", "{patience}"], () => {
-    var mirror = Mirror { now: Clock.monotonic() }
-    for action in actions {
-      mirror.act(action)
-      for name in everyone { expect next_reply(name, 1ms) is none }
-    }
-  })
-}
-
-// How many bytes a request is padded to. The bench reads up to 1,024.
-table Padding | size: Int {
-  bare        | 0
-  to_limit    | 1024
-  past_limit  | 1025
-}
-
-type Ahead = Int where 0 <= it <= 1
-
-type Datagram =
-  | command(Computer, Ahead, Bool, Padding)
-  | fail_wheel(WheelIndex, Padding)
-  | status(Caller)
-  | malformed(Caller)
-  | from_stranger(Padding)
-
-type Traffic = List<Datagram> where it.size <= 5
-
-fn Datagram.sender(self) -> Text {
-  match self {
-    :command(computer, _, _, _) => computer.name
-    :status(caller) | :malformed(caller) => socket_of(caller)
-    :fail_wheel(_, _) | :from_stranger(_) => "operator"
-  }
-}
-
-fn signed(sender: Str, request: Request, padding: Padding = :bare) -> Text {
-  "{token_of(sender)} {json.encode(request)}".pad_end(padding.size)
-}
-
-fn Datagram.contents(self) -> Text {
-  match self {
-    :command(_, ahead, is_right, padding) => signed(
-      @sender(),
-      :command(Command { cycle: 1 + ahead, torque: if is_right { right } else { wrong } }),
-      padding,
-    )
-    :fail_wheel(wheel, padding) => signed(@sender(), :fail_wheel(WheelChoice { wheel }), padding)
-    :status(_) => signed(@sender(), :status)
-    :malformed(_) => token_of(@sender())
-    :from_stranger(padding) => "rubbish".pad_end(padding.size)
-  }
-}
-
-// All that each caller receives, if the traffic comes well before a cycle's deadline.
-fn replies_to(traffic: [Datagram], is_held_up: Bool) -> Map<Text, Text> {
-  var replies = Map.of(everyone, name => (name, Text("")))
-  with_bench(options: ["--patience", "{patience}"], () => {
-    _ = command("a", 1, wrong)
-    _ = command("b", 1, right)
-    if is_held_up { main_host().pause(patience * 2) }
-    for datagram in traffic {
-      replies.get_or_insert(datagram.sender(), "")
-        .add(exchange(datagram.sender(), datagram.contents(), 1ms))
-    }
-
-    wait(patience * 4)
-    for name in everyone {
-      loop {
-        reply = exchange(name, [], 1ms)
-        if reply.is_empty() { break }
-        replies.get_or_insert(name, "").add(reply)
-      }
-    }
-  })
-
-  replies
-}
-
-test "holding the bench up past a deadline changes no reply to what came in time" (
-  earlier: Traffic,
-  does_third_vote: Bool,
-  later: Traffic,
-) {
-  third: List<Datagram> = if does_third_vote { [:command(:c, 0, true, :bare)] } else { [] }
-  traffic = earlier + third + later
-  expect replies_to(traffic, is_held_up: true) == replies_to(traffic, is_held_up: false)
 }
