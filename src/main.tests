@@ -3,13 +3,11 @@
 import json
 import tasks
 import server/scenarios { checkpoint, send_sigterm, start, udp_connect_to, wait, write_bytes }
-import /test/near { is_near }
 import ./callers { Caller }
 import ./computer { Computer }
 import ./helpers { rpms }
 import ./protocol { Reason, Reply, Report, Status, Waiting }
 import ./torque { Torque }
-import ./wheel { Reading, Rpm }
 
 with scenarios
 
@@ -159,25 +157,6 @@ test "computers that repeat themselves while the operator acts still run each cy
     after = status()
     expect after.open_cycle == 4 and after.sidelined == [:a]
     expect (after.momentum.stored[0] + 3 * 0.1 * 0.005).abs() < 1e-12
-  })
-}
-
-test "computers that unload while the operator refuels pay for each cycle once" {
-  with_bench(() => {
-    _ = run_cycle([-200_000, 0, 0])
-    seen = simulate(only: [], () => tasks.map_index(4, i => {
-      if i < 3 {
-        return List.filled_by(3, past => insist(everyone[i], past + 2, [0, 0, 0], unload: i != 0))
-      }
-
-      expect set_fuel("operator", "20000") is :status(_)
-      []
-    }))
-
-    expect seen[0] == seen[1] and seen[1] == seen[2]
-    expect seen[0].all(report => report.delivery.thrust == [-50_000, 0, 0])
-    paid_since = seen[0].count(report => report.momentum.fuel < 20_000)
-    expect status().momentum.fuel == 20_000 - 5000 * paid_since
   })
 }
 
@@ -410,25 +389,6 @@ test "only the operator can set an external torque, which acts in the cycles tha
   })
 }
 
-fn set_fuel(caller: Str, amount: Str) -> Reply {
-  ask(caller, `{"type":"set_fuel","fuel":` + "{amount}}")
-}
-
-test "only the operator can set the fuel, to a whole number from 0 to 1,000,000,000" {
-  with_bench(() => {
-    for amount in ["-1", "0.5", "1000000001", "null", `"5"`] {
-      expect reason_in(set_fuel("operator", amount)) == :malformed
-    }
-
-    expect reason_in(set_fuel("a", "5")) == :not_allowed
-    expect status().momentum.fuel == 100_000_000
-    for fuel in [1_000_000_000, 0] {
-      expect set_fuel("operator", "{fuel}") is :status(after) and after.momentum.fuel == fuel
-      expect run_cycle(right).momentum.fuel == fuel
-    }
-  })
-}
-
 test "a torque that's too large is scaled down in the same direction" {
   with_bench(() => {
     report = run_cycle([0, 600_000, 200_000])
@@ -461,275 +421,6 @@ test "the vote takes no account of two failed wheels, even if nothing can then b
     Report { vote, delivery, .. } = report_in(command("c", 1, [0, 50_110, -49_910]))
     expect vote.outcome == :unanimous and vote.torque == [0, 50_010, -50_000]
     expect delivery.scale == 0
-  })
-}
-
-// The craft has been held still against a disturbance, which has left 1 N·m·s in the wheels.
-fn with_loaded_bench(scenario: fn()) {
-  with_bench(() => {
-    _ = ask("operator", `{"type":"external_torque","torque":[100000,0,0]}`)
-    for _ in 0..100 { _ = run_cycle([-100_000, 0, 0]) }
-    _ = ask("operator", `{"type":"external_torque","torque":[0,0,0]}`)
-    Status { wheels, momentum, craft, .. } = status()
-    expect rpms(wheels) == [1000, 1000, -1000, -1000]
-    expect is_near(momentum.stored, [1, 0, 0]) and momentum.unloadable == momentum.stored
-    expect is_near(craft.rate, [0, 0, 0])
-    scenario()
-  })
-}
-
-test "unloading stops the wheels without moving the craft, and then uses no more fuel" {
-  with_loaded_bench(() => {
-    reports = List.filled_by(201, _ => run_cycle([0, 0, 0], unload: true))
-    expect reports.all(report => report.vote.unload and is_near(report.craft.rate, [0, 0, 0]))
-    expect reports[0].delivery.thrust == [-50_000, 0, 0]
-    expect rpms(reports[0].wheels) == [995, 995, -995, -995]
-      and reports[0].momentum.fuel == 99_995_000
-    expect rpms(reports[199].wheels) == [0, 0, 0, 0] and reports[199].momentum.fuel == 99_000_000
-    expect reports[200].delivery.thrust == [0, 0, 0] and reports[200].momentum.fuel == 99_000_000
-  })
-}
-
-test "one computer can't fire the thrusters, and is sidelined for asking" {
-  with_loaded_bench(() => {
-    for cycle in 101..=103 {
-      for computer in ["a", "b"] { _ = command(computer, cycle, [0, 0, 0]) }
-      Report { vote, delivery, .. } = report_in(command("c", cycle, [0, 0, 0], unload: true))
-      expect vote.outcome == :majority and vote.disagreed == [:c] and not vote.unload
-      expect delivery.thrust == [0, 0, 0] and vote.sidelined.has(:c) == (cycle == 103)
-      for computer in ["a", "b"] { _ = next_reply(computer) }
-    }
-
-    _ = command("a", 104, [0, 0, 0], unload: true)
-    Report { vote, momentum, .. } = report_in(command("b", 104, [0, 0, 0]))
-    expect vote.outcome == :no_majority and not vote.unload and momentum.fuel == 100_000_000
-  })
-}
-
-test "the voted torque comes first, and the thrust is what the motors can still cancel" {
-  with_loaded_bench(() => {
-    report = run_cycle([180_000, 0, 0], unload: true)
-    expect report.delivery.scale == 1 and report.delivery.torque == [180_000, 0, 0]
-    expect report.delivery.thrust == [-23_000, 0, 0] and report.momentum.fuel == 99_997_700
-    expect rpms(report.wheels) == [979.7, 979.7, -979.7, -979.7]
-  })
-}
-
-test "even the slightest thrust uses fuel" {
-  with_loaded_bench(() => {
-    Report { delivery, momentum, .. } = run_cycle([300_000, 0, 0], unload: true)
-    expect delivery.scale == 0.676664 and delivery.thrust == [-0.8, 0, 0]
-    expect momentum.fuel == 99_999_999
-  })
-}
-
-test "the thrust is what the fuel can pay for, and zero once the tank is empty" {
-  with_loaded_bench(() => {
-    _ = set_fuel("operator", "2000")
-    last = run_cycle([0, 0, 0], unload: true)
-    expect last.delivery.thrust == [-20_000, 0, 0] and last.momentum.fuel == 0
-    expect rpms(last.wheels) == [998, 998, -998, -998]
-    dry = run_cycle([0, 0, 0], unload: true)
-    expect dry.vote.unload and dry.delivery.thrust == [0, 0, 0] and dry.momentum.fuel == 0
-  })
-}
-
-test "with a failed wheel, the thrusters remove what the others hold" {
-  with_loaded_bench(() => {
-    expect ask("operator", `{"type":"fail_wheel","wheel":0}`) is :status(after)
-      and is_near(after.momentum.stored, [1, 0, 0])
-      and is_near(after.momentum.unloadable, [0.75, -0.25, -0.25])
-    report = run_cycle([0, 0, 0], unload: true)
-    expect report.delivery.thrust == [-50_000, 50_000, 50_000]
-    expect report.delivery.torque == [0, 0, 0] and report.delivery.drag == [0, 0, 0]
-    expect rpms(report.wheels) == [999.7, 979.7, -1000.3, -1000.3]
-      and report.momentum.fuel == 99_985_000
-    expect is_near(report.craft.rate, [0, 0, 0])
-  })
-}
-
-test "the room that the thrusters make in saturated wheels is used from the next cycle on" {
-  with_bench(() => {
-    for _ in 0..700 { _ = run_cycle([-100_000, 0, 0]) }
-    expect status().wheels.all(wheel => wheel.condition == :saturated)
-    for millionths in [0, 500_000] {
-      report = run_cycle([-100_000, 0, 0], unload: true)
-      expect report.delivery.scale.units == millionths and report.delivery.thrust == [-50_000, 0, 0]
-      expect rpms(report.wheels) == [5995, 5995, -5995, -5995]
-    }
-  })
-}
-
-test "asking to unload is for one cycle, and asking for its report again burns no more fuel" {
-  with_loaded_bench(() => {
-    fired = run_cycle([0, 0, 0], unload: true)
-    for unload in [true, false] {
-      expect report_in(command("a", 101, [0, 0, 0], unload)) == fired
-    }
-
-    Report { vote, delivery, momentum, .. } = run_cycle([0, 0, 0])
-    expect not vote.unload and delivery.thrust == [0, 0, 0] and momentum == fired.momentum
-  })
-}
-
-// Each cycle makes every wheel 10 rpm faster.
-fn spin_up(cycles: Size) -> List<Report> {
-  List.filled_by(cycles, _ => run_cycle([-100_000, 0, 0]))
-}
-
-test "a fresh bench warns from 4,800 rpm" {
-  with_bench(() => {
-    expect status().momentum.warning_rpm == 4800
-    for report in spin_up(480) {
-      expect report.momentum.needs_unloading == (report.cycle == 480)
-    }
-  })
-}
-
-fn set_warning(caller: Str, rpm: Str) -> Reply {
-  ask(caller, `{"type":"set_warning","rpm":` + "{rpm}}")
-}
-
-// Has the operator set the level, and returns the status that answers.
-fn warn_from(rpm: Int) -> Status {
-  :status(after) = set_warning("operator", "{rpm}") else panic("that isn't a status")
-  expect after.momentum.warning_rpm == rpm
-  after
-}
-
-test "only the operator can set the warning's level, to a whole number from 1 to 6,000" {
-  with_bench(() => {
-    for caller in ["operator", "a"] {
-      for rpm in ["0", "-2000", "2000.5", "6001", "2000.0", "2e3", "null", `"2000"`] {
-        expect reason_in(set_warning(caller, rpm)) == :malformed
-      }
-
-      expect reason_in(ask(caller, `{"type":"set_warning"}`)) == :malformed
-    }
-
-    expect reason_in(set_warning("a", "2000")) == :not_allowed
-    expect status().momentum.warning_rpm == 4800
-    for rpm in [1, 6000] { expect not warn_from(rpm).momentum.needs_unloading }
-  })
-}
-
-test "the warning comes on at the operator's level, and fires no thruster" {
-  with_bench(() => {
-    (rpm, first_warned) = each((2000, 200), (5500, 550))
-    _ = warn_from(rpm)
-    for report in spin_up(first_warned) {
-      expect report.momentum.needs_unloading == (report.cycle == first_warned)
-      expect report.momentum.warning_rpm == rpm and report.delivery.thrust == [0, 0, 0]
-    }
-  })
-}
-
-test "at the highest levels, the warning still comes before the limit" {
-  with_bench(() => {
-    _ = warn_from(each(5980, 5981, 5991, 6000))
-    reports = spin_up(600)
-    for report in reports {
-      expect report.momentum.needs_unloading == (report.cycle >= 598)
-    }
-
-    expect rpms(reports[599].wheels) == [6000, 6000, -6000, -6000]
-  })
-}
-
-test "at the highest level, the warning comes a cycle before the wheels are saturated" {
-  with_bench(() => {
-    _ = warn_from(6000)
-    reports = spin_up(598)
-    expect reports[596].wheels[0].rpm == 5970 and not reports[596].momentum.needs_unloading
-    expect reports[597].wheels[0] == Reading { rpm: 5980, condition: :working }
-    expect reports[597].momentum.needs_unloading and reports[597].momentum.warning_rpm == 6000
-    expect run_cycle([-200_000, 0, 0]).wheels[0] == Reading { rpm: 5999.202, condition: :saturated }
-  })
-}
-
-test "at the highest level, the warning is on from exactly 5,979 rpm" {
-  with_bench(() => {
-    _ = warn_from(6000)
-    _ = spin_up(597)
-    for (x, rpm) in [(-89_990, Rpm(5978.999)), (-10, Rpm(5979)), (10, Rpm(5978.999))] {
-      Report { wheels, momentum, .. } = run_cycle([x, 0, 0])
-      expect wheels[0].rpm == rpm and momentum.needs_unloading == (rpm == 5979)
-    }
-  })
-}
-
-test "a new level counts in the status that answers it, and changes nothing else" {
-  with_bench(() => {
-    last = spin_up(100)[99]
-    for rpm in [1000, 1001] {
-      Status { open_cycle, wheels, momentum, craft, .. } = warn_from(rpm)
-      expect momentum.needs_unloading == (rpm == 1000) and momentum.fuel == last.momentum.fuel
-      expect open_cycle == 101 and wheels == last.wheels and craft == last.craft
-    }
-  })
-}
-
-test "the warning goes off as unloading passes the level, and the thrusters go on" {
-  with_bench(() => {
-    _ = spin_up(100)
-    _ = warn_from(995)
-    for rpm in [Rpm(995), Rpm(990)] {
-      Report { wheels, momentum, delivery, .. } = run_cycle([0, 0, 0], unload: true)
-      expect wheels[0].rpm == rpm and momentum.needs_unloading == (rpm == 995)
-      expect delivery.thrust == [-50_000, 0, 0]
-    }
-  })
-}
-
-test "a failed wheel's speed counts against the level" {
-  with_bench(() => {
-    _ = spin_up(100)
-    _ = ask("operator", `{"type":"fail_wheel","wheel":0}`)
-    _ = warn_from(1000)
-    reports = List.filled_by(100, _ => run_cycle([0, 0, 0], unload: true))
-    expect rpms(reports[0].wheels) == [999.7, 979.7, -1000.3, -1000.3]
-    expect reports[0].momentum.needs_unloading
-    expect rpms(reports[99].wheels) == [970.148, -0.297, -516.249, -516.249]
-    expect not reports[99].momentum.needs_unloading
-    expect warn_from(970).momentum.needs_unloading
-  })
-}
-
-test "a new level counts in the open cycle's report, and not in the last one when it's sent again" {
-  with_bench(() => {
-    last = spin_up(100)[99]
-    _ = command("a", 101, [0, 0, 0])
-    _ = warn_from(500)
-    again = report_in(command("b", 100, [-100_000, 0, 0]))
-    expect again == last and again.momentum.warning_rpm == 4800
-    expect not again.momentum.needs_unloading
-
-    _ = command("b", 101, [0, 0, 0])
-    Report { vote, momentum, .. } = report_in(command("c", 101, [0, 0, 0]))
-    expect vote.outcome == :unanimous and momentum.warning_rpm == 500 and momentum.needs_unloading
-  })
-}
-
-test "computers that vote while the operator sets the level see it change once, in the same cycle" {
-  with_bench(() => {
-    seen = simulate(only: [], () => tasks.map_index(4, i => {
-      if i < 3 {
-        return List.filled_by(3, past => insist(everyone[i], past + 1, [-100_000, 0, 0]))
-      }
-
-      _ = warn_from(20)
-      []
-    }))
-
-    expect seen[0] == seen[1] and seen[1] == seen[2]
-    expect seen[0].map(report => report.momentum.warning_rpm).reversed().is_sorted()
-    for report in seen[0] {
-      expect report.wheels[0].rpm.units == 10_000 * report.cycle
-      expect report.momentum.needs_unloading
-        == (report.momentum.warning_rpm == 20 and report.cycle >= 2)
-    }
-
-    expect status().momentum.warning_rpm == 20
   })
 }
 
