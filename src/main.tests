@@ -1,12 +1,10 @@
 // How a scene starts the real main on a simulated network and clock, and talks to it. The scenes
 // are in src/scenes, in a file for each subject.
 import json
-import tasks
 import server/scenarios { checkpoint, send_sigterm, start, udp_connect_to, wait, write_bytes }
 import ./callers { Caller }
-import ./computer { Computer }
 import ./helpers { rpms }
-import ./protocol { Reason, Reply, Report, Status, Waiting }
+import ./protocol { Reason, Reply, Report, Status }
 import ./torque { Torque }
 
 with scenarios
@@ -109,228 +107,6 @@ pub fn socket_of(caller: Caller) -> Text {
 test "any caller can ask for the status" {
   with_bench(() => {
     for caller in everyone { expect status(caller).open_cycle == 1 }
-  })
-}
-
-test "a cycle is run when its last command comes, and every computer gets the report" {
-  with_bench(() => {
-    expect command("a", 1, wrong) == :waiting(Waiting { cycle: 1, missing: [:b, :c] })
-    expect command("c", 1, right) == :waiting(Waiting { cycle: 1, missing: [:b] })
-    report = report_in(command("b", 1, right))
-    expect report.cycle == 1 and report.vote.torque == right and report.vote.disagreed == [:a]
-    expect report_in(next_reply("a")) == report and report_in(next_reply("c")) == report
-    expect next_reply("b") is none and next_reply("operator") is none
-    expect status().open_cycle == 2
-  })
-}
-
-test "computers that send at once get the same report, whatever the order" {
-  with_bench(() => {
-    reports = simulate(only: [], () => tasks.map_index(3, i => {
-      reply = command(everyone[i], 1, if i == 0 { wrong } else { right })
-      report_in(if reply is :waiting(_) { next_reply(everyone[i], 1s) } else { reply })
-    }))
-
-    expect reports.all(report => report == reports[0]) and reports[0].vote.torque == right
-  })
-}
-
-test "computers that repeat themselves while the operator acts still run each cycle once" {
-  with_bench(() => {
-    seen = simulate(only: [], () => tasks.map_index(4, i => {
-      if i < 3 {
-        return List.filled_by(
-          3,
-          past => insist(everyone[i], past + 1, if i == 0 { wrong } else { right }),
-        )
-      }
-
-      for request in [`{"type":"fail_wheel","wheel":1}`, `{"type":"repair_wheel","wheel":1}`] {
-        expect ask("operator", request) is :status(_)
-      }
-
-      []
-    }))
-
-    expect seen[0] == seen[1] and seen[1] == seen[2]
-    expect seen[0].all(report => report.delivery.torque == [5000, -2000, 0])
-    after = status()
-    expect after.open_cycle == 4 and after.sidelined == [:a]
-    expect (after.momentum.stored[0] + 3 * 0.1 * 0.005).abs() < 1e-12
-  })
-}
-
-test "two commands are enough once the third is a second late" {
-  with_bench(() => {
-    for computer in ["a", "b"] { _ = command(computer, 1, right) }
-    expect next_reply("a", 800ms) is none
-    report = report_in(next_reply("a", 300ms))
-    expect report.vote.torque == right and report.vote.missing == [:c]
-
-    // The late command gets the report too, and isn't kept for the next cycle.
-    expect report_in(command("c", 1, wrong)) == report
-    expect status().missing == [:a, :b, :c]
-  })
-}
-
-test "--patience sets how long the third command is waited for" {
-  with_bench(options: ["--patience", "5s"], () => {
-    for computer in ["a", "b"] { _ = command(computer, 1, right) }
-    expect next_reply("a", 4800ms) is none and next_reply("a", 300ms) is some(:report(_))
-  })
-}
-
-test "the bench doesn't start with a patience under 10 ms" {
-  message =
-    refusal_to_start(["--patience", each("0s", "1ms", "9ms", "9999us"), tokens_setting(everyone)])
-  expect message.contains("--patience") and message.contains("10 ms")
-}
-
-test "a patience of exactly 10 ms is allowed" {
-  with_bench(options: ["--patience", "10ms"], () => {
-    for computer in ["a", "b"] { _ = command(computer, 1, [0, 0, 500]) }
-    for computer in ["a", "b"] {
-      vote = report_in(next_reply(computer)).vote
-      expect vote.outcome == :majority and vote.torque == [0, 0, 500] and vote.missing == [:c]
-    }
-  })
-}
-
-test "by default, a command that's 200 ms behind the others counts" {
-  with_bench(() => {
-    for computer in ["a", "b"] { _ = command(computer, 1, [0, 0, 500]) }
-    wait(200ms)
-    expect report_in(command("c", 1, [0, 0, 500])).vote.outcome == :unanimous
-  })
-}
-
-test "repeating a command doesn't put the deadline off" {
-  with_bench(() => {
-    for computer in ["a", "b"] { _ = command(computer, 1, right) }
-    for _ in 0..4 {
-      wait(300ms)
-      _ = command("a", 1, right)
-    }
-
-    expect status().open_cycle == 2
-  })
-}
-
-test "traffic from a stranger or the operator doesn't put the deadline off" {
-  with_bench(() => {
-    for computer in ["a", "b"] { _ = command(computer, 1, right) }
-    datagram = each("rubbish", "x".repeat(2000), "{token_of("operator")} " + `{"type":"status"}`)
-    for _ in 0..4 {
-      wait(300ms)
-      _ = exchange("operator", datagram, 1ms)
-    }
-
-    expect report_in(next_reply("a", 1ms)).vote.missing == [:c]
-  })
-}
-
-test "a computer that sends early can't hurry the others" {
-  with_bench(() => {
-    _ = command("a", 1, wrong)
-    wait(1m)
-    _ = command("b", 1, right)
-    wait(800ms)
-    expect report_in(command("c", 1, right)).vote.torque == right
-  })
-}
-
-test "equal commands with different cycle numbers make no majority" {
-  with_bench(() => {
-    _ = command("a", 1, right)
-    expect reason_in(command("b", 2, right)) == :wrong_cycle
-    _ = command("c", 1, wrong)
-    Report { vote, wheels, .. } = report_in(next_reply("a", 2s))
-    expect wheels.all(wheel => wheel.rpm == 0)
-    expect vote.outcome == :no_majority and vote.torque is none and vote.missing == [:b]
-  })
-}
-
-test "a dead computer is sidelined, and isn't waited for until the operator reinstates it" {
-  with_bench(() => {
-    for cycle in 1..=3 {
-      for computer in ["a", "b"] { _ = command(computer, cycle, right) }
-      wait(1s)
-      for computer in ["a", "b"] { expect report_in(next_reply(computer)).cycle == cycle }
-    }
-
-    // It can still follow the reports, though its command isn't counted.
-    expect command("c", 4, right) == :waiting(Waiting { cycle: 4, missing: [:a, :b] })
-    _ = command("a", 4, right)
-    vote = report_in(command("b", 4, right)).vote
-    expect vote.agreed == [:a, :b] and vote.sidelined == [:c]
-    expect report_in(next_reply("c")).vote == vote
-
-    reinstate = `{"type":"reinstate","computer":"c"}`
-    expect reason_in(ask("c", reinstate)) == :not_allowed and status().sidelined == [:c]
-    expect ask("operator", reinstate) is :status(after) and after.missing == [:a, :b, :c]
-  })
-}
-
-const lie: Torque = [10_000_000, 0, 0]
-const still: Torque = [0, 0, 0]
-
-// Runs a cycle in which `a` asks for nothing, and `c` sends this or else misses the deadline.
-// Returns who is sidelined in its report.
-fn sidelined_after(from_c: Torque?, from_b: Torque = still) -> List<Computer> {
-  cycle = status().open_cycle
-  if from_c is some(torque) { _ = command("c", cycle, torque) }
-  _ = command("a", cycle, still)
-  _ = command("b", cycle, from_b)
-  report = report_in(next_reply("a", 2s))
-  _ = next_reply(if from_c is none { "b" } else { "c" })
-  expect report.cycle == cycle
-  report.vote.sidelined
-}
-
-test "a computer that's wrong in two cycles of three is sidelined at its fourth fault" {
-  with_bench(() => {
-    for torque in [lie, lie, still, lie] { expect sidelined_after(torque) == [] }
-    expect sidelined_after(lie) == [:c]
-  })
-}
-
-test "a computer that's always wrong is sidelined in the third cycle" {
-  with_bench(() => {
-    for _ in 0..2 { expect sidelined_after(lie) == [] }
-    expect sidelined_after(lie) == [:c]
-  })
-}
-
-test "a computer that's wrong only every other cycle stays in" {
-  with_bench(() => {
-    for cycle in 1..=300 {
-      expect sidelined_after(if cycle % 2 == 1 { lie } else { still }) == []
-    }
-  })
-}
-
-test "missed deadlines count, a vote with no majority doesn't, and reinstating starts afresh" {
-  with_bench(() => {
-    expect sidelined_after(lie) == []
-    expect sidelined_after(none) == []
-    expect sidelined_after(still) == []
-    expect sidelined_after(lie, from_b: [0, 9000, 0]) == []
-    expect sidelined_after(lie) == []
-    expect sidelined_after(none) == [:c]
-
-    _ = ask("operator", `{"type":"reinstate","computer":"c"}`)
-    for _ in 0..2 { expect sidelined_after(lie) == [] }
-    expect sidelined_after(lie) == [:c]
-  })
-}
-
-test "a command that's sent again gets its report again, and isn't run twice" {
-  with_bench(() => {
-    for computer in ["a", "b"] { _ = command(computer, 1, right) }
-    report = report_in(command("c", 1, right))
-    expect report_in(command("c", 1, right)) == report
-    expect status().open_cycle == 2 and status().missing == [:a, :b, :c]
-    expect status().wheels == report.wheels
   })
 }
 
