@@ -2,8 +2,8 @@
 import tasks
 import server/scenarios
 import ../main {
-  ask, command, everyone, insist, next_reply, reason_in, report_in, right, status, with_bench,
-  wrong,
+  ask, command, everyone, insist, next_reply, reason_in, report_in, right, run_cycle, status,
+  with_bench, wrong,
 }
 import ../protocol { Report, Waiting }
 
@@ -18,6 +18,15 @@ test "a cycle is run when its last command comes, and every computer gets the re
     expect report_in(next_reply("a")) == report and report_in(next_reply("c")) == report
     expect next_reply("b") is none and next_reply("operator") is none
     expect status().open_cycle == 2
+  })
+}
+
+test "the midpoint of two commands is rounded toward zero" {
+  with_bench(() => {
+    _ = command("a", 1, [1, -1, 0])
+    _ = command("b", 1, [2, -2, -3])
+    vote = report_in(command("c", 1, [9000, 0, 0])).vote
+    expect vote.outcome == :majority and vote.disagreed == [:c] and vote.torque == [1, -1, -1]
   })
 }
 
@@ -64,6 +73,17 @@ test "a command that's sent again gets its report again, and isn't run twice" {
     expect report_in(command("c", 1, right)) == report
     expect status().open_cycle == 2 and status().missing == [:a, :b, :c]
     expect status().wheels == report.wheels
+  })
+}
+
+test "any command for the last cycle gets its report again, and one for an earlier cycle is refused" {
+  with_bench(() => {
+    _ = run_cycle([0, 0, 500])
+    second = run_cycle([0, 0, 500])
+    expect second.cycle == 2 and report_in(command("a", 2, [7, 7, 7])) == second
+    expect command("a", 1, [0, 0, 500]) is :refused(refusal)
+      and refusal.reason == :wrong_cycle
+      and refusal.open_cycle == 3
   })
 }
 

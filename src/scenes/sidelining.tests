@@ -80,3 +80,18 @@ test "a dead computer is sidelined, and isn't waited for until the operator rein
     expect ask("operator", reinstate) is :status(after) and after.missing == [:a, :b, :c]
   })
 }
+
+test "a command that was sent while sidelined counts, and starts the deadline, on reinstating" {
+  with_bench(() => {
+    for cycle in 1..=3 { expect sidelined_after([9000, 0, 0]).has(:c) == (cycle == 3) }
+    for computer in ["a", "c"] { expect command(computer, 4, [0, 0, 500]) is :waiting(_) }
+    expect next_reply("a", 3s) is none and status().open_cycle == 4
+
+    _ = ask("operator", `{"type":"reinstate","computer":"c"}`)
+    expect next_reply("a", 800ms) is none
+    report = report_in(next_reply("a", 200ms))
+    expect report_in(next_reply("c", 1ms)) == report and report.cycle == 4
+    expect report.vote.outcome == :majority and report.vote.torque == [0, 0, 500]
+    expect report.vote.agreed == [:a, :c] and report.vote.missing == [:b]
+  })
+}

@@ -3,8 +3,8 @@ import json
 import server/scenarios { checkpoint, udp_connect_to }
 import ../callers { Caller }
 import ../main {
-  everyone, exchange, reason_in, refusal_to_start, socket_of, status, token_of, tokens_setting,
-  with_bench,
+  command, everyone, exchange, next_reply, reason_in, refusal_to_start, socket_of, status, token_of,
+  tokens_setting, with_bench,
 }
 import ../protocol { Reply, Waiting }
 
@@ -62,6 +62,19 @@ test "a datagram without a known token gets no reply" {
 
     expect exchange("a", [0xff, ' ', 0]) == ""
     expect status("a").open_cycle == 1
+  })
+}
+
+test "a computer with two tokens still has one vote" {
+  with_bench(tokens: "{tokens_setting(everyone)},a:the-second-token-of-a", () => {
+    waiting = Reply.waiting(Waiting { cycle: 1, missing: [:b, :c] })
+    request = `the-second-token-of-a {"type":"command","cycle":1,"torque":[0,0,500]}`
+    expect command("a", 1, [0, 0, 500]) == waiting
+    expect json.decode<Reply>(exchange("a", request)) == waiting
+
+    changed = json.decode<Reply>(exchange("a", request.replace("500", "501")))
+    expect reason_in(changed) == :changed_command
+    expect next_reply("a", 3s) is none and status().open_cycle == 1
   })
 }
 

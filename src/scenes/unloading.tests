@@ -85,6 +85,28 @@ test "the thrust is what the fuel can pay for, and zero once the tank is empty" 
   })
 }
 
+test "a cycle is paid for from the fuel that's there when it runs" {
+  with_bench(() => {
+    for _ in 0..100 { _ = run_cycle([-100_000, 0, 0]) }
+    for computer in ["a", "b"] { _ = command(computer, 101, [0, 0, 0], unload: true) }
+    _ = set_fuel("operator", "1000")
+    report = report_in(command("c", 101, [0, 0, 0], unload: true))
+    expect report.delivery.thrust == [-10_000, 0, 0] and report.momentum.fuel == 0
+    expect rpms(report.wheels) == [999, 999, -999, -999]
+  })
+}
+
+test "the last of the fuel scales the thrust down by one fraction on every axis" {
+  with_bench(() => {
+    for _ in 0..100 { _ = run_cycle([-100_000, -50_000, 0]) }
+    expect rpms(status().wheels) == [1500, 500, -500, -1500]
+    _ = set_fuel("operator", "3000")
+    report = run_cycle([0, 0, 0], unload: true)
+    expect report.delivery.thrust == [-15_000, -15_000, 0] and report.momentum.fuel == 0
+    expect rpms(report.wheels) == [1497, 500, -500, -1497]
+  })
+}
+
 test "with a failed wheel, the thrusters remove what the others hold" {
   with_loaded_bench(() => {
     expect ask("operator", `{"type":"fail_wheel","wheel":0}`) is :status(after)

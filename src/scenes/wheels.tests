@@ -4,6 +4,7 @@ import ../helpers { rpms }
 import ../main { ask, command, reason_in, report_in, run_cycle, status, with_bench }
 import ../protocol { Report }
 import ../torque { Torque }
+import ../wheel { Reading }
 
 with scenarios
 
@@ -25,6 +26,36 @@ test "the operator can fail a wheel, which the others make up for, and repair it
 
     _ = ask("operator", `{"type":"repair_wheel","wheel":1}`)
     expect rpms(run_cycle([0, 0, 0]).wheels) == [-4, -4, 4, 4]
+  })
+}
+
+test "failing a failed wheel, or repairing a working one, changes nothing" {
+  with_bench(() => {
+    for _ in 0..100 { _ = run_cycle([-100_000, 0, 0]) }
+    (fail_wheel, repair_wheel) =
+      (`{"type":"fail_wheel","wheel":2}`, `{"type":"repair_wheel","wheel":2}`)
+    healthy = status()
+    expect ask("operator", repair_wheel) == :status(healthy)
+
+    failed = ask("operator", fail_wheel)
+    expect failed is :status(after)
+      and after.wheels[2] == Reading { rpm: -1000, condition: :failed }
+    expect ask("operator", fail_wheel) == failed
+    expect ask("operator", repair_wheel) == :status(healthy)
+  })
+}
+
+test "the last working wheel delivers a torque along its own axis, and none of any other" {
+  with_bench(() => {
+    for wheel in [1, 2, 3] {
+      _ = ask("operator", `{"type":"fail_wheel","wheel":` + "{wheel}}")
+    }
+
+    along = run_cycle([10_000, 10_000, 10_000])
+    expect along.delivery.scale == 1 and rpms(along.wheels) == [-4, 0, 0, 0]
+    askew = run_cycle([10_000, 10_000, 10_001])
+    expect askew.delivery.scale == 0 and askew.delivery.drag == [0, 0, 0]
+    expect rpms(askew.wheels) == [-4, 0, 0, 0]
   })
 }
 
