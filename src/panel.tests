@@ -65,7 +65,7 @@ fn panel_without_b() -> Panel {
   panel
 }
 
-test "a computer is sidelined at its third fault in a row, whether it's wrong or silent" {
+test "a computer is sidelined once it has three faults, whether it was wrong or silent" {
   var panel = Panel {}
   for _ in 0..2 {
     expect panel.play([right, each(some(wrong), none), right]).sidelined.is_empty()

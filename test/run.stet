@@ -1,14 +1,15 @@
-// Flies the built bench over real sockets. Three computers steer the craft a quarter turn with a
-// feedback law, while one of them lies, a wheel fails and a stranger sends rubbish. Then they hold
-// it still against a disturbance by unloading, and let it tumble. Last, it checks that a command
-// which is waiting in a real socket isn't called missing.
+// Flies the built bench over real sockets, on a fresh bench each time. Three computers steer the
+// craft a quarter turn with a feedback law, while one of them lies, a wheel fails and a stranger
+// sends rubbish. They also hold it still against a disturbance by unloading, and let it tumble.
+// Last, it checks that a command which is waiting in a real socket isn't called missing.
 import exec
 import json
 import net
 import tasks
 import ./near { is_near }
 
-const cycles = 3000
+const cycles_to_turn = 3000
+const cycles_to_hold = 6000
 const max_datagram_size = 1024
 const max_token_size = 512
 
@@ -24,6 +25,9 @@ const target: [F64; 4] = [
 
 type Caller { token: Text, socket: net.Socket }
 
+// Everyone who sends to one bench, each from a socket of their own.
+type Callers { computers: List<Caller>, operator: Caller, stranger: Caller }
+
 // The four callers' tokens are as long as the bench allows.
 fn token_of(name: Str) -> Text {
   token = "the-secret-token-of-{name}"
@@ -33,6 +37,14 @@ fn token_of(name: Str) -> Text {
 fn connect(name: Str, port: net.Port) -> Caller {
   :ok(socket) = Udp.connect("127.0.0.1", port) else panic("no socket")
   Caller { token: token_of(name), socket }
+}
+
+fn Callers.new(port: net.Port) -> Callers {
+  Callers {
+    computers: ["a", "b", "c"].map(name => connect(name, port)),
+    operator: connect("operator", port),
+    stranger: connect("stranger", port),
+  }
 }
 
 fn Caller.send(self, request: Str) {
@@ -55,6 +67,12 @@ fn Caller.receive(self, kind: Str) -> json.Doc {
     if reply.at("type").text() == kind { return reply }
     if reply.at("type").text() != "waiting" { panic("a reply of the wrong type") }
   }
+}
+
+// Sends a request that's answered by the status, and returns that.
+fn Caller.ask(self, request: Str) -> json.Doc {
+  @send(request)
+  @receive("status")
 }
 
 fn floats(node: json.Node) -> List<F64> { node.items().map(item => item.float()) }
@@ -86,20 +104,16 @@ fn check_delivery(delivery: json.Node, command: [Int]) {
   }
 }
 
-fn fly(port: net.Port) {
-  computers = ["a", "b", "c"].map(name => connect(name, port))
-  operator = connect("operator", port)
-  stranger = connect("stranger", port)
+fn turn_despite_faults(callers: Callers) {
+  Callers { computers, operator, stranger } = callers
 
   // This is the largest datagram that the bench reads.
-  operator.send(`{"type":"status"}`.pad_end(max_datagram_size - operator.token.size - 1))
-  var latest = operator.receive("status"), scaled_cycles = 0
+  var latest =
+    operator.ask(`{"type":"status"}`.pad_end(max_datagram_size - operator.token.size - 1))
+  var scaled_cycles = 0
 
-  for cycle in 1..=cycles {
-    if cycle == 50 {
-      operator.send(`{"type":"fail_wheel","wheel":2}`)
-      _ = operator.receive("status")
-    }
+  for cycle in 1..=cycles_to_turn {
+    if cycle == 50 { _ = operator.ask(`{"type":"fail_wheel","wheel":2}`) }
 
     stranger.send("[".repeat(if cycle % 100 == 0 { 9000 } else { 900 }))
     torque = steering_torque(latest.at("craft"))
@@ -120,20 +134,18 @@ fn fly(port: net.Port) {
 }
 
 // The computers unload from when they're warned until little is left, as README.md says to.
-fn hold_against_a_disturbance(port: net.Port) {
-  computers = ["a", "b", "c"].map(name => connect(name, port))
-  operator = connect("operator", port)
+fn hold_against_a_disturbance(callers: Callers) {
+  Callers { computers, operator, .. } = callers
   for request in [
     `{"type":"set_fuel","fuel":1000000000}`,
     `{"type":"external_torque","torque":[20000,-5000,8000]}`,
     `{"type":"fail_wheel","wheel":0}`,
   ] {
-    operator.send(request)
-    _ = operator.receive("status")
+    _ = operator.ask(request)
   }
 
   var is_unloading = false, unloadings = 0
-  for cycle in 1..=2 * cycles {
+  for cycle in 1..=cycles_to_hold {
     for computer in computers {
       computer.send_command(cycle, [-20_000, 5000, -8000], is_unloading)
     }
@@ -160,20 +172,17 @@ fn hold_against_a_disturbance(port: net.Port) {
 const rate_after_tumble: [F64; 3] = [1.0437, -1.5879, 8.5020]
 const attitude_after_tumble: [F64; 4] = [-0.4550, -0.0564, 0.1140, 0.8814]
 
-fn tumble(port: net.Port) {
-  computers = ["a", "b", "c"].map(name => connect(name, port))
-  operator = connect("operator", port)
+fn tumble(callers: Callers) {
+  Callers { computers, operator, .. } = callers
   for (torque, first, last) in [("[0,10000000,10000000]", 1, 65), ("[0,0,0]", 66, 6000)] {
-    operator.send(`{"type":"external_torque","torque":` + "{torque}}")
-    _ = operator.receive("status")
+    _ = operator.ask(`{"type":"external_torque","torque":` + "{torque}}")
     for cycle in first..=last {
       for computer in computers { computer.send_command(cycle, [0, 0, 0]) }
       for computer in computers { _ = computer.receive("report") }
     }
   }
 
-  operator.send(`{"type":"status"}`)
-  status = operator.receive("status")
+  status = operator.ask(`{"type":"status"}`)
   if not is_near(floats(status.at("craft").at("rate")), rate_after_tumble, 1e-4)
       or not is_near(floats(status.at("craft").at("attitude")), attitude_after_tumble, 1e-4) {
     panic("the craft left its true path")
@@ -181,16 +190,14 @@ fn tumble(port: net.Port) {
 }
 
 // The bench is held up from the second command until after the deadline.
-fn vote_behind_a_backlog(server: exec.Child, port: net.Port, patience: Duration) {
-  computers = ["a", "b", "c"].map(name => connect(name, port))
-  stranger = connect("stranger", port)
+fn vote_behind_a_backlog(server: exec.Child, callers: Callers, patience: Duration) {
+  Callers { computers, stranger, .. } = callers
 
   computers[0].send_command(1, [9000, 0, 0])
   computers[1].send_command(1, [0, 0, 500])
 
   // By the time that this is answered, the deadline has been set.
-  computers[1].send(`{"type":"status"}`)
-  _ = computers[1].receive("status")
+  _ = computers[1].ask(`{"type":"status"}`)
 
   if Exec.signal(server, :stop, false) is not :done { panic("couldn't hold the bench up") }
   _ = tasks.sleep(500ms)
@@ -211,7 +218,7 @@ fn port_in(ready_line: [u8]) -> net.Port? {
   net.Port.of(try (try ready_line.trim().strip_prefix("listening on 127.0.0.1:")).to_int())
 }
 
-fn with_bench<E>(patience: Duration, scenario: fn(exec.Child, net.Port) fails E) {
+fn with_bench<E>(patience: Duration, scenario: fn(exec.Child, Callers) fails E) {
   program = Env.get("PROGRAM") else panic("PROGRAM isn't set")
   tokens = ["a", "b", "c", "operator"].map(name => "{name}:{token_of(name)}").join(",")
   command = exec.any_program("env", [
@@ -226,14 +233,15 @@ fn with_bench<E>(patience: Duration, scenario: fn(exec.Child, net.Port) fails E)
     else panic("the bench didn't start")
   ready_line = Exec.stream(server, :output)?.next() else panic("the bench didn't start")
 
-  scenario(server, port_in(ready_line) else panic("the bench didn't give its port"))
+  port = port_in(ready_line) else panic("the bench didn't give its port")
+  scenario(server, Callers(port))
   if exec.stop(server, :term, 10s) is not :exited(0) { panic("the bench didn't stop cleanly") }
 }
 
 fn main() {
-  with_bench(20s, (_, port) => fly(port))
-  with_bench(20s, (_, port) => hold_against_a_disturbance(port))
-  with_bench(20s, (_, port) => tumble(port))
+  with_bench(20s, (_, callers) => turn_despite_faults(callers))
+  with_bench(20s, (_, callers) => hold_against_a_disturbance(callers))
+  with_bench(20s, (_, callers) => tumble(callers))
   patience = 3s
-  with_bench(patience, (server, port) => vote_behind_a_backlog(server, port, patience))
+  with_bench(patience, (server, callers) => vote_behind_a_backlog(server, callers, patience))
 }
