@@ -7,13 +7,13 @@ import ./cluster {
 }
 import ./computer { Computer }
 import ./craft { Craft, sets_external_torque }
-import ./panel { Command, Panel, counts_faults, describes_vote, reinstates }
+import ./panel { Panel, counts_faults, describes_vote, reinstates }
 import ./protocol { Momentum, Reason, Refusal, Reply, Report, Request, Status, Waiting }
 import ./thrusters {
   Fuel, drive_and_unload, fuel_for, is_share_of_full, is_strongest, size_of, starting_fuel,
 }
 import ./torque { no_torque }
-import ./vote { has_ally, is_decision, is_unload_decision, respects_agreement, two_agree }
+import ./vote { Command, is_torque_decision, is_unload_decision, respects_agreement, two_agree }
 import ./wheel { Reading, is_reading_of, ticks }
 
 // How long a cycle waits for its third command, once it has two. With less, a healthy computer that
@@ -75,7 +75,7 @@ spec fn answers_command(
     reply is :report(report) and identical(report, latest)
   } else if command.cycle != before.panel.open_cycle {
     refuses(reply, after, :wrong_cycle)
-  } else if before.panel.ballots[Int(sender)] is some(first) and first != command {
+  } else if before.panel.commands[Int(sender)] is some(first) and first != command {
     refuses(reply, after, :changed_command)
   } else {
     reply is :waiting(waiting)
@@ -85,23 +85,25 @@ spec fn answers_command(
 }
 
 pub fn Bench.answer(edit self, caller: Caller, request: Request) -> Reply {
-  // A computer can change nothing but its own ballot.
+  // A computer can change nothing but its own command.
   claim if caller is :computer(sender) {
     identical(self, Bench { ..old self, panel: @panel })
       and @panel.open_cycle == old @panel.open_cycle
       and @panel.faults == old @panel.faults
       and every other: Computer {
-        if other != sender { @panel.ballots[Int(other)] == old @panel.ballots[Int(other)] }
+        if other != sender {
+          @panel.commands[Int(other)] == old @panel.commands[Int(other)]
+        }
       }
   }
 
-  // Its first command for the open cycle becomes that ballot, and nothing else does.
+  // Its first command for the open cycle is held, and nothing else is.
   claim if caller is :computer(sender) {
-    spec earlier = old @panel.ballots[Int(sender)]
+    spec earlier = old @panel.commands[Int(sender)]
     if request is :command(command) and command.cycle == @panel.open_cycle and earlier is none {
-      @panel.ballots[Int(sender)] == command
+      @panel.commands[Int(sender)] == command
     } else {
-      @panel.ballots[Int(sender)] == earlier
+      @panel.commands[Int(sender)] == earlier
     }
   }
 
@@ -170,7 +172,7 @@ pub fn Bench.is_overdue(self, now: MonotonicTime) -> Bool {
 
 spec fn asks_to_unload(panel: Panel, computer: Computer, cycle: Int) -> Bool {
   panel.faults[Int(computer)] < 3
-    and panel.ballots[Int(computer)] is some(command)
+    and panel.commands[Int(computer)] is some(command)
     and command.cycle == cycle
     and command.unload
 }
@@ -207,7 +209,7 @@ pub fn Bench.run_cycle_if_due(edit self, now: MonotonicTime) -> Report? {
   claim if result is some(report) {
     report.cycle == old @panel.open_cycle
       and @panel.open_cycle == report.cycle + 1
-      and @panel.ballots == [none, none, none]
+      and @panel.commands == [none, none, none]
       and @deadline is none
       and @patience == old @patience
       and identical(@last_report, result)
@@ -217,8 +219,7 @@ pub fn Bench.run_cycle_if_due(edit self, now: MonotonicTime) -> Report? {
   spec counted = (old @panel).counted_commands()
   claim if result is some(report) {
     respects_agreement(counted, report.vote.torque)
-      and (report.vote.torque is not none) == (has_ally(counted, :a) or has_ally(counted, :b))
-      and is_decision(counted, report.vote.torque)
+      and is_torque_decision(counted, report.vote.torque)
       and is_unload_decision(counted, report.vote.unload)
       and counts_faults(old @panel, @panel)
       and describes_vote(report.vote, old @panel, @panel)

@@ -2,9 +2,10 @@
 // from the code that it checks.
 import vectors { Vec3, vec3 }
 import ./computer { Computer }
-import ./panel { Command, Verdict }
+import ./panel { Verdict }
 import ./protocol { Momentum, Report }
 import ./torque { Component, Torque }
+import ./vote { Command }
 
 pub data Voting {
   cycle: Int = 1,

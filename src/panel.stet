@@ -3,14 +3,15 @@
 import json { Json }
 import ./computer { Computer }
 import ./torque { Torque }
-import ./vote { Commands, Demand, has_ally, is_decision, is_unload_decision, respects_agreement }
+import ./vote {
+  Command, Commands, has_ally, has_majority, is_torque_decision, is_unload_decision,
+  respects_agreement,
+}
 
 const faults_to_sideline = 3
 
 // Each vote that a computer loses or misses adds one, and each that it agrees in takes one away.
 type Faults = Int where 0 <= it <= faults_to_sideline
-
-pub data Command { cycle: Int, torque: Torque, unload: Bool = false }
 
 pub type Outcome = unanimous | majority | no_majority
 
@@ -28,7 +29,7 @@ pub Verdict is Json
 
 pub type Panel {
   pub readonly open_cycle: Int = 1,
-  pub readonly ballots: [Command?; 3] = [none, none, none],
+  pub readonly commands: Commands = [none, none, none],
   pub readonly faults: [Faults; 3] = [0, 0, 0],
 }
   // Two computers are always left to vote.
@@ -39,8 +40,8 @@ pub type Panel {
   }
 
   // Only commands for the open cycle are held, so no vote ever sees two cycle numbers.
-  claim every ballot in @ballots {
-    if ballot is some(command) { command.cycle == @open_cycle }
+  claim every held in @commands {
+    if held is some(command) { command.cycle == @open_cycle }
   }
 
 pub fn Panel.new() -> Panel { Panel {} }
@@ -60,7 +61,7 @@ pub fn Panel.sidelined(self) -> List<Computer> {
 // Whether one computer has a clean record if it was sidelined, and everything else is as it was.
 pub spec fn reinstates(before: Panel, after: Panel, named: Computer) -> Bool {
   after.open_cycle == before.open_cycle
-    and after.ballots == before.ballots
+    and after.commands == before.commands
     and every computer: Computer {
       spec faults = before.faults[Int(computer)]
       after.faults[Int(computer)] == if computer == named and faults == 3 { 0 } else { faults }
@@ -80,24 +81,22 @@ pub type Rejection = wrong_cycle | changed_command
 // Holds a computer's command for the vote. It's safe to repeat, as UDP may.
 pub fn Panel.accept(edit self, computer: Computer, command: Command) fails Rejection {
   // A computer gets one vote, which is the first that it sends, and can touch nobody else's.
-  spec earlier = old @ballots[Int(computer)]
+  spec earlier = old @commands[Int(computer)]
   claim succeeds == (command.cycle == @open_cycle and (earlier is none or earlier == command))
-  claim if succeeds { @ballots[Int(computer)] == command } else { self == old self }
+  claim if succeeds { @commands[Int(computer)] == command } else { self == old self }
   claim every other: Computer {
-    if other != computer { @ballots[Int(other)] == old @ballots[Int(other)] }
+    if other != computer { @commands[Int(other)] == old @commands[Int(other)] }
   }
 
-  claim self == Panel { ..old self, ballots: @ballots }
+  claim self == Panel { ..old self, commands: @commands }
 
   if command.cycle != @open_cycle { fail :wrong_cycle }
-  if @ballots[Int(computer)] is some(held) and held != command { fail :changed_command }
-  @ballots[Int(computer)] = command
+  if @commands[Int(computer)] is some(held) and held != command { fail :changed_command }
+  @commands[Int(computer)] = command
 }
 
-fn Panel.counted_command(self, computer: Computer) -> Demand? {
-  if @is_sidelined(computer) { return none }
-  command = try @ballots[Int(computer)]
-  Demand { torque: command.torque, unload: command.unload }
+fn Panel.counted_command(self, computer: Computer) -> Command? {
+  if @is_sidelined(computer) { none } else { @commands[Int(computer)] }
 }
 
 // The commands that the open cycle's vote would be among, if it were held now.
@@ -106,8 +105,7 @@ pub fn Panel.counted_commands(self) -> Commands {
     if @is_sidelined(computer) {
       result[Int(computer)] is none
     } else {
-      result[Int(computer)]?.torque == @ballots[Int(computer)]?.torque
-        and result[Int(computer)]?.unload == @ballots[Int(computer)]?.unload
+      result[Int(computer)] == @commands[Int(computer)]
     }
   }
 
@@ -117,10 +115,10 @@ pub fn Panel.counted_commands(self) -> Commands {
 // The computers that the open cycle is still waiting for.
 pub fn Panel.missing(self) -> List<Computer> {
   claim every computer: Computer {
-    result.has(computer) == (@ballots[Int(computer)] is none and not @is_sidelined(computer))
+    result.has(computer) == (@commands[Int(computer)] is none and not @is_sidelined(computer))
   }
 
-  Computer.all.filter(computer => @ballots[Int(computer)] is none and not @is_sidelined(computer))
+  Computer.all.filter(computer => @commands[Int(computer)] is none and not @is_sidelined(computer))
 }
 
 // Whether there are enough commands for a vote.
@@ -142,7 +140,7 @@ table Mark    | weight: Int {
 
 spec fn mark_of(counted: Commands, computer: Computer) -> Mark {
   if has_ally(counted, computer) { return :agreement }
-  if has_ally(counted, :a) or has_ally(counted, :b) { :fault } else { :no_majority }
+  if has_majority(counted) { :fault } else { :no_majority }
 }
 
 // A computer's count of faults after one more vote. Once it's sidelined, no vote changes that.
@@ -206,42 +204,37 @@ pub spec fn describes_vote(verdict: Verdict, before: Panel, after: Panel) -> Boo
       verdict.agreed.has(computer) == has_ally(counted, computer)
         and verdict.disagreed.has(computer)
           == (counted[at] is not none and not has_ally(counted, computer))
-        and verdict.missing.has(computer) == (before.ballots[at] is none and before.faults[at] < 3)
+        and verdict.missing.has(computer) == (before.commands[at] is none and before.faults[at] < 3)
         and verdict.sidelined.has(computer) == (after.faults[at] == 3)
     }
 }
 
 // Holds the open cycle's vote, and opens the next cycle.
 pub fn Panel.close_cycle(edit self) -> Verdict {
-  spec counted = (old self).counted_commands()
-  claim is_decision(counted, result.torque) and respects_agreement(counted, result.torque)
-  claim (result.torque is not none) == (has_ally(counted, :a) or has_ally(counted, :b))
-  claim is_unload_decision(counted, result.unload)
-  claim @open_cycle == old @open_cycle + 1 and @ballots == [none, none, none]
+  claim is_torque_decision((old self).counted_commands(), result.torque)
+  claim respects_agreement((old self).counted_commands(), result.torque)
+  claim is_unload_decision((old self).counted_commands(), result.unload)
+  claim @open_cycle == old @open_cycle + 1 and @commands == [none, none, none]
   claim counts_faults(old self, self)
   claim describes_vote(result, old self, self)
 
-  commands = @counted_commands()
-  torque = vote.decide(commands)
-  heard = Computer.all.filter(computer => commands[Int(computer)] is not none)
-  agreed = heard.filter(computer => vote.is_seconded(commands, computer))
+  counted = @counted_commands()
+  torque = vote.decide_torque(counted)
+  heard = Computer.all.filter(computer => counted[Int(computer)] is not none)
+  agreed = heard.filter(computer => vote.is_seconded(counted, computer))
   disagreed = heard.filter(computer => not agreed.has(computer))
   missing = @missing()
 
   if torque is not none {
-    @faults = [
-      @faults_after(commands, :a),
-      @faults_after(commands, :b),
-      @faults_after(commands, :c),
-    ]
+    @faults = [@faults_after(counted, :a), @faults_after(counted, :b), @faults_after(counted, :c)]
   }
 
-  @ballots = [none, none, none]
+  @commands = [none, none, none]
   @open_cycle += 1
   Verdict {
     outcome: outcome_for(agreed.size),
     torque,
-    unload: vote.decide_unload(commands),
+    unload: vote.decide_unload(counted),
     agreed,
     disagreed,
     missing,
@@ -250,8 +243,8 @@ pub fn Panel.close_cycle(edit self) -> Verdict {
 }
 
 // The computer's count after a vote that had a majority.
-fn Panel.faults_after(self, commands: Commands, computer: Computer) -> Faults {
-  if vote.is_seconded(commands, computer) { return max(@faults[Int(computer)] - 1, 0) }
+fn Panel.faults_after(self, counted: Commands, computer: Computer) -> Faults {
+  if vote.is_seconded(counted, computer) { return max(@faults[Int(computer)] - 1, 0) }
   if @is_sidelined(computer) { faults_to_sideline } else { @faults[Int(computer)] + 1 }
 }
 

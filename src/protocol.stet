@@ -3,10 +3,11 @@ import json { Json }
 import ./cluster { Delivery, WarningRpm }
 import ./computer { Computer }
 import ./craft { Rotation }
-import ./panel { Command, Verdict }
+import ./panel { Verdict }
 import ./sharing { WheelIndex }
 import ./thrusters { Fuel }
 import ./torque { Torque }
+import ./vote { Command }
 import ./wheel { Reading }
 
 pub type Request =

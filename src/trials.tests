@@ -3,10 +3,10 @@ import ./bench { Bench, fail_wheel, push_craft, speeds_of, status_of }
 import ./computer { Computer }
 import ./helpers { Effort, Slip, rpms, torque_for }
 import ./model { Body, Voting, Wheels }
-import ./panel { Command }
 import ./protocol { ComputerChoice, FuelAmount, WarningLevel, WheelChoice }
 import ./sharing { WheelIndex }
 import ./torque { Torque }
+import ./vote { Command }
 
 type Axis = Int where 0 <= it <= 2
 

@@ -5,13 +5,13 @@ import ./torque { Component, Torque }
 // The torques of two commands that agree differ by no more than this on every axis, in µN·m.
 const tolerance = 100
 
-// What a command asks for.
-pub data Demand { torque: Torque, unload: Bool }
+// What one computer asks for in one cycle. The panel only puts those of the same cycle to a vote.
+pub data Command { cycle: Int, torque: Torque, unload: Bool = false }
 
-// Each computer's command, at the computer's position, or none if it has none that counts.
-pub type Commands = [Demand?; 3]
+// Each computer's command, at the computer's position, or none if it has none.
+pub type Commands = [Command?; 3]
 
-pub spec fn is_close(first: Demand, second: Demand) -> Bool {
+pub spec fn is_close(first: Command, second: Command) -> Bool {
   first.unload == second.unload
     and every axis in 0..3 { -100 <= first.torque[axis] - second.torque[axis] <= 100 }
 }
@@ -27,6 +27,10 @@ pub spec fn has_ally(commands: Commands, computer: Computer) -> Bool {
   two_agree(commands, computer, :a)
     or two_agree(commands, computer, :b)
     or two_agree(commands, computer, :c)
+}
+
+pub spec fn has_majority(commands: Commands) -> Bool {
+  has_ally(commands, :a) or has_ally(commands, :b) or has_ally(commands, :c)
 }
 
 // Whether `torque` is, on every axis, somewhere from what one computer asked to what the other did.
@@ -57,7 +61,7 @@ spec fn is_midpoint(torque: Torque?, one: Torque?, other: Torque?) -> Bool {
 
 // Whether `torque` is the median of three commands that have allies, or the midpoint of two, or
 // else none. The median is the only value that's between each pair.
-pub spec fn is_decision(commands: Commands, torque: Torque?) -> Bool {
+pub spec fn is_torque_decision(commands: Commands, torque: Torque?) -> Bool {
   (a, b, c) = (commands[0]?.torque, commands[1]?.torque, commands[2]?.torque)
   match (has_ally(commands, :a), has_ally(commands, :b), has_ally(commands, :c)) {
     (true, true, true) =>
@@ -71,12 +75,12 @@ pub spec fn is_decision(commands: Commands, torque: Torque?) -> Bool {
 
 // Whether `unload` is what every two computers that agree asked for, and false if no two do.
 pub spec fn is_unload_decision(commands: Commands, unload: Bool) -> Bool {
-  (not unload or has_ally(commands, :a) or has_ally(commands, :b)) and every computer: Computer {
+  (not unload or has_majority(commands)) and every computer: Computer {
     if has_ally(commands, computer) { commands[Int(computer)]?.unload == unload }
   }
 }
 
-fn agree(first: Demand, second: Demand) -> Bool {
+fn agree(first: Command, second: Command) -> Bool {
   claim result == is_close(first, second)
 
   for axis in 0..3 {
@@ -96,7 +100,7 @@ pub fn is_seconded(commands: Commands, computer: Computer) -> Bool {
   )
 }
 
-fn seconded_command(commands: Commands, computer: Computer) -> Demand? {
+fn seconded_command(commands: Commands, computer: Computer) -> Command? {
   if is_seconded(commands, computer) { commands[Int(computer)] } else { none }
 }
 
@@ -110,12 +114,12 @@ fn median(first: Component, second: Component, third: Component) -> Component {
 //
 // Agreement isn't transitive: a wrong command may agree with just one of two right ones. Taking the
 // median, and not the mean, keeps the result between the right ones even then.
-pub fn decide(commands: Commands) -> Torque? {
-  claim is_decision(commands, result)
+pub fn decide_torque(commands: Commands) -> Torque? {
+  claim is_torque_decision(commands, result)
   claim respects_agreement(commands, result)
 
   // No computer gets its way alone.
-  claim (result is not none) == (has_ally(commands, :a) or has_ally(commands, :b))
+  claim (result is not none) == has_majority(commands)
 
   a = seconded_command(commands, :a)?.torque
   b = seconded_command(commands, :b)?.torque

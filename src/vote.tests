@@ -1,12 +1,12 @@
 const right: Torque = [5000, -2000, 0]
 const wrong: Torque = [-9_000_000, 0, 7]
 
-fn asking(torque: Torque, unload: Bool) -> Demand { Demand { torque, unload } }
+fn asking(torque: Torque, unload: Bool) -> Command { Command { cycle: 1, torque, unload } }
 
 // The vote's torque, when nobody asks to unload.
 fn torque_voted(torques: [Torque?; 3]) -> Torque? {
-  demands = torques.map(torque => torque.map(value => asking(value, false)))
-  decide([demands[0], demands[1], demands[2]])
+  commands = torques.map(torque => torque.map(value => asking(value, false)))
+  decide_torque([commands[0], commands[1], commands[2]])
 }
 
 test "two that agree win, wherever the wrong one sits" {
@@ -46,7 +46,7 @@ test "the order of the computers doesn't matter" (offsets: [[i8; 3]; 3]) {
 
 test "commands don't agree unless both or neither ask to unload" {
   commands: Commands = [asking(right, true), asking(right, false), none]
-  expect decide(commands) is none and not decide_unload(commands)
+  expect decide_torque(commands) is none and not decide_unload(commands)
 }
 
 test "two that agree decide whether to unload, and the third has no pull on the torque" {
@@ -54,7 +54,7 @@ test "two that agree decide whether to unload, and the third has no pull on the 
   var commands: Commands = [asking([0, 0, 0], unload), asking([100, 0, 0], unload), none]
   commands[2] = asking([90, 0, 0], not unload)
   commands.swap(2, each(0..3))
-  expect decide(commands) == [50, 0, 0] and decide_unload(commands) == unload
+  expect decide_torque(commands) == [50, 0, 0] and decide_unload(commands) == unload
 }
 
 test "two that ask to unload don't get their way unless their torques agree" {

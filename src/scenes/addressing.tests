@@ -9,9 +9,9 @@ import ../main {
   ask, command, everyone, exchange, next_reply, report_in, right, socket_of, token_of, with_bench,
   wrong,
 }
-import ../panel { Command }
 import ../protocol { ComputerChoice, Request, WheelChoice }
 import ../sharing { WheelIndex }
+import ../vote { Command }
 
 with scenarios
 

@@ -7,9 +7,9 @@ import ../main {
   ask_raw, command, everyone, exchange, next_reply, report_in, right, socket_of, token_of,
   with_bench, wrong,
 }
-import ../panel { Command }
 import ../protocol { Request, WheelChoice }
 import ../sharing { WheelIndex }
+import ../vote { Command }
 
 with scenarios
 
