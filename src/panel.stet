@@ -2,16 +2,11 @@
 // computer that keeps losing it.
 import json { Json }
 import ./computer { Computer }
+import ./sidelining { Faults, count_after, faults_after, faults_to_sideline, mark_of }
 import ./torque { Torque }
 import ./vote {
-  Command, Commands, has_ally, has_majority, is_torque_decision, is_unload_decision,
-  respects_agreement,
+  Command, Commands, has_ally, is_torque_decision, is_unload_decision, respects_agreement,
 }
-
-const faults_to_sideline = 3
-
-// Each vote that a computer loses or misses adds one, and each that it agrees in takes one away.
-type Faults = Int where 0 <= it <= faults_to_sideline
 
 pub type Outcome = unanimous | majority | no_majority
 
@@ -56,16 +51,6 @@ pub fn Panel.sidelined(self) -> List<Computer> {
   claim every computer: Computer { result.has(computer) == @is_sidelined(computer) }
 
   Computer.all.filter(computer => @is_sidelined(computer))
-}
-
-// Whether one computer has a clean record if it was sidelined, and everything else is as it was.
-pub spec fn reinstates(before: Panel, after: Panel, named: Computer) -> Bool {
-  after.open_cycle == before.open_cycle
-    and after.commands == before.commands
-    and every computer: Computer {
-      spec faults = before.faults[Int(computer)]
-      after.faults[Int(computer)] == if computer == named and faults == 3 { 0 } else { faults }
-    }
 }
 
 // Lets a sidelined computer vote again. It does nothing to any other, so it's safe to repeat.
@@ -131,65 +116,61 @@ pub fn Panel.has_quorum(self) -> Bool {
   @counted_commands().count(command => command is not none) >= 2
 }
 
-// How a vote went for one computer. With no majority, there's nobody to say who was wrong.
-table Mark    | weight: Int {
-  agreement   | -1
-  fault       | 1
-  no_majority | 0
-}
+// Holds the open cycle's vote, and opens the next cycle.
+pub fn Panel.close_cycle(edit self) -> Verdict {
+  claim is_torque_decision((old self).counted_commands(), result.torque)
+  claim respects_agreement((old self).counted_commands(), result.torque)
+  claim is_unload_decision((old self).counted_commands(), result.unload)
+  claim @open_cycle == old @open_cycle + 1 and @commands == [none, none, none]
+  claim counts_faults(old self, self)
+  claim describes_vote(result, old self, self)
 
-spec fn mark_of(counted: Commands, computer: Computer) -> Mark {
-  if has_ally(counted, computer) { return :agreement }
-  if has_majority(counted) { :fault } else { :no_majority }
-}
+  counted = @counted_commands()
+  torque = vote.decide_torque(counted)
+  heard = Computer.all.filter(computer => counted[Int(computer)] is not none)
+  agreed = heard.filter(computer => vote.is_seconded(counted, computer))
+  disagreed = heard.filter(computer => not agreed.has(computer))
+  missing = @missing()
 
-// A computer's count of faults after one more vote. Once it's sidelined, no vote changes that.
-spec fn count_after(faults: Int, mark: Mark) -> Int {
-  if faults == 3 { return 3 }
-  match mark {
-    :agreement => max(faults - 1, 0)
-    :fault => faults + 1
-    :no_majority => faults
+  @faults = [
+    faults_after(@faults[0], :a, agreed),
+    faults_after(@faults[1], :b, agreed),
+    faults_after(@faults[2], :c, agreed),
+  ]
+  @commands = [none, none, none]
+  @open_cycle += 1
+  Verdict {
+    outcome: outcome_for(agreed.size),
+    torque,
+    unload: vote.decide_unload(counted),
+    agreed,
+    disagreed,
+    missing,
+    sidelined: @sidelined(),
   }
 }
 
+table outcome_for(agreeing: Size) -> Outcome {
+  3    => :unanimous
+  2    => :majority
+  else => :no_majority
+}
+
+// Whether one computer has a clean record if it was sidelined, and everything else is as it was.
+pub spec fn reinstates(before: Panel, after: Panel, named: Computer) -> Bool {
+  after.open_cycle == before.open_cycle
+    and after.commands == before.commands
+    and every computer: Computer {
+      spec faults = before.faults[Int(computer)]
+      after.faults[Int(computer)] == if computer == named and faults == 3 { 0 } else { faults }
+    }
+}
+
+// Whether each computer's faults were counted as the open cycle's vote calls for.
 pub spec fn counts_faults(before: Panel, after: Panel) -> Bool {
   every computer: Computer {
     after.faults[Int(computer)]
       == count_after(before.faults[Int(computer)], mark_of(before.counted_commands(), computer))
-  }
-}
-
-// A computer's count after these votes, from the start or from when it was reinstated.
-spec fn count_from(marks: [Mark]) -> Int {
-  claim 0 <= result <= 3
-
-  last = marks.last() else return 0
-  count_after(count_from(marks[..marks.size - 1]), last)
-}
-
-// By how many the faults outnumber the agreements in a run of votes.
-spec fn excess(run: [Mark]) -> Int { run.sum(mark => mark.weight) }
-
-// However the votes go, a computer is sidelined as soon as its faults outnumber its agreements by
-// three over some run of them, and never otherwise.
-pub proof fn sidelines_for_any_bad_run(marks: [Mark]) {
-  claim (count_from(marks) == 3) == any end in 0..=marks.size {
-    any start in 0..=end { excess(marks[start..end]) >= 3 }
-  }
-
-  // Until then, its count is the excess of the worst run that ends with the latest vote.
-  claim if count_from(marks) < 3 {
-    every start in 0..=marks.size { excess(marks[start..]) <= count_from(marks) }
-      and any start in 0..=marks.size { excess(marks[start..]) == count_from(marks) }
-  }
-
-  if marks.last() is some(last) {
-    earlier = marks[..marks.size - 1]
-    sidelines_for_any_bad_run(earlier)
-    prove every start in 0..=earlier.size {
-      excess(marks[start..]) == excess(earlier[start..]) + last.weight
-    }
   }
 }
 
@@ -207,49 +188,4 @@ pub spec fn describes_vote(verdict: Verdict, before: Panel, after: Panel) -> Boo
         and verdict.missing.has(computer) == (before.commands[at] is none and before.faults[at] < 3)
         and verdict.sidelined.has(computer) == (after.faults[at] == 3)
     }
-}
-
-// Holds the open cycle's vote, and opens the next cycle.
-pub fn Panel.close_cycle(edit self) -> Verdict {
-  claim is_torque_decision((old self).counted_commands(), result.torque)
-  claim respects_agreement((old self).counted_commands(), result.torque)
-  claim is_unload_decision((old self).counted_commands(), result.unload)
-  claim @open_cycle == old @open_cycle + 1 and @commands == [none, none, none]
-  claim counts_faults(old self, self)
-  claim describes_vote(result, old self, self)
-
-  counted = @counted_commands()
-  torque = vote.decide_torque(counted)
-  heard = Computer.all.filter(computer => counted[Int(computer)] is not none)
-  agreed = heard.filter(computer => vote.is_seconded(counted, computer))
-  disagreed = heard.filter(computer => not agreed.has(computer))
-  missing = @missing()
-
-  if torque is not none {
-    @faults = [@faults_after(counted, :a), @faults_after(counted, :b), @faults_after(counted, :c)]
-  }
-
-  @commands = [none, none, none]
-  @open_cycle += 1
-  Verdict {
-    outcome: outcome_for(agreed.size),
-    torque,
-    unload: vote.decide_unload(counted),
-    agreed,
-    disagreed,
-    missing,
-    sidelined: @sidelined(),
-  }
-}
-
-// The computer's count after a vote that had a majority.
-fn Panel.faults_after(self, counted: Commands, computer: Computer) -> Faults {
-  if vote.is_seconded(counted, computer) { return max(@faults[Int(computer)] - 1, 0) }
-  if @is_sidelined(computer) { faults_to_sideline } else { @faults[Int(computer)] + 1 }
-}
-
-table outcome_for(agreeing: Size) -> Outcome {
-  3    => :unanimous
-  2    => :majority
-  else => :no_majority
 }
