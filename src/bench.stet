@@ -36,7 +36,7 @@ pub type Bench {
   claim if @deadline is not none { @panel.has_quorum() }
 
   // The craft's rate is worked out from the momentum that the wheels really hold.
-  claim identical(@craft.wheel_momentum, @cluster.momentum())
+  claim identical(@craft.motion.wheel_momentum, @cluster.momentum())
 
 pub fn Bench.new(patience: Patience) -> Bench { Bench { patience } }
 

@@ -1,7 +1,8 @@
 // The four wheels together, run one cycle at a time.
 import json { Json }
 import vectors { vec3 }
-import ./craft { Vector, cycle_seconds }
+import ./craft { cycle_seconds }
+import ./motion { Vector }
 import ./sharing { Scale, WheelIndex, can_deliver, each_wheel, reaction, share_out }
 import ./torque { FineTorque, Torque }
 import ./wheel {
