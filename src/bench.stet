@@ -1,12 +1,14 @@
 // The whole bench, as a plain value: it takes requests and returns replies, and uses no port.
 import ./callers { Caller }
 import ./cluster {
-  Cluster, WarningRpm, can_avoid_drag, can_make, changes_between, held, held_by_working,
-  is_balanced, is_friction, is_largest, is_scaled, is_stored, is_unaided, is_unloadable, makes,
-  sets_failed, starting_warning_rpm,
+  Cluster, can_avoid_drag, can_make, changes_between, is_balanced, is_friction, is_largest,
+  is_scaled, is_unaided, makes, sets_failed,
 }
 import ./computer { Computer }
 import ./craft { Craft, sets_external_torque }
+import ./momentum {
+  held, held_by_working, is_stored, is_unloadable, stored_momentum, unloadable_momentum,
+}
 import ./panel { Panel, counts_faults, describes_vote, reinstates }
 import ./protocol { Momentum, Reason, Refusal, Reply, Report, Request, Status, Waiting }
 import ./thrusters {
@@ -14,6 +16,7 @@ import ./thrusters {
 }
 import ./torque { no_torque }
 import ./vote { Command, is_torque_decision, is_unload_decision, respects_agreement, two_agree }
+import ./warning { WarningRpm, needs_unloading, starting_warning_rpm }
 import ./wheel { Reading, is_reading_of, ticks }
 
 // How long a cycle waits for its third command, once it has two. With less, a healthy computer that
@@ -36,7 +39,7 @@ pub type Bench {
   claim if @deadline is not none { @panel.has_quorum() }
 
   // The craft's rate is worked out from the momentum that the wheels really hold.
-  claim identical(@craft.motion.wheel_momentum, @cluster.momentum())
+  claim identical(@craft.motion.wheel_momentum, stored_momentum(@cluster))
 
 pub fn Bench.new(patience: Patience) -> Bench { Bench { patience } }
 
@@ -44,7 +47,7 @@ pub fn Bench.new(patience: Patience) -> Bench { Bench { patience } }
 spec fn shows_wheels(wheels: [Reading; 4], momentum: Momentum, cluster: Cluster) -> Bool {
   is_stored(momentum.stored, cluster)
     and is_unloadable(momentum.unloadable, cluster)
-    and momentum.needs_unloading == cluster.needs_unloading(momentum.warning_rpm)
+    and momentum.needs_unloading == needs_unloading(cluster, momentum.warning_rpm)
     and every at in 0..4 { is_reading_of(wheels[at], cluster.wheels[at]) }
 }
 
@@ -297,14 +300,14 @@ pub fn Bench.run_cycle_if_due(edit self, now: MonotonicTime) -> Report? {
   // The report shows the wheels as they are now, and has warned before any is much past the level.
   claim if result is some(report) { shows_wheels(report.wheels, report.momentum, @cluster) }
   claim if result is some(report) { report.momentum.fuel == @fuel }
-  claim if not (old @cluster).needs_unloading(@warning_rpm) {
+  claim if not needs_unloading(old @cluster, @warning_rpm) {
     every wheel in @cluster.wheels { wheel.speed.abs() < ticks(@warning_rpm + 21) }
   }
 
   // No wheel gets past 5,999 rpm, where it's saturated, unless the warning was already on, even if
   // the level has changed since the last report.
   claim if any wheel in @cluster.wheels { wheel.speed.abs() > ticks(5999) } {
-    every level: WarningRpm { (old @cluster).needs_unloading(level) }
+    every level: WarningRpm { needs_unloading(old @cluster, level) }
   }
 
   // No cycle changes the level, and its report has the one that's in force when it runs.
@@ -323,7 +326,7 @@ pub fn Bench.run_cycle_if_due(edit self, now: MonotonicTime) -> Report? {
 
   // The craft moves on by one cycle, as that momentum leaves the wheels, and the report shows it.
   claim if result is some(report) {
-    identical(@craft, (old @craft).advanced(@cluster.momentum(), report.delivery.thrust))
+    identical(@craft, (old @craft).advanced(stored_momentum(@cluster), report.delivery.thrust))
       and identical(@craft.external_torque, old @craft.external_torque)
       and identical(report.craft, @craft.rotation())
   }
@@ -343,7 +346,7 @@ fn Bench.run_cycle(edit self) -> Report {
   proved require @deadline is none
 
   // These keep the proof of run_cycle_if_due short.
-  claim identical(@craft, (old @craft).advanced(@cluster.momentum(), result.delivery.thrust))
+  claim identical(@craft, (old @craft).advanced(stored_momentum(@cluster), result.delivery.thrust))
   claim makes(changes_between(old @cluster, @cluster), result.delivery)
   claim can_make(old @cluster, changes_between(old @cluster, @cluster))
   claim every axis in 0..3 {
@@ -360,7 +363,7 @@ fn Bench.run_cycle(edit self) -> Report {
     @cluster.drive(command)
   }
 
-  @craft.advance(@cluster.momentum(), delivery.thrust)
+  @craft.advance(stored_momentum(@cluster), delivery.thrust)
   report = Report {
     cycle,
     vote: verdict,
@@ -375,12 +378,12 @@ fn Bench.run_cycle(edit self) -> Report {
 }
 
 fn momentum_of(cluster: Cluster, fuel: Fuel, warning_rpm: WarningRpm) -> Momentum {
-  stored = cluster.momentum()
-  unloadable = cluster.unloadable()
+  stored = stored_momentum(cluster)
+  unloadable = unloadable_momentum(cluster)
   Momentum {
     stored: [stored.x, stored.y, stored.z],
     unloadable: [unloadable.x, unloadable.y, unloadable.z],
-    needs_unloading: cluster.needs_unloading(warning_rpm),
+    needs_unloading: needs_unloading(cluster, warning_rpm),
     warning_rpm,
     fuel,
   }

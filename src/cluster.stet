@@ -1,23 +1,8 @@
 // The four wheels together, run one cycle at a time.
 import json { Json }
-import vectors { vec3 }
-import ./craft { cycle_seconds }
-import ./motion { Vector }
-import ./sharing { Scale, WheelIndex, can_deliver, each_wheel, reaction, share_out }
+import ./sharing { Scale, WheelIndex, along_axes, can_deliver, each_wheel, reaction, share_out }
 import ./torque { FineTorque, Torque }
-import ./wheel {
-  Change, Reach, Reading, Speed, Wheel, friction, is_possible, is_reading_of, ticks, ticks_per_rpm,
-}
-
-// The speed at which the warning to unload comes on.
-pub type WarningRpm = Int where 1 <= it <= 6000
-
-// Four fifths of the limit.
-pub const starting_warning_rpm = 4800
-
-// The warning is on from here whatever its level, so that it comes before a wheel is saturated.
-// That takes over 5,999 rpm, and a cycle adds at most 20.
-const latest_warning_rpm = 5979
+import ./wheel { Change, Reach, Reading, Speed, Wheel, friction, is_possible, is_reading_of }
 
 pub type Fraction = Decimal(6)
 
@@ -55,74 +40,6 @@ pub fn Cluster.readings(self) -> [Reading; 4] {
   claim every at in 0..4 { is_reading_of(result[at], @wheels[at]) }
 
   each_wheel(at => @wheels[at].reading())
-}
-
-// What the wheels hold about one axis: the torque on the craft, in pN·m, that would stop them all
-// in one cycle.
-pub spec fn held(cluster: Cluster, axis: Int) -> Int {
-  [w0, w1, w2, w3] = cluster.wheels
-  reaction([-w0.speed, -w1.speed, -w2.speed, -w3.speed], axis)
-}
-
-// Whether `stored` is that in N·m·s, apart from rounding. A cycle is 0.1 s.
-pub spec fn is_stored(stored: [F64; 3], cluster: Cluster) -> Bool {
-  every axis in 0..3 {
-    (stored[axis] - F64(held(cluster, axis)) / 1e13).abs() <= 1e-14
-  }
-}
-
-// The momentum that the wheels hold, in N·m·s about the craft's axes.
-pub fn Cluster.momentum(self) -> Vector {
-  claim is_stored([result.x, result.y, result.z], self)
-
-  in_si_units(along_axes(each_wheel(at => @wheels[at].speed)))
-}
-
-spec fn working_speed(wheel: Wheel) -> Int {
-  if wheel.has_failed { 0 } else { wheel.speed }
-}
-
-// The part of `held` that's in the wheels that haven't failed.
-pub spec fn held_by_working(cluster: Cluster, axis: Int) -> Int {
-  [w0, w1, w2, w3] = cluster.wheels
-  reaction([-working_speed(w0), -working_speed(w1), -working_speed(w2), -working_speed(w3)], axis)
-}
-
-// Whether `unloadable` is that in N·m·s, apart from rounding.
-pub spec fn is_unloadable(unloadable: [F64; 3], cluster: Cluster) -> Bool {
-  every axis in 0..3 {
-    (unloadable[axis] - F64(held_by_working(cluster, axis)) / 1e13).abs() <= 1e-14
-  }
-}
-
-// The torque on the craft, in pN·m, that would stop the wheels that haven't failed in one cycle.
-pub fn Cluster.stopping_torque(self) -> [Int; 3] {
-  claim every axis in 0..3 { result[axis] == held_by_working(self, axis) }
-
-  along_axes(each_wheel(at => if @wheels[at].has_failed { 0 } else { @wheels[at].speed }))
-}
-
-// The momentum of the wheels that haven't failed, in N·m·s about the craft's axes.
-pub fn Cluster.unloadable(self) -> Vector {
-  claim is_unloadable([result.x, result.y, result.z], self)
-  claim if every wheel in @wheels { not wheel.has_failed } { identical(result, @momentum()) }
-
-  in_si_units(@stopping_torque())
-}
-
-// The momentum, in N·m·s, that a torque in pN·m gives in one cycle.
-fn in_si_units(torque: [Int; 3]) -> Vector {
-  vec3(F64(torque[0]), F64(torque[1]), F64(torque[2])) * (cycle_seconds / 1e12)
-}
-
-// Sharing keeps the fastest wheel as slow as it can, so a fast wheel means that much is stored, or
-// that a wheel failed while it was fast and the others have to keep pace with it.
-pub fn Cluster.needs_unloading(self, level: WarningRpm) -> Bool {
-  claim result == any wheel in @wheels {
-    wheel.speed.abs() >= ticks(level) or wheel.speed.abs() >= ticks(5979)
-  }
-
-  @wheels.any(wheel => wheel.speed.abs() >= min(level, latest_warning_rpm) * ticks_per_rpm)
 }
 
 pub spec fn changes_between(before: Cluster, after: Cluster) -> [Int; 4] {
@@ -227,15 +144,6 @@ pub fn Cluster.drive(edit self, command: Torque) -> Delivery {
   spec before = old self
   claim can_make(before, changes_between(before, self))
   claim every at in 0..4 { @wheels[at].has_failed == before.wheels[at].has_failed }
-
-  // The warning comes before a wheel is much past its level, and before any is saturated.
-  claim every level: WarningRpm {
-    if not before.needs_unloading(level) {
-      every wheel in @wheels {
-        wheel.speed.abs() < ticks(level + 21) and wheel.speed.abs() <= ticks(5999)
-      }
-    }
-  }
 
   // The command is scaled down by one factor, and that's what the craft feels.
   claim is_scaled(result, command)
@@ -365,12 +273,6 @@ pub fn Cluster.cancel(edit self, thrust: Torque, limit: Scale, start: Cluster) -
 
   for at in 0..4 { @wheels[at].speed += share.changes[at] }
   share.scale
-}
-
-// Adds up an amount for each wheel, as a vector along that wheel's axis.
-fn along_axes(amounts: [Speed; 4]) -> [Int; 3] {
-  [w0, w1, w2, w3] = amounts
-  [w0 + w1 - w2 - w3, w0 - w1 + w2 - w3, w0 - w1 - w2 + w3]
 }
 
 fn torque_on_craft(changes: [Change; 4]) -> [FineTorque; 3] {

@@ -4,8 +4,14 @@ import ./wheel { max_speed, ticks_per_rpm }
 
 const no_drag: [FineTorque; 3] = [0, 0, 0]
 
-fn spinning_at(speeds: [Int; 4]) -> Cluster {
+pub fn spinning_at(speeds: [Int; 4]) -> Cluster {
   Cluster { wheels: each_wheel(at => Wheel { speed: speeds[at] * ticks_per_rpm }) }
+}
+
+pub fn at_rest_but_for(at: WheelIndex, wheel: Wheel) -> Cluster {
+  var cluster = Cluster {}
+  cluster.wheels[at] = wheel
+  cluster
 }
 
 test "the wheels turn against the craft, and their motors make up for friction" {
@@ -45,40 +51,6 @@ test "with every wheel failed, they all coast to a stop" {
   for at in 0..4 { cluster.set_failed(at, true) }
   for _ in 0..200 { expect cluster.drive([1, 2, 3]).scale == 0 }
   expect cluster.wheels.all(wheel => wheel.speed == 0)
-}
-
-test "unloading is needed from the level on, either way, on any wheel" {
-  level: WarningRpm = each(1, 2000, 4800, 5978, 5979)
-  expect not spinning_at([level - 1, 1 - level, level - 1, 1 - level]).needs_unloading(level)
-  expect spinning_at([level, 0, 0, 0]).needs_unloading(level)
-  expect spinning_at([0, 0, 0, -level]).needs_unloading(level)
-}
-
-test "at any higher level, unloading is needed from 5,979 rpm, either way, failed or not" {
-  level: WarningRpm = each(5980, 5981, 5990, 6000)
-  (at, way, has_failed) = (each(0..4), each(1, -1), each(false, true))
-  var cluster = Cluster {}
-  cluster.wheels[at] = Wheel { speed: way * 5979 * ticks_per_rpm, has_failed }
-  expect cluster.needs_unloading(level)
-  cluster.wheels[at].speed -= way
-  expect not cluster.needs_unloading(level)
-}
-
-test "the warning stays on for wheels that stop a hair short of the highest level" {
-  var cluster = Cluster {}
-  for _ in 0..400 { _ = cluster.drive([0, 0, 199_999]) }
-  expect cluster.wheels.all(wheel => wheel.is_saturated() and wheel.speed.abs() < max_speed)
-  expect cluster.needs_unloading(6000)
-}
-
-test "a wheel's momentum is unloadable only while it hasn't failed" {
-  var cluster = spinning_at([1000, 1000, -1000, -1000])
-  expect cluster.unloadable() == cluster.momentum()
-  cluster.set_failed(0, true)
-  expect (cluster.unloadable() - vec3(0.75, -0.25, -0.25)).length() < 1e-14
-  expect (cluster.momentum() - vec3(1.0, 0, 0)).length() < 1e-14
-  cluster.set_failed(0, false)
-  expect cluster.unloadable() == cluster.momentum()
 }
 
 test "the wheels cancel a thrust with what their motors have left after the command" {

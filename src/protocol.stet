@@ -1,6 +1,6 @@
 // The messages that callers and the bench exchange, each of which is one JSON object.
 import json { Json }
-import ./cluster { Delivery, WarningRpm }
+import ./cluster { Delivery }
 import ./computer { Computer }
 import ./craft { Rotation }
 import ./panel { Verdict }
@@ -8,6 +8,7 @@ import ./sharing { WheelIndex }
 import ./thrusters { Fuel }
 import ./torque { Torque }
 import ./vote { Command }
+import ./warning { WarningRpm }
 import ./wheel { Reading }
 
 pub type Request =

@@ -55,6 +55,12 @@ pub fn can_deliver(command: Torque, reaches: [Reach; 4], limit: Scale = full_sca
   largest_scale(weights_for(command), reaches, limit) is not none
 }
 
+// Adds up an amount for each wheel, as a vector along that wheel's axis.
+pub fn along_axes(amounts: [Speed; 4]) -> [Int; 3] {
+  [w0, w1, w2, w3] = amounts
+  [w0 + w1 - w2 - w3, w0 - w1 + w2 - w3, w0 - w1 - w2 + w3]
+}
+
 fn weights_for(command: Torque) -> [Weight; 4] {
   [x, y, z] = command
   [-x - y - z, -x + y + z, x - y + z, x + y - z]

@@ -1,11 +1,12 @@
 // The thrusters, which push the craft against the wheels' momentum while the wheels cancel that
 // push, and so slow down.
 import ./cluster {
-  Cluster, Delivery, can_avoid_drag, can_make, cancels, changes_between, held_by_working,
-  is_balanced, is_friction, is_largest, is_scaled, is_unaided, makes,
+  Cluster, Delivery, can_avoid_drag, can_make, cancels, changes_between, is_balanced, is_friction,
+  is_largest, is_scaled, is_unaided, makes,
 }
+import ./momentum { held_by_working, stopping_torque }
 import ./sharing { Scale, full_scale, reaction }
-import ./torque { Component, FineTorque, Torque }
+import ./torque { Component, FineTorque, Torque, each_axis }
 
 // In µN·m·s.
 pub type Fuel = Int where 0 <= it <= 1_000_000_000
@@ -122,13 +123,9 @@ pub fn drive_and_unload(edit cluster: Cluster, edit fuel: Fuel, command: Torque)
 fn thrust_against(cluster: Cluster) -> Torque {
   claim every axis in 0..3 { result[axis] == full_thrust(cluster, axis) }
 
-  stopping = cluster.stopping_torque()
+  stopping = stopping_torque(cluster)
   each_axis(axis => Component((-stopping[axis] / 1_000_000).clamp(-max_thrust, max_thrust)))
 }
-
-type Axis = Int where 0 <= it <= 2
-
-inline fn each_axis<T>(f: fn(Axis) -> T) -> [T; 3] { [f(0), f(1), f(2)] }
 
 fn total(thrust: Torque) -> Int { thrust[0].abs() + thrust[1].abs() + thrust[2].abs() }
 

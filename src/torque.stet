@@ -10,3 +10,7 @@ pub const no_torque: Torque = [0, 0, 0]
 
 // A torque in µN·m. Its units are pN·m, so it holds what the wheels deliver exactly.
 pub type FineTorque = Decimal(6)
+
+pub type Axis = Int where 0 <= it <= 2
+
+pub inline fn each_axis<T>(f: fn(Axis) -> T) -> [T; 3] { [f(0), f(1), f(2)] }

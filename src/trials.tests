@@ -5,10 +5,8 @@ import ./helpers { Effort, Slip, rpms, torque_for }
 import ./model { Body, Voting, Wheels }
 import ./protocol { ComputerChoice, FuelAmount, WarningLevel, WheelChoice }
 import ./sharing { WheelIndex }
-import ./torque { Torque }
+import ./torque { Axis, Torque }
 import ./vote { Command }
-
-type Axis = Int where 0 <= it <= 2
 
 // How far a computer strays from what it should ask. With so few choices, commands are often equal,
 // just near enough to agree, or just too far apart, and two may each agree only with the third.
