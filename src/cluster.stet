@@ -1,10 +1,9 @@
 // The four wheels together, run one cycle at a time.
 import json { Json }
-import ./sharing { Scale, WheelIndex, along_axes, can_deliver, each_wheel, reaction, share_out }
+import ./scale { Fraction, Scale, as_fraction }
+import ./sharing { WheelIndex, along_axes, can_deliver, each_wheel, reaction, share_out }
 import ./torque { FineTorque, Torque }
 import ./wheel { Change, Reach, Reading, Speed, Wheel, friction, is_possible, is_reading_of }
-
-pub type Fraction = Decimal(6)
 
 // What was done to the craft in one cycle, which is `torque` plus `drag`.
 pub data Delivery {
@@ -207,7 +206,7 @@ pub fn Cluster.drive(edit self, command: Torque) -> Delivery {
   for at in 0..4 { @wheels[at].speed += share.changes[at] + dragging[at] }
 
   Delivery {
-    scale: Fraction.units(4 * share.scale),
+    scale: as_fraction(share.scale),
     torque: torque_on_craft(share.changes),
     drag: torque_on_craft(dragging),
   }

@@ -1,5 +1,5 @@
 import ./helpers { rpms }
-import ./sharing { full_scale }
+import ./scale { full_scale }
 import ./wheel { max_speed, ticks_per_rpm }
 
 const no_drag: [FineTorque; 3] = [0, 0, 0]

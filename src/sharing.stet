@@ -5,13 +5,9 @@
 // bends a torque, even by a rounding error. The axes add up to zero, so changing every wheel's
 // speed by the same amount has no effect on the craft. That common amount is the one freedom that
 // there is to work around a failed or saturated wheel.
+import ./scale { Scale, full_scale }
 import ./torque { Torque }
 import ./wheel { Change, Reach, Speed }
-
-// A scale counts in steps of four millionths, so a command in µN·m times 4 * scale is in pN·m.
-pub const full_scale = 250_000
-
-pub type Scale = Int where 0 <= it <= full_scale
 
 pub data Share { scale: Scale, changes: [Change; 4] }
 

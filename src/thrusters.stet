@@ -5,7 +5,8 @@ import ./cluster {
   is_largest, is_scaled, is_unaided, makes,
 }
 import ./momentum { held_by_working, stopping_torque }
-import ./sharing { Scale, full_scale, reaction }
+import ./scale { Scale, full_scale, scaled }
+import ./sharing { reaction }
 import ./torque { Component, FineTorque, Torque, each_axis }
 
 // In µN·m·s.
@@ -94,8 +95,8 @@ pub fn drive_and_unload(edit cluster: Cluster, edit fuel: Fuel, command: Torque)
   spec alone = changes_between(start, cluster)
   full = thrust_against(start)
   scale = cluster.cancel(full, affordable_scale(full, fuel), start)
-  fuel -= (4 * scale * total(full)).ceil_div(thrust_per_fuel)
-  thrust = each_axis(axis => FineTorque.units(4 * scale * full[axis]))
+  thrust = scaled(full, scale)
+  fuel -= total(thrust).ceil_div(thrust_per_fuel)
 
   // Any thrust that could be paid for and cancelled was open to Cluster.cancel.
   prove is_steps_of_full(thrust, start, scale)
@@ -127,14 +128,16 @@ fn thrust_against(cluster: Cluster) -> Torque {
   each_axis(axis => Component((-stopping[axis] / 1_000_000).clamp(-max_thrust, max_thrust)))
 }
 
-fn total(thrust: Torque) -> Int { thrust[0].abs() + thrust[1].abs() + thrust[2].abs() }
+fn total(thrust: [FineTorque; 3]) -> Int {
+  thrust[0].units.abs() + thrust[1].units.abs() + thrust[2].units.abs()
+}
 
 // The largest scale of the thrust that the fuel can pay for.
 fn affordable_scale(thrust: Torque, fuel: Fuel) -> Scale {
   claim every steps in 0..=250_000 {
-    (steps <= result) == (fuel_for(4 * steps * total(thrust)) <= fuel)
+    (steps <= result) == (fuel_for(total(scaled(thrust, steps))) <= fuel)
   }
 
-  per_step = 4 * total(thrust)
+  per_step = total(scaled(thrust, 1))
   if per_step == 0 { full_scale } else { min(full_scale, fuel * thrust_per_fuel / per_step) }
 }
