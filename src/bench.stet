@@ -1,19 +1,16 @@
 // The whole bench, as a plain value: it takes requests and returns replies, and uses no port.
 import ./callers { Caller }
-import ./cluster {
-  Cluster, can_avoid_drag, can_make, changes_between, is_balanced, is_friction, is_largest,
-  is_scaled, is_unaided, makes, sets_failed,
-}
+import ./cluster { Cluster, sets_failed }
 import ./computer { Computer }
 import ./craft { Craft, sets_external_torque }
-import ./momentum {
-  held, held_by_working, is_stored, is_unloadable, stored_momentum, unloadable_momentum,
+import ./delivery {
+  deliver, gives_most_of_command, keeps_wheels_within_limits, pays_for_thrust, thrusts_as_asked,
+  wheels_match_delivery,
 }
+import ./momentum { is_stored, is_unloadable, stored_momentum, unloadable_momentum }
 import ./panel { Panel, counts_faults, describes_vote, reinstates }
 import ./protocol { Momentum, Reason, Refusal, Reply, Report, Request, Status, Waiting }
-import ./thrusters {
-  Fuel, drive_and_unload, fuel_for, is_share_of_full, is_strongest, size_of, starting_fuel,
-}
+import ./thrusters { Fuel, starting_fuel }
 import ./torque { no_torque }
 import ./vote { Command, is_torque_decision, is_unload_decision, respects_agreement, two_agree }
 import ./warning { WarningRpm, needs_unloading, starting_warning_rpm }
@@ -228,40 +225,13 @@ pub fn Bench.run_cycle_if_due(edit self, now: MonotonicTime) -> Report? {
       and describes_vote(report.vote, old @panel, @panel)
   }
 
-  // The wheels keep to their limits, and none fails or is repaired.
-  claim if result is not none {
-    can_make(old @cluster, changes_between(old @cluster, @cluster))
-  }
-
-  claim every at in 0..4 {
-    @cluster.wheels[at].has_failed == old @cluster.wheels[at].has_failed
-  }
-
-  // They deliver as much of the vote's torque as they can, by one scale, or zero if there's none.
-  // The thrusters have no part in that.
+  // The wheels and the thrusters carry out the vote. With no majority, they're asked for zero.
   claim if result is some(report) {
-    spec voted = report.vote.torque else [0, 0, 0]
-    is_scaled(report.delivery, voted)
-      and is_unaided(old @cluster, voted, report.delivery)
-      and is_largest(old @cluster, voted, report.delivery)
-  }
-
-  // With the thrust, they give the craft just that, and the fastest is as slow as it can be.
-  claim if result is some(report) {
-    makes(changes_between(old @cluster, @cluster), report.delivery)
-      and is_balanced(old @cluster, @cluster, report.delivery)
-  }
-
-  // A vote to unload fires as much of the full thrust as it can, and that's paid for.
-  claim if result is some(report) {
-    spec thrust = report.delivery.thrust
-    @fuel == old @fuel - fuel_for(size_of(thrust))
-      and if report.vote.unload {
-        is_share_of_full(thrust, old @cluster)
-          and is_strongest(old @cluster, old @fuel, report.delivery)
-      } else {
-        thrust == [0, 0, 0]
-      }
+    keeps_wheels_within_limits(old @cluster, @cluster)
+      and gives_most_of_command(report.delivery, old @cluster, report.vote.torque else [0, 0, 0])
+      and wheels_match_delivery(report.delivery, old @cluster, @cluster)
+      and thrusts_as_asked(report.delivery, old @cluster, old @fuel, report.vote.unload)
+      and pays_for_thrust(report.delivery, old @fuel, @fuel)
   }
 
   // No thrust is fired unless two computers that count have both asked for it in this cycle.
@@ -274,27 +244,6 @@ pub fn Bench.run_cycle_if_due(edit self, now: MonotonicTime) -> Report? {
     (a and b and two_agree(counted, :a, :b))
       or (a and c and two_agree(counted, :a, :c))
       or (b and c and two_agree(counted, :b, :c))
-  }
-
-  // No thrust is free, and no fuel is lost without one.
-  claim if result is some(report) {
-    0 <= @fuel <= old @fuel and (@fuel == old @fuel) == (report.delivery.thrust == [0, 0, 0])
-  }
-
-  // A thrust never adds to what the working wheels held about an axis, or takes away more than
-  // that.
-  claim if result is some(report) {
-    every axis in 0..3 {
-      spec load = held_by_working(old @cluster, axis)
-      min(0, -load) <= report.delivery.thrust[axis].units <= max(0, -load)
-    }
-  }
-
-  // Drag is the failed wheels' friction, and it's there just when no scale avoids it.
-  claim if result is some(report) {
-    spec drag = report.delivery.drag
-    (drag == [0, 0, 0]) == can_avoid_drag(old @cluster, report.vote.torque else [0, 0, 0])
-      and (drag == [0, 0, 0] or is_friction(old @cluster, drag))
   }
 
   // The report shows the wheels as they are now, and has warned before any is much past the level.
@@ -313,16 +262,6 @@ pub fn Bench.run_cycle_if_due(edit self, now: MonotonicTime) -> Report? {
   // No cycle changes the level, and its report has the one that's in force when it runs.
   claim @warning_rpm == old @warning_rpm
   claim if result is some(report) { report.momentum.warning_rpm == @warning_rpm }
-
-  // The wheels give up exactly the momentum that the report says they gave the craft.
-  claim if result is some(report) {
-    every axis in 0..3 {
-      held(old @cluster, axis) - held(@cluster, axis)
-        == report.delivery.torque[axis].units
-          + report.delivery.drag[axis].units
-          - report.delivery.thrust[axis].units
-    }
-  }
 
   // The craft moves on by one cycle, as that momentum leaves the wheels, and the report shows it.
   claim if result is some(report) {
@@ -345,24 +284,12 @@ pub fn Bench.run_cycle_if_due(edit self, now: MonotonicTime) -> Report? {
 fn Bench.run_cycle(edit self) -> Report {
   proved require @deadline is none
 
-  // These keep the proof of run_cycle_if_due short.
+  // This keeps the proof of run_cycle_if_due short.
   claim identical(@craft, (old @craft).advanced(stored_momentum(@cluster), result.delivery.thrust))
-  claim makes(changes_between(old @cluster, @cluster), result.delivery)
-  claim can_make(old @cluster, changes_between(old @cluster, @cluster))
-  claim every axis in 0..3 {
-    spec load = held_by_working(old @cluster, axis)
-    min(0, -load) <= result.delivery.thrust[axis].units <= max(0, -load)
-  }
 
   cycle = @panel.open_cycle
   verdict = @panel.close_cycle()
-  command = verdict.torque else no_torque
-  delivery = if verdict.unload {
-    drive_and_unload(edit @cluster, edit @fuel, command)
-  } else {
-    @cluster.drive(command)
-  }
-
+  delivery = deliver(edit @cluster, edit @fuel, verdict.torque else no_torque, verdict.unload)
   @craft.advance(stored_momentum(@cluster), delivery.thrust)
   report = Report {
     cycle,

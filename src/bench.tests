@@ -1,6 +1,6 @@
 // Worked examples of saturated and failed wheels, and the helpers by which flights.tests and
 // trials.tests drive a Bench too.
-import ./cluster { Delivery }
+import ./delivery { unaided }
 import ./helpers { rpms }
 import ./protocol { ExternalTorque, WheelChoice }
 import ./sharing { WheelIndex }
@@ -70,21 +70,21 @@ test "backing out of saturation with a failed wheel has no drag" {
   var bench = saturated_by([100_000, 0, 0], failing: 0)
   expect rpms(status_of(bench).wheels) == [-2852.220, -2922.601, 5999.999, 5999.999]
   expect play(edit bench, [-5000, 0, 0]).delivery
-    == Delivery { scale: 1, torque: [-5000, 0, 0], drag: [0, 0, 0] }
+    == unaided(scale: 1, torque: [-5000, 0, 0], drag: [0, 0, 0])
   expect rpms(status_of(bench).wheels) == [-2851.735, -2922.116, 5999.485, 5999.485]
 }
 
 test "backing out has no drag with another wheel failed, and a torque on every axis" {
   var bench = saturated_by([0, -100_000, 0], failing: 2)
   expect play(edit bench, [1000, 20_000, -3000]).delivery
-    == Delivery { scale: 1, torque: [1000, 20_000, -3000], drag: [0, 0, 0] }
+    == unaided(scale: 1, torque: [1000, 20_000, -3000], drag: [0, 0, 0])
   expect rpms(status_of(bench).wheels) == [2922.516, -5996.685, 2851.735, -5995.885]
 }
 
 test "backing out too hard is scaled down, and has no drag" {
   var bench = saturated_by([100_000, 0, 0], failing: 0)
   expect play(edit bench, [-600_000, 0, 0]).delivery
-    == Delivery { scale: 0.177376, torque: [-106_425.6, 0, 0], drag: [0, 0, 0] }
+    == unaided(scale: 0.177376, torque: [-106_425.6, 0, 0], drag: [0, 0, 0])
   expect rpms(status_of(bench).wheels) == [-2851.735, -2922.116, 5979.200, 5979.200]
 }
 
@@ -98,36 +98,36 @@ test "a smaller scale with no drag is chosen over a larger one with drag" {
 test "backing out gently has drag only until the wheels have room to cancel it" {
   var bench = saturated_by([100_000, 0, 0], failing: 0)
   expect play(edit bench, [-2000, 0, 0]).delivery
-    == Delivery { scale: 1, torque: [-2000, 0, 0], drag: [-1213.055097; 3] }
+    == unaided(scale: 1, torque: [-2000, 0, 0], drag: [-1213.055097; 3])
   expect rpms(status_of(bench).wheels) == [-2851.735, -2922.601, 5999.599, 5999.599]
   expect play(edit bench, [-2000, 0, 0]).delivery
-    == Delivery { scale: 1, torque: [-2000, 0, 0], drag: [0, 0, 0] }
+    == unaided(scale: 1, torque: [-2000, 0, 0], drag: [0, 0, 0])
   expect rpms(status_of(bench).wheels) == [-2851.249, -2922.116, 5999.685, 5999.685]
 }
 
 test "saturated wheels that hold still or push on can't cancel a failed wheel's friction" {
   var bench = saturated_by([100_000, 0, 0], failing: 0)
   expect play(edit bench, [0, 0, 0]).delivery
-    == Delivery { scale: 1, torque: [0, 0, 0], drag: [-1213.055097; 3] }
+    == unaided(scale: 1, torque: [0, 0, 0], drag: [-1213.055097; 3])
   expect play(edit bench, [100_000, 0, 0]).delivery
-    == Delivery { scale: 0, torque: [0, 0, 0], drag: [-1212.933791; 3] }
+    == unaided(scale: 0, torque: [0, 0, 0], drag: [-1212.933791; 3])
 }
 
 test "two failed wheels drag, and a command isn't bent into the plane of the others" {
   var bench = with_two_failed()
   expect play(edit bench, [0, 50_000, 0]).delivery
-    == Delivery { scale: 1, torque: [0, 50_000, 0], drag: [-1500, 0, -1500] }
+    == unaided(scale: 1, torque: [0, 50_000, 0], drag: [-1500, 0, -1500])
   expect play(edit bench, [0, 50_000, 1]).delivery
-    == Delivery { scale: 0, torque: [0, 0, 0], drag: [-1499.85, 0, -1499.85] }
+    == unaided(scale: 0, torque: [0, 0, 0], drag: [-1499.85, 0, -1499.85])
 }
 
 test "a command outside that plane is delivered if the friction is exactly what it lacks" {
   // The friction is the part outside the plane at a scale of 1, of 1/2, and of 3/7, which isn't a
   // whole number of steps.
   (z, expected) = each(
-    (-3000, Delivery { scale: 1, torque: [0, 50_000, -3000], drag: [0, 0, 0] }),
-    (-6000, Delivery { scale: 0.5, torque: [0, 25_000, -3000], drag: [0, 0, 0] }),
-    (-7000, Delivery { scale: 0, torque: [0, 0, 0], drag: [-1500, 0, -1500] }),
+    (-3000, unaided(scale: 1, torque: [0, 50_000, -3000], drag: [0, 0, 0])),
+    (-6000, unaided(scale: 0.5, torque: [0, 25_000, -3000], drag: [0, 0, 0])),
+    (-7000, unaided(scale: 0, torque: [0, 0, 0], drag: [-1500, 0, -1500])),
   )
   var bench = with_two_failed()
   expect play(edit bench, [0, 50_000, z]).delivery == expected

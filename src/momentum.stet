@@ -40,7 +40,7 @@ fn in_si_units(torque: [Int; 3]) -> Vector {
 // in one cycle.
 pub spec fn held(cluster: Cluster, axis: Int) -> Int {
   [w0, w1, w2, w3] = cluster.wheels
-  reaction([-w0.speed, -w1.speed, -w2.speed, -w3.speed], axis)
+  reaction([-w0.speed, -w1.speed, -w2.speed, -w3.speed]).about(axis)
 }
 
 // Whether `stored` is that in N·m·s, apart from rounding. A cycle is 0.1 s.
@@ -57,7 +57,8 @@ spec fn working_speed(wheel: Wheel) -> Int {
 // The part of `held` that's in the wheels that haven't failed.
 pub spec fn held_by_working(cluster: Cluster, axis: Int) -> Int {
   [w0, w1, w2, w3] = cluster.wheels
-  reaction([-working_speed(w0), -working_speed(w1), -working_speed(w2), -working_speed(w3)], axis)
+  reaction([-working_speed(w0), -working_speed(w1), -working_speed(w2), -working_speed(w3)])
+    .about(axis)
 }
 
 // Whether `unloadable` is that in N·m·s, apart from rounding.

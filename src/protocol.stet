@@ -1,8 +1,8 @@
 // The messages that callers and the bench exchange, each of which is one JSON object.
 import json { Json }
-import ./cluster { Delivery }
 import ./computer { Computer }
 import ./craft { Rotation }
+import ./delivery { Delivery }
 import ./panel { Verdict }
 import ./sharing { WheelIndex }
 import ./thrusters { Fuel }

@@ -5,8 +5,8 @@
 // bends a torque, even by a rounding error. The axes add up to zero, so changing every wheel's
 // speed by the same amount has no effect on the craft. That common amount is the one freedom that
 // there is to work around a failed or saturated wheel.
-import ./scale { Scale, full_scale }
-import ./torque { Torque }
+import ./scale { Scale, at_scale, full_scale }
+import ./torque { ExactTorque, Torque }
 import ./wheel { Change, Reach, Speed }
 
 pub data Share { scale: Scale, changes: [Change; 4] }
@@ -16,20 +16,18 @@ pub type WheelIndex = Int where 0 <= it <= 3
 // How much a wheel's speed changes for each step of scale, before the common amount is added.
 type Weight = Int where -30_000_000 <= it <= 30_000_000
 
-// The torque on the craft about one axis, in pN·m, from these changes in the wheels' speeds.
-pub spec fn reaction(changes: [Int; 4], axis: Int) -> Int {
-  match axis {
-    0 => -(changes[0] + changes[1] - changes[2] - changes[3])
-    1 => -(changes[0] - changes[1] + changes[2] - changes[3])
-    else => -(changes[0] - changes[1] - changes[2] + changes[3])
+// The torque on the craft, in pN·m, from these changes in the wheels' speeds.
+pub spec fn reaction(changes: [Int; 4]) -> ExactTorque {
+  ExactTorque {
+    x: -(changes[0] + changes[1] - changes[2] - changes[3]),
+    y: -(changes[0] - changes[1] + changes[2] - changes[3]),
+    z: -(changes[0] - changes[1] - changes[2] + changes[3]),
   }
 }
 
 // Whether the changes deliver the command times one factor, which is the same on every axis.
 pub spec fn delivers(changes: [Int; 4], command: Torque, scale: Int) -> Bool {
-  reaction(changes, 0) == 4 * scale * command[0]
-    and reaction(changes, 1) == 4 * scale * command[1]
-    and reaction(changes, 2) == 4 * scale * command[2]
+  reaction(changes) == at_scale(command, scale)
 }
 
 pub spec fn is_within(changes: [Int; 4], reaches: [Reach; 4]) -> Bool {

@@ -1,4 +1,5 @@
 import ./cluster { at_rest_but_for, spinning_at }
+import ./delivery { drive }
 import ./wheel { Wheel, max_speed }
 
 test "unloading is needed from the level on, either way, on any wheel" {
@@ -18,7 +19,7 @@ test "at any higher level, unloading is needed from 5,979 rpm, either way, faile
 
 test "the warning stays on for wheels that stop a hair short of the highest level" {
   var cluster = Cluster()
-  for _ in 0..400 { _ = cluster.drive([0, 0, 199_999]) }
+  for _ in 0..400 { _ = drive(edit cluster, [0, 0, 199_999]) }
   expect cluster.wheels.all(wheel => wheel.is_saturated() and wheel.speed.abs() < max_speed)
   expect needs_unloading(cluster, 6000)
 }
