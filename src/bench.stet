@@ -2,19 +2,19 @@
 import ./callers { Caller }
 import ./cluster { Cluster, sets_failed }
 import ./computer { Computer }
-import ./craft { Craft, sets_external_torque }
+import ./craft { Craft, Rotation, sets_external_torque }
 import ./delivery {
   deliver, gives_most_of_command, keeps_wheels_within_limits, pays_for_thrust, thrusts_as_asked,
   wheels_match_delivery,
 }
 import ./momentum { is_stored, is_unloadable, stored_momentum, unloadable_momentum }
-import ./panel { Panel, counts_faults, describes_vote, reinstates }
+import ./panel { Panel, holds_the_vote, reinstates, two_ask_to_unload }
 import ./protocol { Momentum, Reason, Refusal, Reply, Report, Request, Status, Waiting }
 import ./thrusters { Fuel, starting_fuel }
 import ./torque { no_torque }
-import ./vote { Command, is_torque_decision, is_unload_decision, respects_agreement, two_agree }
-import ./warning { WarningRpm, needs_unloading, starting_warning_rpm }
-import ./wheel { Reading, is_reading_of, ticks }
+import ./vote { Command, respects_agreement }
+import ./warning { WarningRpm, needs_unloading, starting_warning_rpm, warns_in_time }
+import ./wheel { Reading, is_reading_of }
 
 // How long a cycle waits for its third command, once it has two. With less, a healthy computer that
 // sent a moment after the others would be given a fault.
@@ -39,50 +39,6 @@ pub type Bench {
   claim identical(@craft.motion.wheel_momentum, stored_momentum(@cluster))
 
 pub fn Bench.new(patience: Patience) -> Bench { Bench { patience } }
-
-// Whether the readings in a report or a status are those of the wheels.
-spec fn shows_wheels(wheels: [Reading; 4], momentum: Momentum, cluster: Cluster) -> Bool {
-  is_stored(momentum.stored, cluster)
-    and is_unloadable(momentum.unloadable, cluster)
-    and momentum.needs_unloading == needs_unloading(cluster, momentum.warning_rpm)
-    and every at in 0..4 { is_reading_of(wheels[at], cluster.wheels[at]) }
-}
-
-spec fn is_status_of(status: Status, bench: Bench) -> Bool {
-  status.open_cycle == bench.panel.open_cycle
-    and status.missing == bench.panel.missing()
-    and status.sidelined == bench.panel.sidelined()
-    and shows_wheels(status.wheels, status.momentum, bench.cluster)
-    and status.momentum.fuel == bench.fuel
-    and status.momentum.warning_rpm == bench.warning_rpm
-    and identical(status.craft, bench.craft.rotation())
-}
-
-spec fn refuses(reply: Reply, bench: Bench, reason: Reason) -> Bool {
-  reply is :refused(refusal)
-    and refusal.reason == reason
-    and refusal.open_cycle == bench.panel.open_cycle
-}
-
-spec fn answers_command(
-  reply: Reply,
-  before: Bench,
-  after: Bench,
-  sender: Computer,
-  command: Command,
-) -> Bool {
-  if command.cycle == before.panel.open_cycle - 1 and before.last_report is some(latest) {
-    reply is :report(report) and identical(report, latest)
-  } else if command.cycle != before.panel.open_cycle {
-    refuses(reply, after, :wrong_cycle)
-  } else if before.panel.commands[Int(sender)] is some(first) and first != command {
-    refuses(reply, after, :changed_command)
-  } else {
-    reply is :waiting(waiting)
-      and waiting.cycle == command.cycle
-      and waiting.missing == after.panel.missing()
-  }
-}
 
 pub fn Bench.answer(edit self, caller: Caller, request: Request) -> Reply {
   // A computer can change nothing but its own command.
@@ -170,13 +126,6 @@ pub fn Bench.is_overdue(self, now: MonotonicTime) -> Bool {
     and now >= (@deadline else (now + @patience))
 }
 
-spec fn asks_to_unload(panel: Panel, computer: Computer, cycle: Int) -> Bool {
-  panel.faults[Int(computer)] < 3
-    and panel.commands[Int(computer)] is some(command)
-    and command.cycle == cycle
-    and command.unload
-}
-
 // Runs the open cycle if every command has come or its deadline has passed, and returns its report.
 // Call it after each request, and at the deadline.
 pub fn Bench.run_cycle_if_due(edit self, now: MonotonicTime) -> Report? {
@@ -205,69 +154,39 @@ pub fn Bench.run_cycle_if_due(edit self, now: MonotonicTime) -> Report? {
   claim if result is none { identical(self, Bench { ..old self, deadline: @deadline }) }
   claim if result is none and (old @panel).has_quorum() { @deadline == due }
 
-  // The next cycle starts afresh, and the report is kept for a computer that asks again.
+  // One wrong computer can't outvote two that agree.
   claim if result is some(report) {
-    report.cycle == old @panel.open_cycle
-      and @panel.open_cycle == report.cycle + 1
-      and @panel.commands == [none, none, none]
-      and @deadline is none
-      and @patience == old @patience
-      and identical(@last_report, result)
+    respects_agreement((old @panel).counted_commands(), report.vote.torque)
   }
 
-  // The vote is among the commands that counted, and one wrong computer can't outvote two.
-  spec counted = (old @panel).counted_commands()
+  // The vote, and the start of the next cycle.
   claim if result is some(report) {
-    respects_agreement(counted, report.vote.torque)
-      and is_torque_decision(counted, report.vote.torque)
-      and is_unload_decision(counted, report.vote.unload)
-      and counts_faults(old @panel, @panel)
-      and describes_vote(report.vote, old @panel, @panel)
+    holds_the_vote(report.vote, old @panel, @panel)
+      and opens_next_cycle(report, old self, self)
+      and keeps_settings(old self, self)
   }
 
-  // The wheels and the thrusters carry out the vote. With no majority, they're asked for zero.
+  // The wheels. With no majority, they're asked for zero.
   claim if result is some(report) {
     keeps_wheels_within_limits(old @cluster, @cluster)
       and gives_most_of_command(report.delivery, old @cluster, report.vote.torque else [0, 0, 0])
       and wheels_match_delivery(report.delivery, old @cluster, @cluster)
+  }
+
+  // The thrusters and their fuel.
+  claim if result is some(report) {
+    (report.delivery.thrust == [0, 0, 0] or two_ask_to_unload(old @panel, report.cycle))
       and thrusts_as_asked(report.delivery, old @cluster, old @fuel, report.vote.unload)
       and pays_for_thrust(report.delivery, old @fuel, @fuel)
   }
 
-  // No thrust is fired unless two computers that count have both asked for it in this cycle.
-  claim if result is some(report) and report.delivery.thrust != [0, 0, 0] {
-    spec (a, b, c) = (
-      asks_to_unload(old @panel, :a, report.cycle),
-      asks_to_unload(old @panel, :b, report.cycle),
-      asks_to_unload(old @panel, :c, report.cycle),
-    )
-    (a and b and two_agree(counted, :a, :b))
-      or (a and c and two_agree(counted, :a, :c))
-      or (b and c and two_agree(counted, :b, :c))
-  }
+  // The warning.
+  claim warns_in_time(old @cluster, @cluster, @warning_rpm)
 
-  // The report shows the wheels as they are now, and has warned before any is much past the level.
-  claim if result is some(report) { shows_wheels(report.wheels, report.momentum, @cluster) }
-  claim if result is some(report) { report.momentum.fuel == @fuel }
-  claim if not needs_unloading(old @cluster, @warning_rpm) {
-    every wheel in @cluster.wheels { wheel.speed.abs() < ticks(@warning_rpm + 21) }
-  }
-
-  // No wheel gets past 5,999 rpm, where it's saturated, unless the warning was already on, even if
-  // the level has changed since the last report.
-  claim if any wheel in @cluster.wheels { wheel.speed.abs() > ticks(5999) } {
-    every level: WarningRpm { needs_unloading(old @cluster, level) }
-  }
-
-  // No cycle changes the level, and its report has the one that's in force when it runs.
-  claim @warning_rpm == old @warning_rpm
-  claim if result is some(report) { report.momentum.warning_rpm == @warning_rpm }
-
-  // The craft moves on by one cycle, as that momentum leaves the wheels, and the report shows it.
+  // The craft moves on by one cycle, and the report shows it and the wheels as they now are.
   claim if result is some(report) {
     identical(@craft, (old @craft).advanced(stored_momentum(@cluster), report.delivery.thrust))
-      and identical(@craft.external_torque, old @craft.external_torque)
-      and identical(report.craft, @craft.rotation())
+      and shows_bench(report.wheels, report.momentum, report.craft, self)
   }
 
   if not @panel.has_quorum() { return none }
@@ -329,4 +248,70 @@ fn Bench.status(self) -> Status {
 
 pub fn Bench.refusal(self, reason: Reason, detail: Str) -> Reply {
   :refused(Refusal { reason, detail, open_cycle: @panel.open_cycle })
+}
+
+// Whether the readings in a report or a status are those of the bench as it is now.
+spec fn shows_bench(
+  wheels: [Reading; 4],
+  momentum: Momentum,
+  craft: Rotation,
+  bench: Bench,
+) -> Bool {
+  is_stored(momentum.stored, bench.cluster)
+    and is_unloadable(momentum.unloadable, bench.cluster)
+    and momentum.needs_unloading == needs_unloading(bench.cluster, bench.warning_rpm)
+    and momentum.warning_rpm == bench.warning_rpm
+    and momentum.fuel == bench.fuel
+    and identical(craft, bench.craft.rotation())
+    and every at in 0..4 { is_reading_of(wheels[at], bench.cluster.wheels[at]) }
+}
+
+spec fn is_status_of(status: Status, bench: Bench) -> Bool {
+  status.open_cycle == bench.panel.open_cycle
+    and status.missing == bench.panel.missing()
+    and status.sidelined == bench.panel.sidelined()
+    and shows_bench(status.wheels, status.momentum, status.craft, bench)
+}
+
+spec fn refuses(reply: Reply, bench: Bench, reason: Reason) -> Bool {
+  reply is :refused(refusal)
+    and refusal.reason == reason
+    and refusal.open_cycle == bench.panel.open_cycle
+}
+
+spec fn answers_command(
+  reply: Reply,
+  before: Bench,
+  after: Bench,
+  sender: Computer,
+  command: Command,
+) -> Bool {
+  if command.cycle == before.panel.open_cycle - 1 and before.last_report is some(latest) {
+    reply is :report(report) and identical(report, latest)
+  } else if command.cycle != before.panel.open_cycle {
+    refuses(reply, after, :wrong_cycle)
+  } else if before.panel.commands[Int(sender)] is some(first) and first != command {
+    refuses(reply, after, :changed_command)
+  } else {
+    reply is :waiting(waiting)
+      and waiting.cycle == command.cycle
+      and waiting.missing == after.panel.missing()
+  }
+}
+
+// The next cycle starts afresh, and the report is kept for a computer that asks again.
+spec fn opens_next_cycle(report: Report, before: Bench, after: Bench) -> Bool {
+  report.cycle == before.panel.open_cycle
+    and after.panel.open_cycle == report.cycle + 1
+    and after.panel.commands == [none, none, none]
+    and after.deadline is none
+    and after.last_report is some(kept)
+    and identical(kept, report)
+}
+
+// No cycle changes the patience, the warning's level or the external torque.
+spec fn keeps_settings(before: Bench, after: Bench) -> Bool {
+  after.patience == before.patience
+    and after.warning_rpm == before.warning_rpm
+    and identical(after.craft.external_torque, before.craft.external_torque)
 }

@@ -6,6 +6,7 @@ import ./sidelining { Faults, count_after, faults_after, faults_to_sideline, mar
 import ./torque { Torque }
 import ./vote {
   Command, Commands, has_ally, is_torque_decision, is_unload_decision, respects_agreement,
+  two_agree,
 }
 
 pub type Outcome = unanimous | majority | no_majority
@@ -166,8 +167,16 @@ pub spec fn reinstates(before: Panel, after: Panel, named: Computer) -> Bool {
     }
 }
 
+// The vote is among the commands that counted, faults are counted by it, and the verdict says so.
+pub spec fn holds_the_vote(verdict: Verdict, before: Panel, after: Panel) -> Bool {
+  is_torque_decision(before.counted_commands(), verdict.torque)
+    and is_unload_decision(before.counted_commands(), verdict.unload)
+    and counts_faults(before, after)
+    and describes_vote(verdict, before, after)
+}
+
 // Whether each computer's faults were counted as the open cycle's vote calls for.
-pub spec fn counts_faults(before: Panel, after: Panel) -> Bool {
+spec fn counts_faults(before: Panel, after: Panel) -> Bool {
   every computer: Computer {
     after.faults[Int(computer)]
       == count_after(before.faults[Int(computer)], mark_of(before.counted_commands(), computer))
@@ -175,7 +184,7 @@ pub spec fn counts_faults(before: Panel, after: Panel) -> Bool {
 }
 
 // Whether the verdict's outcome and lists of names tell the truth about the vote.
-pub spec fn describes_vote(verdict: Verdict, before: Panel, after: Panel) -> Bool {
+spec fn describes_vote(verdict: Verdict, before: Panel, after: Panel) -> Bool {
   counted = before.counted_commands()
   allies = (has_ally(counted, :a), has_ally(counted, :b), has_ally(counted, :c))
   (verdict.outcome == :unanimous) == (allies == (true, true, true))
@@ -188,4 +197,22 @@ pub spec fn describes_vote(verdict: Verdict, before: Panel, after: Panel) -> Boo
         and verdict.missing.has(computer) == (before.commands[at] is none and before.faults[at] < 3)
         and verdict.sidelined.has(computer) == (after.faults[at] == 3)
     }
+}
+
+// Whether two computers that count, and that agree, have both asked to unload in this cycle.
+pub spec fn two_ask_to_unload(panel: Panel, cycle: Int) -> Bool {
+  any first: Computer {
+    any second: Computer {
+      asks_to_unload(panel, first, cycle)
+        and asks_to_unload(panel, second, cycle)
+        and two_agree(panel.counted_commands(), first, second)
+    }
+  }
+}
+
+spec fn asks_to_unload(panel: Panel, computer: Computer, cycle: Int) -> Bool {
+  panel.faults[Int(computer)] < 3
+    and panel.commands[Int(computer)] is some(command)
+    and command.cycle == cycle
+    and command.unload
 }

@@ -21,3 +21,13 @@ pub fn needs_unloading(cluster: Cluster, level: WarningRpm) -> Bool {
 
   cluster.wheels.any(wheel => wheel.speed.abs() >= min(level, latest_warning_rpm) * ticks_per_rpm)
 }
+
+// A cycle that starts with the warning off leaves no wheel much past its level. And none gets past
+// 5,999 rpm, where it's saturated, unless the warning was already on at whatever level it had.
+pub spec fn warns_in_time(before: Cluster, after: Cluster, level: WarningRpm) -> Bool {
+  is_within_a_cycle = every wheel in after.wheels { wheel.speed.abs() < ticks(level + 21) }
+  is_saturated = any wheel in after.wheels { wheel.speed.abs() > ticks(5999) }
+  was_on_at_every_level = every other: WarningRpm { needs_unloading(before, other) }
+  (needs_unloading(before, level) or is_within_a_cycle)
+    and (was_on_at_every_level or not is_saturated)
+}
