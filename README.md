@@ -1,12 +1,18 @@
 # Reaction wheel test bench
 
-A UDP server that plays a spacecraft's four reaction wheels. Three flight computers, `a`, `b` and
-`c`, send it the torque they want for each control cycle. It votes, sidelines a computer that keeps
-disagreeing, shares the torque out around failed and saturated wheels, and reports what happened.
-The computers can also vote to unload the wheels with thrusters. An `operator` injects the faults,
-and chooses when the warning to unload comes on. Nothing is saved, so restart it for a fresh craft.
+A spacecraft turns by speeding up and slowing down its reaction wheels. This program is a UDP server
+that plays four such wheels and the craft around them, so that you can test flight software against
+faults without any hardware.
+
+Three flight computers, `a`, `b` and `c`, send it the torque that they want in each control cycle.
+The bench votes among them, and sidelines a computer that keeps disagreeing. It shares the torque
+out around failed and saturated wheels, and then reports what happened. When the wheels fill up with
+momentum it warns the computers, which can vote to unload them with thrusters. A fourth caller, the
+`operator`, injects the faults and chooses when that warning comes on.
 
 ## Running it
+
+These commands build the bench, make a secret token for each caller, and start it.
 
     stet build
     for name in a b c operator; do
@@ -15,33 +21,63 @@ and chooses when the warning to unload comes on. Nothing is saved, so restart it
     TOKENS="a:$TOKEN_a,b:$TOKEN_b,c:$TOKEN_c,operator:$TOKEN_operator" \
       tmp/main --listen 127.0.0.1:9000 &
 
-It prints `listening on HOST:PORT` when it's ready (port 0 picks a free one), and stops on SIGTERM.
-If `--patience` is under 10 ms, or a token has a space or is over 512 bytes, it says so on standard
-error and exits with 2 instead. Tokens travel unencrypted, so keep it on a network that you trust.
-
-In the same shell, this plays a cycle in which `b` is wrong and the others ask for too much:
+It prints `listening on 127.0.0.1:9000` when it's ready. Then run this flight in the same shell.
+Computers `a` and `c` bring the craft to 0.02 rad/s about its z axis, and each works out its next
+command from the last report that it got. Computer `b` is always wrong, and the operator fails a
+wheel before cycle 5.
 
     python3 - <<'END'
     import json, os, socket
-    link = socket.socket(type=socket.SOCK_DGRAM)
-    link.connect(("127.0.0.1", 9000))
-    for name, torque in ("a", [0, 600000, 200000]), ("b", [9, 9, 9]), ("c", [0, 600000, 200000]):
-        request = json.dumps({"type": "command", "cycle": 1, "torque": torque})
-        link.send(f"{os.environ['TOKEN_' + name]} {request}".encode())
-        print(link.recv(2048).decode(), end="")
+
+    links = {name: socket.socket(type=socket.SOCK_DGRAM) for name in ("a", "b", "c", "operator")}
+
+    def send(name, **request):
+        datagram = f"{os.environ['TOKEN_' + name]} {json.dumps(request)}"
+        links[name].sendto(datagram.encode(), ("127.0.0.1", 9000))
+
+    def receive(name):
+        links[name].settimeout(5)
+        reply = json.loads(links[name].recv(2048))
+        return receive(name) if reply["type"] == "waiting" else reply
+
+    def steer(name, craft):
+        return [9000, 0, 0] if name == "b" else [0, 0, round(25e6 * (0.02 - craft["rate"][2]))]
+
+    latest = {}
+    for name in "abc":
+        send(name, type="status")
+        latest[name] = receive(name)
+
+    for cycle in range(1, 26):
+        if cycle == 5:
+            send("operator", type="fail_wheel", wheel=0)
+            print("wheel 0 has", receive("operator")["wheels"][0]["condition"])
+        for name in "bac":
+            send(name, type="command", cycle=cycle, torque=steer(name, latest[name]["craft"]))
+        latest = {name: receive(name) for name in "abc"}
+        if cycle in (1, 3, 5, 15, 25):
+            report = latest["a"]
+            print(f"cycle {cycle}: sidelined {report['vote']['sidelined']},",
+                  f"scale {report['delivery']['scale']:.2f},",
+                  f"rpm {[round(wheel['rpm']) for wheel in report['wheels']]},",
+                  f"rate {report['craft']['rate'][2]:.4f}")
     END
 
-The first two replies say `waiting`. The third is the report, here spread out and rounded:
+It prints these lines. The computers ask for more than the wheels can give at first, so the torque
+is scaled down. `b` is sidelined in cycle 3, and three wheels finish the job while wheel 0 coasts.
 
-    {"type":"report","cycle":1,
-     "vote":{"outcome":"majority","torque":[0,600000,200000],"unload":false,
-             "agreed":["a","c"],"disagreed":["b"],"missing":[],"sidelined":[]},
-     "delivery":{"scale":0.25,"torque":[0,150000,50000],"drag":[0,0,0],"thrust":[0,0,0]},
-     "wheels":[{"rpm":-20,"condition":"working"},{"rpm":20,"condition":"working"},
-               {"rpm":-10,"condition":"working"},{"rpm":10,"condition":"working"}],
-     "momentum":{"stored":[0,-0.015,-0.005],"unloadable":[0,-0.015,-0.005],
-                 "needs_unloading":false,"warning_rpm":4800,"fuel":100000000},
-     "craft":{"rate":[0,0.0015,0.000625],"attitude":[0,0.0000375,0.0000156,1]}}
+    cycle 1: sidelined [], scale 0.40, rpm [-20, 20, 20, -20], rate 0.0025
+    cycle 3: sidelined ['b'], scale 0.53, rpm [-60, 60, 60, -60], rate 0.0074
+    wheel 0 has failed
+    cycle 5: sidelined ['b'], scale 0.39, rpm [-79, 99, 99, -79], rate 0.0111
+    cycle 15: sidelined ['b'], scale 1.00, rpm [-77, 236, 236, -77], rate 0.0196
+    cycle 25: sidelined ['b'], scale 1.00, rpm [-75, 245, 245, -75], rate 0.0200
+
+Stop the bench with `kill $!`. It saves nothing, so start it again for a fresh craft.
+
+With port 0, `--listen` picks a free port. `--patience` sets how long a cycle waits for its third
+command. If that's under 10 ms, or a token has a space or is over 512 bytes, the bench says so on
+standard error and exits with 2. Tokens travel unencrypted, so keep it on a network that you trust.
 
 ## Protocol
 
@@ -61,6 +97,19 @@ axes, each within ±10,000,000.
 
 Anything else is `refused`, with a `detail`, the `open_cycle`, and a `reason`: `malformed`,
 `not_allowed`, `wrong_cycle` or `changed_command`. If no reply comes, send the request again.
+
+Here is a report, spread out and rounded. It's for a first cycle in which `b` was wrong, and the
+others asked for more than the wheels can give.
+
+    {"type":"report","cycle":1,
+     "vote":{"outcome":"majority","torque":[0,600000,200000],"unload":false,
+             "agreed":["a","c"],"disagreed":["b"],"missing":[],"sidelined":[]},
+     "delivery":{"scale":0.25,"torque":[0,150000,50000],"drag":[0,0,0],"thrust":[0,0,0]},
+     "wheels":[{"rpm":-20,"condition":"working"},{"rpm":20,"condition":"working"},
+               {"rpm":-10,"condition":"working"},{"rpm":10,"condition":"working"}],
+     "momentum":{"stored":[0,-0.015,-0.005],"unloadable":[0,-0.015,-0.005],
+                 "needs_unloading":false,"warning_rpm":4800,"fuel":100000000},
+     "craft":{"rate":[0,0.0015,0.000625],"attitude":[0,0.0000375,0.0000156,1]}}
 
 - **Cycles** count from 1, and one is open at a time. It runs once every computer that isn't
   sidelined has sent its command, or `--patience` (1s by default, and at least 10ms) after two have.
@@ -135,108 +184,125 @@ Anything else is `refused`, with a `detail`, the `open_cycle`, and a `reason`: `
 
 ## What's proved
 
-These hold for every request and every state. They start once a request has been read, and stop
-before its reply is written. Reading and writing the JSON are only tested, and that includes which
-numbers are in range and which requests are `malformed`.
+In short, it's proved that one wrong computer can't outvote two that agree, that commands for
+different cycles are never mixed, and that a torque that's too large is scaled down without being
+bent. So are the rules for sidelining, the wheels' limits, the warning, the thrusters and their
+fuel. The craft's motion, the JSON and most of the work with sockets are only tested.
+
+The proofs hold for every request and every state. They start once a request has been read, and stop
+before its reply is written. `stet prove` checks them, and these lists say what they cover.
 
 **The vote**
 - If two computers that aren't sidelined agree, and their commands come in time, the voted torque
   lies between theirs on every axis, whatever the third sends. It's exactly the midpoint or the
-  median given above. If no two agree, there's none, and the wheels are asked for zero.
-- `vote.unload` is what the computers that agree asked for, and is false if no two agree.
+  median given above, and `unload` is what they asked for.
+- If no two agree, there's no torque and no unloading, and the wheels are asked for zero.
 - A vote only sees commands for its own cycle, one from each computer. Cycle numbers go up by one.
-- Faults are counted as above, a computer that agrees with another isn't sidelined by that vote, and
-  at most one is ever sidelined.
-- Counted that way from none, a computer is sidelined as soon as its faults outnumber its agreements
-  by three over some run of cycles, and never otherwise. Reinstating it puts it back to none.
 - A report's `outcome` is right, and each of its lists names just the computers that it should.
+
+**Sidelining**
+- Faults are counted as above. So a computer is sidelined as soon as its faults outnumber its
+  agreements by three over some run of cycles, and never otherwise. Reinstating it clears them.
+- A vote never sidelines a computer that agrees with another, and at most one is ever sidelined.
+
+**The deadline**
 - One command never runs a cycle. Once two count, it runs just when nobody is missing or the
-  deadline has passed. The deadline is never put off or carried into the next cycle.
-- That deadline is at least 10 ms away when it's set, whatever the options.
+  deadline has passed.
+- The deadline is at least 10 ms away when it's set, and is never put off or carried over.
 - Before a computer is called missing, the server reads its socket until there's nothing more, or it
-  has read 4,096 datagrams. That it handles each of those is only tested, and a command that the
-  network or a full socket dropped never counts.
+  has read 4,096 datagrams.
 
 **The wheels**
-- A report's `torque` is exactly the voted torque times `scale`, which is a whole number of steps
-  from 0 to 1. With the same drag, the wheels alone could have delivered that, and no larger scale.
-- The wheels' torque on the craft is exactly `torque` plus `drag` less `thrust`, and that's the
-  momentum that they give up.
-- There's drag exactly when the wheels alone couldn't have delivered the voted torque without it at
-  any of those scales, and it's then the failed wheels' friction.
-- No other way of delivering the same `torque` and `drag`, with the same `thrust`, would have left
-  the fastest wheel slower.
-- No wheel passes its speed limit or its motor's limit, and a failed wheel only coasts, losing
-  exactly the friction given above.
-- In a report or a status, `rpm` and `condition` are those of the wheels, and `stored` and
-  `unloadable` are right to within 1e-14 N·m·s.
-- The craft's motion is worked out once in each cycle, from the wheels' real momentum and the
-  reported `thrust`. That `rate` and `attitude` come out right is only tested, and so is that
-  unloading leaves a still craft still.
+- `torque` is exactly the voted torque times `scale`. The wheels alone could have delivered that
+  with the same drag, and no larger scale.
+- There's drag just when no scale avoids it, and it's then the failed wheels' friction.
+- The wheels give the craft exactly `torque` plus `drag` less `thrust`, in the way that leaves the
+  fastest of them slowest.
+- No wheel passes its speed limit or its motor's limit, and a failed wheel only coasts.
+- A new report or a status shows the wheels as they are, and their momentum to within 1e-14 N·m·s.
+- The craft's motion is worked out once in each cycle, from that momentum and the reported `thrust`.
 
 **The warning**
-- In a new report or a status, `warning_rpm` is the level in force, and `needs_unloading` is true
-  just when a wheel has reached that level or 5,979 rpm.
-- Whatever the level, no cycle takes a wheel past 5,999 rpm, where it's `saturated`, unless the
-  warning was already on.
-- If a cycle starts with the warning off, it leaves every wheel less than 21 rpm past the level.
-- Only the operator's `set_warning` changes the level, and it changes nothing else.
+- A new report or a status has the level in force, and warns just when a wheel has reached that
+  level or 5,979 rpm.
+- No cycle takes a wheel past 5,999 rpm, or 21 rpm past the level, unless the warning was already
+  on.
+- Only the operator's `set_warning` changes the level.
 
 **The thrusters**
-- There's thrust only in a cycle for which two computers that agree, and aren't sidelined, both
-  asked to unload.
-- It's then the full thrust times one fraction, in whole steps, and no larger one could have been
-  both paid for and cancelled.
-- About each axis, it's never the same way as what was `unloadable`, nor more than would remove it.
+- They fire only when two computers that agree, and aren't sidelined, have both asked to unload.
+- The thrust is then the largest fraction of the full thrust that can be paid for and cancelled.
+  About each axis, it never adds to what was `unloadable`, or removes more than that.
 - A cycle uses exactly the fuel given above, so it uses some just when there's thrust. Only
-  `set_fuel` changes the fuel otherwise, and it's never below zero. `fuel` in a new report or a
-  status is what's left.
+  `set_fuel` changes the fuel otherwise. It's never below zero, and `fuel` shows what's left.
 
 **Requests**
-- A computer's request changes nothing but its own command. An operator's changes just the one wheel,
-  computer, external torque, fuel or level that it names, and never a wheel's speed or a command
-  that's held.
-- Once a request has been read, it gets the reply that the protocol gives it, and is refused only
-  where the protocol says so. A command for the last cycle gets that cycle's report again.
-- A request that has been read always reaches the bench unchanged, in the name that TOKENS lists for
-  its token. A datagram with no known token gets no reply and changes nothing. Comparing tokens is
-  left to Stet's library, and that each listed token is accepted is only tested.
+- A computer's request changes nothing but its own command. An operator's changes just what it
+  names, and never a wheel's speed or a command that's held.
+- Each request gets the reply that the protocol gives it, and is refused only where the protocol
+  says so. A command for the last cycle gets that cycle's report again.
+- A request reaches the bench unchanged, in the name that Stet's library finds for its token in
+  TOKENS. A datagram with no known token gets no reply and changes nothing.
 - The bench's own check passes a token just if it has no space and at most 512 bytes, so that it
   fits in a datagram with any request of up to 511 bytes. Stet's library refuses some others too,
-  such as one with a tab. Finding the tokens in TOKENS, and refusing to start, are only tested.
+  such as one with a tab.
 
-The bench's own arithmetic and indexes can't overflow, short of 2^63 cycles.
-
-## What's checked at run time
-
-The craft's attitude is checked to be a rotation at each step, and the open socket to have a port.
+The bench's own arithmetic and indexes can't overflow, short of 2^63 cycles. Two things are checked
+as it runs instead: that the craft's attitude is a rotation, and that the open socket has a port.
 The bench would stop if either weren't so, and the proofs say nothing about a call that stops it.
 
 ## What's only tested
 
-- **The craft's motion,** which is in floating point. On generated flights, each cycle's `rate`,
-  `attitude` and `stored` are compared with Euler's equations, given the reported `torque`, `drag`
-  and `thrust` and the external torque. The error that's allowed grows with the spin. Generated
-  tumbles of 6,000 cycles are also followed from their start, and held to the limits above. There,
-  a flight counts as too sensitive once a nudge of 1e-8 rad/s at its start has grown past them.
-- **The server:** waking at the deadline, the size limit, the spelling of the JSON, and that each
-  reply and report is sent, once and to the right address. That's tried on generated traffic,
-  with callers that overlap and repeat themselves, and with the bench held up past a deadline.
-- **The tokens:** that only an exact one is accepted, that no reply depends on what they are, and
-  that none is logged. How long a reply takes isn't compared. On generated lists of tokens, the
-  bench either answers the longest request of each kind under every one, or refuses to start and
-  says whose is wrong, without showing it.
-- The order of the names in a list, the state that the bench starts in, the options, and stopping.
+`stet test --scripts` runs the tests. They are the only check on these things.
 
-The generated flights also compare the vote, the delivery and the warning with a plain model,
-src/model.tests. They draw commands at the edge of agreement, waits at the edge of the deadline,
-failed and saturated wheels, levels from 1 to 6,000 rpm, and unloading on the last of the fuel.
-test/run.stet flies the built program through a turn, with a lying computer and a failed wheel. It
-also has it hold still against a disturbance by unloading, tumble for 6,000 cycles, and vote with a
-backlog in a real socket.
+- **The craft's motion** is in floating point, so `rate` and `attitude` are only tested, and so is
+  that unloading leaves a still craft still. Each cycle of a generated flight is compared with
+  Euler's equations, allowing an error that grows with the spin. Generated tumbles of 6,000 cycles
+  are also followed from their start, and held to the limits above. There, a flight counts as too
+  sensitive once a nudge of 1e-8 rad/s at its start has grown past them.
+- **The JSON** is only tested. That includes how it's spelled, which numbers are in range, which
+  requests are `malformed`, and the order of the names in a list.
+- **The server** is tested to wake at the deadline, to keep to the size limit, to handle each
+  datagram of a backlog, and to send each reply and report once, to the right address. That's tried
+  with generated traffic, with callers that overlap and repeat themselves, and with the bench held
+  up past a deadline.
+- **The tokens** are compared by Stet's library. Tests check that each listed token is accepted and
+  no other is, that no reply depends on what they are, and that none is logged. They don't compare
+  how long a reply takes. With a generated TOKENS, the bench has to answer the longest request of
+  each kind under every token, or else refuse to start and say whose is wrong, without showing it.
+- **Starting and stopping** are only tested, including the options and the state of a fresh bench.
+
+The tests also try the proved rules again. Generated flights compare the vote, the delivery and the
+warning with a plain model, at the edges of agreement, the deadline, the wheels' limits and the
+fuel. A script flies the built program over real sockets, through a turn with a lying computer and a
+failed wheel, a long unloading, a tumble and a backlog.
 
 ## The code
 
-A datagram goes through src/server.stet to bench.stet, which holds all the state. panel.stet and
-vote.stet decide the torque. cluster.stet, sharing.stet and wheel.stet deliver it, thrusters.stet
-unloads, and craft.stet turns. protocol.stet has the messages.
+The program is in src, and a datagram goes through its files in about this order.
+
+| Files | What they do |
+|-|-|
+| main.stet, server.stet | They read the options, and receive and send the datagrams. |
+| callers.stet, computer.stet | They name the callers, and tell from a token which one has sent. |
+| protocol.stet | It has the requests and the replies. |
+| bench.stet | It holds all the state, answers each request, and runs a cycle when it's due. |
+| panel.stet, vote.stet, sidelining.stet | They hold a cycle's commands, vote, and count faults. |
+| delivery.stet | It carries out the vote with the wheels and the thrusters. |
+| cluster.stet, sharing.stet, wheel.stet | They plan and make the changes in the wheels' speeds. |
+| thrusters.stet | It plans the thrust, and what that costs in fuel. |
+| momentum.stet, warning.stet | They say what the wheels hold, and when that needs unloading. |
+| craft.stet, motion.stet, integrator.stet | They are the craft, its equations, and their solver. |
+| torque.stet, scale.stet | They have the units of a torque, and the steps by which it's scaled. |
+
+A module's own tests are in the .tests file beside it. These tests span several modules.
+
+| Files | What they test |
+|-|-|
+| src/scenes/ | They run the whole server on a simulated network, with a file for each subject. |
+| src/trials.tests | It compares the bench with the plain model, which is src/model.tests. |
+| src/flights.tests | It follows the craft's motion over whole flights. |
+| test/run.stet | It flies the built program over real sockets. |
+
+The scenes' helpers are in src/main.tests, and the other shared ones are in src/bench.tests,
+src/helpers.tests and test/near.stet.
