@@ -49,10 +49,6 @@ pub fn Cluster.plan(self, command: Torque) -> Plan {
         can_deliver(command, reaches)
       }
     }
-  } by {
-    if is_within_limits(self, changes) and reaction(changes) == at_scale(command, scale) {
-      prove is_within(changes, reaches) and delivers(changes, command, scale)
-    }
   }
 
   if not can_deliver(command, reaches) {
