@@ -1,7 +1,6 @@
 // Follows a motion through a cycle, by the Bulirsch-Stoer method. Each pass goes through the cycle
 // in two more steps than the last, and the passes so far are extrapolated to what steps of no
 // length would give.
-import arrays
 import extra/space { Quat }
 import ./motion { Motion, Torques }
 
@@ -51,10 +50,14 @@ fn in_steps(start: Motion, torques: Torques, seconds: F64, steps: Int) -> Motion
 // The estimate that's `factor` times as far again from `rougher` as `finer` is. Its attitude is a
 // little off a rotation. The wheels' momentum changes steadily, so every pass has that right.
 fn extrapolated(rougher: Motion, finer: Motion, factor: F64) -> Motion {
-  (rough, fine) = (rougher.attitude.parts, finer.attitude.parts)
+  var parts = finer.attitude.parts
+  for at in 0..4 {
+    parts[at] += (parts[at] - rougher.attitude.parts[at]) * factor
+  }
+
   Motion {
     ..finer,
-    attitude: Quat { parts: arrays.filled_by(at => fine[at] + (fine[at] - rough[at]) * factor) },
+    attitude: Quat { parts },
     total_momentum: finer.total_momentum + (finer.total_momentum - rougher.total_momentum) * factor,
   }
 }
